@@ -1,0 +1,34 @@
+import ./helpers { after, pair, quarrel, vouch }
+import ./troop { Monkey, TroopSize }
+
+fn replies_given(evidence: Evidence, called: Pair, temper: Temper) -> List<Reply> {
+  Reply.all.filter(wanted => any seed in 0..100 { reply(evidence, called, temper, seed) == wanted })
+}
+
+test "only a careless King lets a double give itself away" {
+  expect replies_given(Evidence(7), pair(0, 1), :careless) == Reply.all
+  expect replies_given(Evidence(7), pair(0, 1), :playful) == [:both_vouch, :both_accuse]
+}
+
+test "a cunning King keeps the most assignments" {
+  // Of the 15 assignments, 9 fit a quarrel and 7 fit a friendship.
+  expect replies_given(Evidence(5), pair(0, 1), :cunning) == [:both_accuse]
+
+  // Of those 9, only 4 fit a second quarrel, and 5 fit a friendship.
+  expect replies_given(after(5, [quarrel(0, 1)]), pair(2, 3), :cunning) == [:both_vouch]
+}
+
+test "two proved monkeys vouch for each other, whatever his temper" (temper: Temper) {
+  expect replies_given(after(5, [vouch(0, 1), vouch(1, 2)]), pair(0, 2), temper) == [:both_vouch]
+}
+
+test "he always has a reply" (size: TroopSize, temper: Temper, calls: List<(Monkey, Monkey, Int)>) {
+  var evidence = Evidence(size)
+  for (first, second, seed) in calls {
+    if first % size == second % size { continue }
+    called = pair(first % size, second % size)
+    hearing = Hearing { pair: called, reply: reply(evidence, called, temper, seed) }
+    expect evidence.left_after(hearing) > 0
+    evidence.record(hearing)
+  }
+}
