@@ -1,0 +1,106 @@
+// One troop's trial: the hearings, the naming of a witness, and the marks that follow.
+import ./evidence { Evidence, explains }
+import ./hearing { Hearing, Pair }
+import ./troop { Assignment, Monkey, TroopSize }
+
+pub type Mark = unknown | trustworthy | exposed
+
+pub type Game {
+  pub readonly evidence: Evidence,
+  pub readonly witness: Monkey? = none,
+  // The number of times that the player has named a witness who might have been a double.
+  pub readonly blunders: Int = 0,
+}
+  // Nothing that's said later can shake the witness.
+  claim if @witness is some(witness) {
+    witness < @evidence.size and @evidence.proves(witness, :real)
+  }
+
+pub fn Game.new(size: TroopSize) -> Game { Game { evidence: Evidence(size) } }
+
+pub fn Game.monkeys(self) -> List<Monkey> { troop.monkeys(@evidence.size) }
+
+// Finding the first real monkey is the player's job, so none is marked trustworthy before that.
+pub fn Game.mark(self, monkey: Monkey) -> Mark {
+  claim (result == :trustworthy) == (@witness is not none and @evidence.proves(monkey, :real))
+  claim (result == :exposed) == @evidence.proves(monkey, :double)
+
+  if @evidence.proves(monkey, :double) { return :exposed }
+  if @witness is not none and @evidence.proves(monkey, :real) { :trustworthy } else { :unknown }
+}
+
+pub fn Game.marked(self, mark: Mark) -> List<Monkey> {
+  @monkeys().filter(monkey => @mark(monkey) == mark)
+}
+
+pub fn Game.is_solved(self) -> Bool {
+  claim result == every monkey in 0..@evidence.size { @mark(monkey) != :unknown }
+
+  @monkeys().all(monkey => @mark(monkey) != :unknown)
+}
+
+// Two monkeys of the troop may be heard together once, while there's still something to learn.
+pub fn Game.may_call(self, pair: Pair) -> Bool {
+  pair.first < @evidence.size
+    and pair.second < @evidence.size
+    and @evidence.hearing_of(pair) is none
+    and not @is_solved()
+}
+
+// Returns false if the pair may not be called, or if no assignment would fit what they say.
+pub fn Game.hear(edit self, hearing: Hearing) -> Bool {
+  claim result == (old @may_call(hearing.pair) and old @evidence.allows(hearing))
+  claim if result { @evidence.hearings == old @evidence.hearings + [hearing] }
+  claim if not result { identical(self, old self) }
+  claim @witness == old @witness and @blunders == old @blunders
+
+  // A mark is never taken back.
+  claim every monkey: Monkey {
+    old @mark(monkey) == :unknown or @mark(monkey) == old @mark(monkey)
+  }
+
+  if not @may_call(hearing.pair) or not @evidence.allows(hearing) { return false }
+  @evidence.record(hearing)
+  true
+}
+
+// A refusal comes with an assignment that fits every verdict, in which the monkey is a double.
+pub type Naming = accepted | refused(Assignment)
+
+pub fn Game.name_witness(edit self, monkey: Monkey) -> Naming {
+  require monkey < @evidence.size
+  claim identical(@evidence, old @evidence)
+  claim match result {
+    :accepted => @witness == monkey and @blunders == old @blunders
+    :refused(assignment) => explains(assignment, @evidence.size, @evidence.hearings)
+      and assignment.kind_of(monkey) == :double
+      and @witness == old @witness
+      and @blunders == old @blunders + 1
+  }
+
+  doubt = @evidence.remaining.first_where(assignment => assignment.kind_of(monkey) == :double)
+  if doubt is some(assignment) {
+    @blunders += 1
+    return :refused(assignment)
+  }
+
+  @witness = monkey
+  :accepted
+}
+
+// Whoever the doubles really are, and whatever they've said, the marks never wrong anyone. This
+// assumes only what the player is told at the start.
+pub proof fn nobody_is_misjudged(game: Game, truth: Assignment, monkey: Monkey) {
+  require truth.is_allowed(game.evidence.size)
+  require every hearing in game.evidence.hearings {
+    (first, second) = (truth.kind_of(hearing.pair.first), truth.kind_of(hearing.pair.second))
+    (if first == :real { hearing.reply.first_says == second })
+      and (if second == :real { hearing.reply.second_says == first })
+  }
+
+  claim if truth.kind_of(monkey) == :double {
+    game.mark(monkey) != :trustworthy and game.witness != monkey
+  }
+
+  claim if truth.kind_of(monkey) == :real { game.mark(monkey) != :exposed }
+}
