@@ -1,11 +1,4 @@
-import ./helpers { heard, pair, quarrel, vouch }
-
-fn played(size: TroopSize, hearings: [Hearing]) -> Game {
-  var game = Game(size)
-  for hearing in hearings { expect game.hear(hearing) }
-
-  game
-}
+import ./helpers { heard, pair, played, quarrel, vouch }
 
 test "nobody is marked trustworthy until a witness is named, and then all who are proved" {
   var game = played(5, [vouch(0, 1), vouch(1, 2)])

@@ -1,5 +1,6 @@
 // Short ways for tests to write hearings.
 import ./evidence { Evidence }
+import ./game { Game }
 import ./hearing { Hearing, Pair, Reply }
 import ./troop { Monkey, TroopSize }
 
@@ -21,4 +22,11 @@ pub fn after(size: TroopSize, hearings: [Hearing]) -> Evidence {
   }
 
   evidence
+}
+
+pub fn played(size: TroopSize, hearings: [Hearing]) -> Game {
+  var game = Game(size)
+  for hearing in hearings { expect game.hear(hearing) }
+
+  game
 }

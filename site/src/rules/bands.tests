@@ -1,0 +1,17 @@
+import ./helpers { after, heard, quarrel, vouch }
+
+test "a band is everyone who's joined by vouching, however indirectly" {
+  evidence = after(7, [vouch(5, 6), vouch(1, 3), quarrel(0, 2), vouch(6, 3)])
+  expect bands(evidence).map(band => band.members) == [[0], [1, 3, 5, 6], [2], [4]]
+}
+
+test "it takes both to vouch" {
+  expect bands(after(5, [heard(0, 1, :first_accuses)])).size == 5
+}
+
+test "a quarrel between two members is one between their bands" {
+  evidence = after(7, [vouch(0, 1), vouch(2, 3), quarrel(3, 1)])
+  found = bands(evidence)
+  expect have_quarreled(evidence, found[0], found[1])
+  expect not have_quarreled(evidence, found[0], found[2])
+}

@@ -1,0 +1,105 @@
+import ./hearing { Hearing }
+import ./helpers { pair, played, quarrel, vouch }
+import ./king
+
+test "he pairs up single monkeys before he matches bands" {
+  expect advise(played(9, [vouch(0, 1), vouch(2, 3)])) == :match_bands(pair(4, 5))
+}
+
+test "he leaves a quarreling pair aside" {
+  game = played(7, [vouch(0, 1), quarrel(2, 3), vouch(4, 5)])
+  expect advise(game) == :match_bands(pair(0, 4))
+}
+
+test "he names a witness as soon as there is one, and then asks about the largest band" {
+  var game = played(7, [quarrel(0, 1), vouch(2, 3), vouch(4, 5), quarrel(2, 4)])
+  expect advise(game) == :name(6)
+  _ = game.name_witness(6)
+  expect advise(game) == :ask_witness(pair(6, 2))
+}
+
+// Follows his advice as far as the next hearing, and returns the pair that he calls.
+fn next_call(edit game: Game) -> Pair? {
+  match try advise(game) {
+    :match_bands(called) | :ask_witness(called) => called
+    :name(monkey) => {
+      expect game.name_witness(monkey) == :accepted
+      next_call(edit game)
+    }
+  }
+}
+
+// The replies decide whom he calls, so no two of his games have the same transcript.
+fn transcript(game: Game) -> Text {
+  game.evidence.hearings.map(hearing => "{Int(hearing.reply)}").join("")
+}
+
+// Two positions have the same shape if they differ only in the monkeys' names. In his own games,
+// each band has at most one rival that's still in doubt, and that's of its own size.
+fn shape(game: Game) -> Text {
+  doubtful = bands.bands(game.evidence).filter(band => game.mark(band.leader()) == :unknown)
+  sizes = doubtful.map(band => {
+    has_rival =
+      doubtful.any(other => other != band and bands.have_quarreled(game.evidence, band, other))
+    "{band.size()}{if has_rival { "x" } else { "" }}"
+  })
+
+  "{game.marked(:trustworthy).size} {game.marked(:exposed).size} {sizes.sorted().join(" ")}"
+}
+
+// Tries every reply at every turn, but only once for positions that have the same key.
+fn worst_case(take start: Game, key: fn(Game) -> Text, edit known: Map<Text, Int>) -> Int {
+  var game = start
+  called = next_call(edit game) else {
+    expect game.is_solved()
+    return 0
+  }
+
+  if known.get(key(game)) is some(worst) { return worst }
+  var worst = 0
+  for reply in game.evidence.possible_replies(called) {
+    var next = copy game
+    expect next.hear(Hearing { pair: called, reply })
+    worst = max(worst, 1 + worst_case(next, key, edit known))
+  }
+
+  known[key(game)] = worst
+  worst
+}
+
+test "his worst case is just what he says, in every game of up to nine monkeys" {
+  set_time_limit(120s)
+  for size in 3..=9 {
+    var known = Map<Text, Int>()
+    expect worst_case(Game(size), transcript, edit known) == hearings_needed(size)
+  }
+}
+
+test "his worst case is just what he says, in every shape of game at every size" {
+  set_time_limit(120s)
+  for size in 3..=15 {
+    var known = Map<Text, Int>()
+    expect worst_case(Game(size), shape, edit known) == hearings_needed(size)
+  }
+}
+
+test "he can finish any trial that a player has begun" (
+  size: TroopSize,
+  calls: List<(Monkey, Monkey, Int)>,
+  temper: king.Temper,
+) {
+  set_time_limit(120s)
+  var game = Game(size)
+  for (first, second, seed) in calls {
+    if first % size == second % size { continue }
+    called = pair(first % size, second % size)
+    _ = game.hear(Hearing { pair: called, reply: king.reply(game.evidence, called, temper, seed) })
+  }
+
+  while next_call(edit game) is some(called) {
+    reply = king.reply(game.evidence, called, temper, game.evidence.hearings.size)
+    expect game.hear(Hearing { pair: called, reply })
+  }
+
+  expect game.is_solved()
+}
