@@ -13,3 +13,45 @@ h1 {
   font-size: 1.6rem;
   font-weight: 700;
 }
+
+header {
+  position: relative;
+  z-index: 1;
+  display: flex;
+  flex-wrap: wrap;
+  align-items: center;
+  gap: 0.5rem 1.5rem;
+}
+
+.trials {
+  gap: 0.3rem;
+  padding: 3px;
+  border: 0;
+  box-shadow: none;
+}
+
+.trials :global([role=tab]) {
+  display: grid;
+  place-content: center;
+  justify-items: center;
+  gap: 1px;
+  width: 2.9rem;
+  height: 2.6rem;
+  margin: 0;
+  padding: 0;
+  border: 0;
+  border-radius: 10px;
+  background: rgb(255 248 232 / 0.75);
+  box-shadow: none;
+  color: var(--ink);
+}
+
+.trials :global([role=tab]:hover) { background: var(--paper) }
+.trials :global([aria-selected=true]) { background: var(--paper); box-shadow: 0 0 0 2px var(--vermilion) }
+
+.size {
+  font: 700 1.1rem / 1 var(--font-heading);
+  font-variant-numeric: lining-nums;
+}
+
+.trial { margin: 0; padding: 0 }
