@@ -55,3 +55,6 @@ header {
 }
 
 .trial { margin: 0; padding: 0 }
+
+.tools { display: flex; gap: 0.25rem; margin-left: auto }
+.tools button { color: var(--ink) }

@@ -1,7 +1,9 @@
+import icons { Icon }
 import widgets/tabs
 import ./art/scenery { Landscape }
 import ./clearing { Clearing }
 import ./play
+import ./prompt { Prompt }
 import ./rules/trials { Trial }
 
 view Page() {
@@ -10,10 +12,16 @@ view Page() {
     <header>
       <h1>"Monkeys Judging Monkeys"</h1>
       <TrialTabs/>
+      <div class="tools">
+        <button class="ghost" on.click={play.start_over()}>
+          <Icon name={icons.rotate_ccw}/>"Start over"
+        </button>
+      </div>
     </header>
     <main>
       <tabs.Panel id="trials" class="trial">
-        <Clearing key={play.trial} game={play.game}/>
+        <Clearing key={play.trial}/>
+        <Prompt/>
       </tabs.Panel>
     </main>
   </div>

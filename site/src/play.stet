@@ -1,15 +1,76 @@
 // The page's state, and everything that the player can do to it.
+import ./narration { News }
 import ./rules/game { Game }
+import ./rules/hearing { Hearing, Pair }
+import ./rules/king
 import ./rules/trials { Trial }
+import ./rules/troop { Monkey }
+
+const hearing_time = 2600ms
 
 pub var trial = Trial.waterfall
 pub var game = Game(Trial.waterfall.size)
+pub var news = News.opening
+
+// The monkey who has been called, and is waiting for a partner.
+pub var called: Monkey? = none
+
+// The hearing that's being acted out. It only enters the game when it's over, so that nothing on
+// the page gives the verdicts away early.
+pub var on_stage: Hearing? = none
 
 // The trials that the player has left, so that each can be taken up where it was.
 var paused = Map<Trial, Game>()
 
 pub fn open(chosen: Trial) {
+  end_hearing()
   @paused[@trial] = @game
   @trial = chosen
-  @game = @paused.get(chosen) else Game(chosen.size)
+  take_up(@paused.get(chosen) else Game(chosen.size))
+}
+
+pub fn start_over() { take_up(Game(@trial.size)) }
+
+fn take_up(next: Game) {
+  @game = next
+  @news = :opening
+  @on_stage = none
+  @called = none
+}
+
+// The player has pressed a monkey. That cuts a hearing short, so nobody has to wait for one.
+pub fn call(monkey: Monkey) {
+  was_on_stage = @on_stage is some(hearing) and hearing.pair.has(monkey)
+  end_hearing()
+  if was_on_stage { return }
+  match @called {
+    none => @called = monkey
+    some(first) if first == monkey => @called = none
+    some(first) => begin_hearing(Pair { first, second: monkey })
+  }
+}
+
+fn begin_hearing(pair: Pair) {
+  @called = none
+  if @game.evidence.hearing_of(pair) is some(earlier) {
+    @news = :repeated(earlier)
+    return
+  }
+
+  reply = king.reply(@game.evidence, pair, @trial.temper, Random.below(1 << 30))
+  @on_stage = Hearing { pair, reply }
+}
+
+task time_hearing {
+  run while @on_stage is not none
+  restart on @on_stage
+
+  await sleep(hearing_time)
+  end_hearing()
+}
+
+fn end_hearing() {
+  hearing = @on_stage else return
+  @on_stage = none
+  if @game.hear(hearing) { @news = :heard(hearing) }
 }

@@ -22,6 +22,14 @@ pub table Shape | width: F64 | height: F64 | radius_x: F64 | radius_y: F64 {
 
 pub fn Shape.center(self) -> Point { Point { x: @width / 2.0, y: @height / 2.0 - 14.0 } }
 
+pub const speaker_width = 150.0
+
+// Where each of a pair stands to be heard.
+pub fn Shape.stage(self, is_first: Bool) -> Point {
+  offset = 0.6 * speaker_width
+  Point { x: @center().x + (if is_first { -offset } else { offset }), y: @center().y + 35.0 }
+}
+
 // A small troop has room for larger monkeys, who sit further in.
 pub fn Shape.monkey_width(self, size: TroopSize) -> F64 {
   (if self == :wide { 100.0 } else { 90.0 }) + 6.0 * empty_seats(size)

@@ -1,0 +1,90 @@
+.member {
+  position: absolute;
+  display: block;
+  padding: 0;
+  border-radius: 50%;
+  background: none;
+  translate: -50% -50%;
+  cursor: pointer;
+  transition: left 0.4s, top 0.4s, width 0.4s;
+}
+
+svg {
+  display: block;
+  width: 100%;
+  height: auto;
+  overflow: visible;
+}
+
+.body { transition: translate 0.15s }
+.shadow { fill: rgb(40 60 30 / 0.22) }
+
+.name {
+  position: absolute;
+  top: 100%;
+  left: 50%;
+  translate: -50% -10%;
+  padding: 0.05em 0.6em;
+  border-radius: 1em;
+  background: var(--paper);
+  box-shadow: 0 1px 2px rgb(40 60 30 / 0.35);
+  font-size: clamp(0.7rem, 1.65cqw, 1rem);
+  font-weight: 700;
+  line-height: 1.35;
+  white-space: nowrap;
+}
+
+@media (hover: hover) {
+  .member:hover .body { translate: 0 -4px }
+}
+
+[aria-pressed=true] .body { animation: bounce 0.45s ease-out infinite alternate }
+[aria-pressed=true] .shadow { fill: rgb(255 248 232 / 0.7); stroke: var(--vermilion); stroke-width: 3; scale: 1.3 1 }
+[aria-pressed=true] .name { background: var(--vermilion); color: white }
+
+.speaking { z-index: 2 }
+.speaking .body { animation: hop 0.4s }
+.second svg { scale: -1 1 }
+
+.speech {
+  position: absolute;
+  bottom: 106%;
+  left: 50%;
+  width: 112%;
+  padding: 0.45em 0.3em;
+  border-radius: 0.8em;
+  background: var(--tone);
+  color: white;
+  font: 700 clamp(0.85rem, 2.3cqw, 1.4rem) / 1.15 var(--font-heading);
+  text-align: center;
+  white-space: normal;
+  translate: -50% 0;
+  transform-origin: 50% 120%;
+  animation: pop 0.25s 0.35s backwards;
+}
+
+.speech::after {
+  content: "";
+  position: absolute;
+  top: calc(100% - 1px);
+  left: calc(50% - 0.45em);
+  border: 0.45em solid transparent;
+  border-top-color: var(--tone);
+}
+
+.second .speech { animation-delay: 0.8s }
+.says-real { --tone: var(--jade) }
+.says-double { --tone: var(--vermilion) }
+
+@keyframes bounce {
+  to { transform: translateY(-9px) }
+}
+
+@keyframes hop {
+  50% { transform: translateY(-45px) }
+}
+
+@keyframes pop {
+  from { scale: 0 }
+  70% { scale: 1.1 }
+}

@@ -1,0 +1,64 @@
+// One monkey in the clearing, as a button that calls it forward.
+import ./art/monkey { Figure, Mood }
+import ./names { name }
+import ./narration
+import ./play
+import ./rules/hearing { Hearing }
+import ./rules/troop { Kind, Monkey }
+import ./seating { Point, Shape }
+
+// A monkey's part in the hearing that's on stage.
+data Part { is_first: Bool, about: Monkey, verdict: Kind }
+
+fn part_in(hearing: Hearing, monkey: Monkey) -> Part? {
+  (pair, reply) = (hearing.pair, hearing.reply)
+  if monkey == pair.first {
+    return Part { is_first: true, about: pair.second, verdict: reply.first_says }
+  }
+
+  if monkey == pair.second {
+    return Part { is_first: false, about: pair.first, verdict: reply.second_says }
+  }
+
+  none
+}
+
+table mood_for(verdict: Kind?) -> Mood {
+  none          => :calm
+  some(:real)   => :friendly
+  some(:double) => :angry
+}
+
+pub view Member(monkey: Monkey, seat: Point, shape: Shape) {
+  live part = if play.on_stage is some(hearing) { part_in(hearing, monkey) } else { none }
+  live place = if @part is some(part) { shape.stage(part.is_first) } else { seat }
+  live width = if @part is none {
+    shape.monkey_width(play.trial.size)
+  } else {
+    seating.speaker_width
+  }
+
+  <button
+    class="member plain"
+    class.speaking={@part is not none}
+    class.second={@part?.is_first == false}
+    aria-label={name(monkey)}
+    aria-pressed={play.called == monkey}
+    style.left="{100.0 * @place.x / shape.width}%"
+    style.top="{100.0 * @place.y / shape.height}%"
+    style.width="{100.0 * @width / shape.width}%"
+    style.--beat="{-F64(monkey * 37 % 60) / 10.0}s"
+    on.click={play.call(monkey)}
+  >
+    <svg viewBox="-60 -60 120 120" aria-hidden="true">
+      <ellipse class="shadow" cy="55" rx="36" ry="7"/>
+      <g class="body"><Figure mood={mood_for(@part?.verdict)}/></g>
+    </svg>
+    <span class="name">{name(monkey)}</span>
+    if @part is some(part) {
+      <span class="speech says-{part.verdict.name}">
+        {narration.speech(part.about, part.verdict)}
+      </span>
+    }
+  </button>
+}
