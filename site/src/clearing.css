@@ -14,3 +14,6 @@ svg {
   overflow: visible;
   pointer-events: none;
 }
+
+.threads { transition: opacity 0.4s }
+.dimmed { opacity: 0.25 }

@@ -2,7 +2,9 @@
 import ./art/scenery { Crag }
 import ./member { Member }
 import ./play
+import ./rules/bands
 import ./seating { Shape }
+import ./threads { Thread }
 
 var shape = shape_for_window()
 
@@ -19,13 +21,21 @@ task follow_window {
 
 pub view Clearing() {
   live seats = @shape.seats(play.trial.size)
+  live troop_bands = bands.bands(play.game.evidence)
 
   <div class="clearing {@shape.name}" role="group" aria-label="The troop">
     <svg viewBox="0 0 {@shape.width} {@shape.height}" aria-hidden="true">
       <Crag shape={@shape}/>
+      <g class="threads" class.dimmed={play.on_stage is not none}>
+        for i, hearing in play.game.evidence.hearings key i {
+          (from, to) = (@seats[hearing.pair.first], @seats[hearing.pair.second])
+          <Thread hearing={hearing} from={from} to={to} center={@shape.center()}/>
+        }
+      </g>
     </svg>
     for monkey in play.game.monkeys() {
-      <Member monkey={monkey} seat={@seats[monkey]} shape={@shape}/>
+      band = @troop_bands.first_where(band => band.members.has(monkey)) else continue
+      <Member monkey={monkey} band={band} seat={@seats[monkey]} shape={@shape}/>
     }
   </div>
 }

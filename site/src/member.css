@@ -34,6 +34,26 @@ svg {
   white-space: nowrap;
 }
 
+.banded { --scarf: oklch(0.55 0.17 var(--hue)) }
+
+.band {
+  position: absolute;
+  top: 58%;
+  left: 72%;
+  width: 1.55em;
+  border: 2px solid var(--paper);
+  border-radius: 50%;
+  box-sizing: content-box;
+  background: var(--scarf);
+  color: white;
+  font-size: clamp(0.6rem, 1.5cqw, 0.9rem);
+  font-weight: 700;
+  line-height: 1.55;
+  text-align: center;
+}
+
+.speaking .band { display: none }
+
 @media (hover: hover) {
   .member:hover .body { translate: 0 -4px }
 }

@@ -3,6 +3,7 @@ import ./art/monkey { Figure, Mood }
 import ./names { name }
 import ./narration
 import ./play
+import ./rules/bands { Band }
 import ./rules/hearing { Hearing }
 import ./rules/troop { Kind, Monkey }
 import ./seating { Point, Shape }
@@ -29,7 +30,10 @@ table mood_for(verdict: Kind?) -> Mood {
   some(:double) => :angry
 }
 
-pub view Member(monkey: Monkey, seat: Point, shape: Shape) {
+// Bands whose leaders sit near each other get colors that are far apart.
+fn band_hue(band: Band) -> Int { (250 + 77 * band.leader()) % 360 }
+
+pub view Member(monkey: Monkey, band: Band, seat: Point, shape: Shape) {
   live part = if play.on_stage is some(hearing) { part_in(hearing, monkey) } else { none }
   live place = if @part is some(part) { shape.stage(part.is_first) } else { seat }
   live width = if @part is none {
@@ -41,6 +45,7 @@ pub view Member(monkey: Monkey, seat: Point, shape: Shape) {
   <button
     class="member plain"
     class.speaking={@part is not none}
+    class.banded={band.size() > 1}
     class.second={@part?.is_first == false}
     aria-label={name(monkey)}
     aria-pressed={play.called == monkey}
@@ -48,6 +53,7 @@ pub view Member(monkey: Monkey, seat: Point, shape: Shape) {
     style.top="{100.0 * @place.y / shape.height}%"
     style.width="{100.0 * @width / shape.width}%"
     style.--beat="{-F64(monkey * 37 % 60) / 10.0}s"
+    style.--hue="{band_hue(band)}"
     on.click={play.call(monkey)}
   >
     <svg viewBox="-60 -60 120 120" aria-hidden="true">
@@ -55,6 +61,9 @@ pub view Member(monkey: Monkey, seat: Point, shape: Shape) {
       <g class="body"><Figure mood={mood_for(@part?.verdict)}/></g>
     </svg>
     <span class="name">{name(monkey)}</span>
+    if band.size() > 1 {
+      <span class="band" title="In a band of {band.size()}">"{band.size()}"</span>
+    }
     if @part is some(part) {
       <span class="speech says-{part.verdict.name}">
         {narration.speech(part.about, part.verdict)}

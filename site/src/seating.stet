@@ -9,6 +9,10 @@ pub fn Point.toward(self, other: Point, fraction: F64) -> Point {
   Point { x: @x + (other.x - @x) * fraction, y: @y + (other.y - @y) * fraction }
 }
 
+pub fn Point.degrees_to(self, other: Point) -> F64 {
+  (other.y - @y).atan2(other.x - @x) * 360.0 / tau
+}
+
 fn Point.distance_to(self, other: Point) -> F64 {
   (across, down) = (other.x - @x, other.y - @y)
   (across * across + down * down).sqrt()
