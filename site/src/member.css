@@ -54,6 +54,13 @@ svg {
 
 .speaking .band { display: none }
 
+.trustworthy { --scarf: var(--gold) }
+.trustworthy .name { background: var(--jade); color: white }
+.exposed .name { background: var(--magic); color: white; text-decoration: line-through }
+.exposed .shadow { scale: 0.5 1 }
+.suspect { --fur: #7950b8; --skin: #e6d8fa }
+.member[aria-disabled=true] { opacity: 1; cursor: default }
+
 @media (hover: hover) {
   .member:hover .body { translate: 0 -4px }
 }

@@ -1,4 +1,5 @@
 // One monkey in the clearing, as a button that calls it forward.
+import ./art/marks { Hair, Halo }
 import ./art/monkey { Figure, Mood }
 import ./names { name }
 import ./narration
@@ -42,12 +43,22 @@ pub view Member(monkey: Monkey, band: Band, seat: Point, shape: Shape) {
     seating.speaker_width
   }
 
+  live mark = play.game.mark(monkey)
+
+  // While the King shows why a witness won't do, his doubles drop their disguises.
+  live is_suspect = play.news is :refused(_, assignment) and assignment.kind_of(monkey) == :double
+  live mood = if @part is none and @is_suspect { Mood.sly } else { mood_for(@part?.verdict) }
+
   <button
-    class="member plain"
+    class="member plain {@mark.name}"
+    class.suspect={@is_suspect and @part is none}
+    class.witness={play.game.witness == monkey}
     class.speaking={@part is not none}
     class.banded={band.size() > 1}
     class.second={@part?.is_first == false}
     aria-label={name(monkey)}
+    aria-description={standing(monkey, band)}
+    aria-disabled={not play.is_callable(monkey)}
     aria-pressed={play.called == monkey}
     style.left="{100.0 * @place.x / shape.width}%"
     style.top="{100.0 * @place.y / shape.height}%"
@@ -56,12 +67,9 @@ pub view Member(monkey: Monkey, band: Band, seat: Point, shape: Shape) {
     style.--hue="{band_hue(band)}"
     on.click={play.call(monkey)}
   >
-    <svg viewBox="-60 -60 120 120" aria-hidden="true">
-      <ellipse class="shadow" cy="55" rx="36" ry="7"/>
-      <g class="body"><Figure mood={mood_for(@part?.verdict)}/></g>
-    </svg>
+    <Portrait monkey={monkey} mood={@mood}/>
     <span class="name">{name(monkey)}</span>
-    if band.size() > 1 {
+    if band.size() > 1 and @mark == :unknown {
       <span class="band" title="In a band of {band.size()}">"{band.size()}"</span>
     }
     if @part is some(part) {
@@ -70,4 +78,29 @@ pub view Member(monkey: Monkey, band: Band, seat: Point, shape: Shape) {
       </span>
     }
   </button>
+}
+
+view Portrait(monkey: Monkey, mood: Mood) {
+  live mark = play.game.mark(monkey)
+
+  <svg viewBox="-60 -60 120 120" aria-hidden="true">
+    <ellipse class="shadow" cy="55" rx="36" ry="7"/>
+    if @mark == :exposed {
+      <Hair/>
+    } else {
+      <g class="body">
+        if @mark == :trustworthy { <Halo has_rays={play.game.witness == monkey}/> }
+        <Figure mood={mood}/>
+      </g>
+    }
+  </svg>
+}
+
+// What the drawing shows, for someone who can't see it.
+fn standing(monkey: Monkey, band: Band) -> Text {
+  match play.game.mark(monkey) {
+    :trustworthy => if play.game.witness == monkey { "your witness" } else { "trustworthy" }
+    :exposed => "a double"
+    :unknown => if band.size() > 1 { "in doubt, in a band of {band.size()}" } else { "in doubt" }
+  }
 }

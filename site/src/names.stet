@@ -7,3 +7,10 @@ const names: List<Text> = [
 ]
 
 pub fn name(monkey: Monkey) -> Text { names[monkey] }
+
+// Joins names as in "Almond, Date and Fig".
+pub fn listed(monkeys: [Monkey]) -> Text {
+  last = monkeys.last() else return "nobody"
+  others = monkeys[..monkeys.size - 1].map(name).join(", ")
+  if others.is_empty() { name(last) } else { "{others} and {name(last)}" }
+}

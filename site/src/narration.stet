@@ -1,19 +1,51 @@
 // What the page says about the trial.
-import ./names { name }
-import ./rules/game { Game }
+import ./names { listed, name }
+import ./rules/game { Game, Mark }
 import ./rules/hearing { Hearing }
-import ./rules/troop { Kind, Monkey }
+import ./rules/troop { Assignment, Kind, Monkey }
 
 // The latest thing that has happened.
-pub type News = opening | heard(Hearing) | repeated(Hearing)
+pub type News =
+  | opening
+  | heard(Hearing, Findings)
+  | repeated(Hearing)
+  | named(Monkey, Findings)
+  | refused(Monkey, Assignment)
+
+// The monkeys whose marks have just changed.
+pub data Findings { cleared: List<Monkey>, exposed: List<Monkey> }
+
+pub fn findings(before: Game, after: Game) -> Findings {
+  Findings {
+    cleared: newly_marked(before, after, :trustworthy).filter(monkey => after.witness != monkey),
+    exposed: newly_marked(before, after, :exposed),
+  }
+}
+
+fn newly_marked(before: Game, after: Game, mark: Mark) -> List<Monkey> {
+  after.marked(mark).filter(monkey => before.mark(monkey) != mark)
+}
 
 pub fn report(news: News, game: Game) -> Text {
   match news {
     :opening => "Real monkeys always tell the truth, and doubles say what they like. "
       + "Among these {game.evidence.size}, {doubles_hidden(game)}."
-    :heard(hearing) => "{verdicts(hearing)}, so {lesson(hearing)}."
+    :heard(hearing, found) => "{verdicts(hearing)}, so {lesson(hearing)}.{conclusion(found)}"
     :repeated(hearing) => "You’ve heard those two already: {verdicts(hearing)}."
+    :named(monkey, found) => "However the doubles are hiding, {name(monkey)} is real. You have a witness!{conclusion(found)}"
+    :refused(monkey, assignment) => {
+      doubles = game.monkeys().filter(it => assignment.kind_of(it) == :double)
+      "You can’t trust {name(monkey)} yet. Every verdict so far would fit with {listed(doubles)} "
+        + (if doubles.size == 1 { "as the double." } else { "as the doubles." })
+    }
   }
+}
+
+fn conclusion(found: Findings) -> Text {
+  var clauses = List<Text>()
+  if not found.exposed.is_empty() { clauses.push("exposes {listed(found.exposed)}") }
+  if not found.cleared.is_empty() { clauses.push("clears {listed(found.cleared)}") }
+  if clauses.is_empty() { "" } else { " That {clauses.join(", and ")}." }
 }
 
 fn doubles_hidden(game: Game) -> Text {
@@ -48,7 +80,20 @@ pub fn speech(about: Monkey, verdict: Kind) -> Text {
   }
 }
 
-pub fn instruction(called: Monkey?) -> Text {
-  monkey = called else return "Call two monkeys forward to judge each other."
-  "Now call a partner for {name(monkey)}."
+pub fn instruction(game: Game, called: Monkey?) -> Text {
+  if game.is_solved() { return "The whole troop is sorted." }
+  if called is some(monkey) {
+    is_trusted = game.mark(monkey) == :trustworthy
+    return if is_trusted {
+      "Call a monkey for {name(monkey)} to judge."
+    } else {
+      "Now call a partner for {name(monkey)}."
+    }
+  }
+
+  if game.witness is none and not game.evidence.hearings.is_empty() {
+    "Call another pair, or pick a monkey who must be real to be your witness."
+  } else {
+    "Call two monkeys forward to judge each other."
+  }
 }

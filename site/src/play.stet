@@ -35,28 +35,54 @@ fn take_up(next: Game) {
   @game = next
   @news = :opening
   @on_stage = none
-  @called = none
+  call_witness()
+}
+
+// The witness judges everyone else, so it steps forward without being asked.
+fn call_witness() {
+  @called = if @game.is_solved() { none } else { @game.witness }
 }
 
 // The player has pressed a monkey. That cuts a hearing short, so nobody has to wait for one.
 pub fn call(monkey: Monkey) {
   was_on_stage = @on_stage is some(hearing) and hearing.pair.has(monkey)
   end_hearing()
-  if was_on_stage { return }
+  if was_on_stage or not is_callable(monkey) { return }
   match @called {
     none => @called = monkey
     some(first) if first == monkey => @called = none
+    // Two who are both trusted have nothing to tell, so the second takes the first one's place.
+    some(first) if is_trusted(first) and is_trusted(monkey) => @called = monkey
     some(first) => begin_hearing(Pair { first, second: monkey })
   }
 }
 
+pub fn is_callable(monkey: Monkey) -> Bool {
+  @game.mark(monkey) != :exposed and not @game.is_solved()
+}
+
+fn is_trusted(monkey: Monkey) -> Bool { @game.mark(monkey) == :trustworthy }
+
+pub fn name_witness() {
+  monkey = @called else return
+  if @game.witness is not none { return }
+  before = copy @game
+  @news = match @game.name_witness(monkey) {
+    :accepted => :named(monkey, narration.findings(before, @game))
+    :refused(assignment) => :refused(monkey, assignment)
+  }
+
+  call_witness()
+}
+
 fn begin_hearing(pair: Pair) {
-  @called = none
   if @game.evidence.hearing_of(pair) is some(earlier) {
     @news = :repeated(earlier)
+    call_witness()
     return
   }
 
+  @called = none
   reply = king.reply(@game.evidence, pair, @trial.temper, Random.below(1 << 30))
   @on_stage = Hearing { pair, reply }
 }
@@ -72,5 +98,7 @@ task time_hearing {
 fn end_hearing() {
   hearing = @on_stage else return
   @on_stage = none
-  if @game.hear(hearing) { @news = :heard(hearing) }
+  before = copy @game
+  if @game.hear(hearing) { @news = :heard(hearing, narration.findings(before, @game)) }
+  call_witness()
 }

@@ -1,5 +1,7 @@
 import test_tabs { css, wait }
-import ./playing { called, hear, instruction, open_trial, report }
+import ./playing {
+  ask_witness, called, hear, instruction, marked, propose, open_trial, pair_everyone, report,
+}
 
 with test_tabs
 
@@ -60,4 +62,44 @@ test "starting over drops the hearing that's on stage" {
   wait(3s)
   hear(tab, "Almond", "Iris")
   expect report(tab).starts_with("Almond and Iris accuse")
+}
+
+test "a witness who isn't proved is refused, and the King shows his doubles" {
+  tab = open_trial(9)
+  pair_everyone(tab)
+  propose(tab, "Iris")
+  expect report(tab)
+    == "You can’t trust Iris yet. Every verdict so far would fit with "
+      + "Almond, Cassia, Ginger and Iris as the doubles."
+  expect marked(tab, "suspect") == ["Almond", "Cassia", "Ginger", "Iris"]
+  expect marked(tab, "trustworthy") == [] and called(tab) == []
+
+  hear(tab, "Iris", "Elm")
+  expect marked(tab, "suspect") == []
+}
+
+test "a proved witness is marked with its band, and steps forward to judge the rest" {
+  tab = open_trial(9)
+  pair_everyone(tab)
+  expect marked(tab, "trustworthy") == []
+  propose(tab, "Fig")
+  expect report(tab).ends_with("Fig is real. You have a witness! That clears Elm.")
+  expect marked(tab, "trustworthy") == ["Elm", "Fig"] and marked(tab, "witness") == ["Fig"]
+  expect instruction(tab) == "Call a monkey for Fig to judge."
+  expect not tab.is_visible("Name Fig as witness")
+
+  ask_witness(tab, "Almond")
+  expect report(tab).ends_with("That exposes Almond.") and marked(tab, "exposed") == ["Almond"]
+  expect called(tab) == ["Fig"] and tab.is_disabled("Almond")
+}
+
+test "no hearing is wasted on two trusted monkeys, or by a double click" {
+  tab = open_trial(9)
+  pair_everyone(tab)
+  propose(tab, "Fig")
+  tab.click("Elm")
+  expect called(tab) == ["Elm"] and tab.count(css(".thread")) == 4
+  tab.double_click("Almond")
+  wait(3s)
+  expect called(tab) == ["Fig"] and tab.count(css(".thread")) == 5
 }

@@ -19,3 +19,24 @@ pub fn report(tab: BrowserTab) -> Text { tab.texts(css(".report")).join("") }
 pub fn instruction(tab: BrowserTab) -> Text { tab.texts(css(".instruction")).join("") }
 
 pub fn called(tab: BrowserTab) -> List<Text> { tab.texts(css(".member[aria-pressed=true] .name")) }
+
+pub fn propose(tab: BrowserTab, name: Str) {
+  tab.click(name)
+  tab.click("Name {name} as witness")
+}
+
+pub fn marked(tab: BrowserTab, mark: Str) -> List<Text> { tab.texts(css(".member.{mark} .name")) }
+
+// With nine monkeys, these leave three quarrels, Elm and Fig as a band, and Iris unheard. Each
+// quarrel hides a double, so there's no room for Elm and Fig to be two more.
+pub fn pair_everyone(tab: BrowserTab) {
+  hear(tab, "Almond", "Bamboo")
+  hear(tab, "Cassia", "Date")
+  hear(tab, "Elm", "Fig")
+  hear(tab, "Ginger", "Hazel")
+}
+
+pub fn ask_witness(tab: BrowserTab, about: Str) {
+  tab.click(about)
+  wait(3s)
+}

@@ -21,3 +21,5 @@ p { margin: 0 }
   color: var(--vermilion);
   font: 700 1.15rem / 1.3 var(--font-heading);
 }
+
+.actions { display: grid; gap: 0.35rem }

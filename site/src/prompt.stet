@@ -4,7 +4,7 @@ import ./narration
 import ./play
 
 pub view Prompt() {
-  <section class="prompt" aria-label="What to do">
+  <section class="prompt" aria-label="What to do" tabindex="-1">
     <div class="words" role="status">
       if play.on_stage is some(hearing) {
         <p class="report">
@@ -13,7 +13,14 @@ pub view Prompt() {
         <p class="instruction">"You needn’t wait to call the next monkey."</p>
       } else {
         <p class="report">{narration.report(play.news, play.game)}</p>
-        <p class="instruction">{narration.instruction(play.called)}</p>
+        <p class="instruction">{narration.instruction(play.game, play.called)}</p>
+      }
+    </div>
+    <div class="actions">
+      if play.game.witness is none and play.called is some(monkey) {
+        <button class="primary" on.click={play.name_witness()}>
+          "Name {name(monkey)} as witness"
+        </button>
       }
     </div>
   </section>
