@@ -5,6 +5,7 @@
   padding: 0.75rem 1.25rem;
   background: none;
   color: var(--ink);
+  overflow: clip;
   isolation: isolate;
 }
 
@@ -54,7 +55,35 @@ header {
   font-variant-numeric: lining-nums;
 }
 
-.trial { margin: 0; padding: 0 }
+.trial {
+  display: grid;
+  grid-template-columns: minmax(0, 1fr) 20rem;
+  gap: 1.25rem;
+  margin: 0;
+  padding: 0;
+}
+
+.court {
+  display: grid;
+  grid-template-rows: 1fr auto;
+  align-items: center;
+  min-height: calc(100dvh - 4.75rem);
+}
+
+/* The court decides the height, and a long record scrolls within it. */
+aside {
+  position: relative;
+  display: grid;
+  grid-template-rows: minmax(0, 1fr);
+  contain: size;
+}
 
 .tools { display: flex; gap: 0.25rem; margin-left: auto }
 .tools button { color: var(--ink) }
+
+@media (max-width: 900px) {
+  .page { padding-inline: 0.6rem }
+  .trial { grid-template-columns: minmax(0, 1fr); gap: 0.75rem }
+  .court { min-height: 0 }
+  aside { contain: none }
+}

@@ -2,6 +2,7 @@ import icons { Icon }
 import widgets/tabs
 import ./art/scenery { Landscape }
 import ./clearing { Clearing }
+import ./ledger { Ledger }
 import ./play
 import ./prompt { Prompt }
 import ./rules/trials { Trial }
@@ -20,8 +21,11 @@ view Page() {
     </header>
     <main>
       <tabs.Panel id="trials" class="trial">
-        <Clearing key={play.trial}/>
-        <Prompt/>
+        <div class="court">
+          <Clearing key={play.trial}/>
+          <Prompt/>
+        </div>
+        <aside><Ledger/></aside>
       </tabs.Panel>
     </main>
   </div>

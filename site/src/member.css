@@ -58,7 +58,7 @@ svg {
 .trustworthy .name { background: var(--jade); color: white }
 .exposed .name { background: var(--magic); color: white; text-decoration: line-through }
 .exposed .shadow { scale: 0.5 1 }
-.suspect { --fur: #7950b8; --skin: #e6d8fa }
+.suspect { --fur: #7950b8; --skin: #e6d8fa; --hand: #c9b2ee }
 .member[aria-disabled=true] { opacity: 1; cursor: default }
 
 @media (hover: hover) {

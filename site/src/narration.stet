@@ -97,3 +97,8 @@ pub fn instruction(game: Game, called: Monkey?) -> Text {
     "Call two monkeys forward to judge each other."
   }
 }
+
+pub fn incense_left(sticks: Int, burned: Int) -> Text {
+  if burned <= sticks { return "{sticks - burned} of {sticks} incense sticks left" }
+  "{(burned - sticks).with_noun("hearing", "hearings")} past the last stick"
+}

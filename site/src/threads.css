@@ -16,7 +16,7 @@
 
 .both_accuse .cord { stroke-dasharray: 9 9 }
 .first_accuses .cord, .second_accuses .cord { stroke-dasharray: 0 8 }
-.called .cord { stroke-width: 6 }
+.settled { opacity: 0.3 }
 
 .knot circle { fill: var(--tone); stroke: var(--paper); stroke-width: 2 }
 .knot path { fill: white }

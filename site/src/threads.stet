@@ -7,9 +7,10 @@ pub view Thread(hearing: Hearing, from: Point, to: Point, center: Point) {
   // It bends toward the middle, so that it shows even between neighbors.
   live bend = from.toward(to, 0.5).toward(center, 0.75)
   live knot = from.toward(to, 0.5).toward(@bend, 0.5)
-  live is_called = play.called is some(monkey) and hearing.pair.has(monkey)
+  live is_settled =
+    [hearing.pair.first, hearing.pair.second].all(monkey => play.game.mark(monkey) != :unknown)
 
-  <g class="thread {hearing.reply.name}" class.called={@is_called}>
+  <g class="thread {hearing.reply.name}" class.settled={@is_settled}>
     <path class="cord" d="M{from.x} {from.y}Q{@bend.x} {@bend.y} {to.x} {to.y}"/>
     <g transform="translate({@knot.x} {@knot.y})">
       <Knot reply={hearing.reply} degrees={from.degrees_to(to)}/>

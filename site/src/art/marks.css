@@ -3,7 +3,7 @@
 .rays { fill: var(--gold); animation: turn 40s linear infinite }
 
 .hair { animation: float 2s var(--beat, 0s) ease-in-out infinite alternate }
-.glow { fill: var(--magic); opacity: 0.75 }
+.glow { fill: #8560c0; stroke: #c9b2ee; stroke-width: 3 }
 .strand { fill: #ffd75e; stroke: #ffd75e; stroke-width: 1; stroke-linejoin: round }
 .sparkle { fill: white }
 

@@ -1,6 +1,7 @@
-/* Whoever draws a monkey may set --fur, --skin and --scarf. */
+/* Whoever draws a monkey may set --fur, --skin, --hand and --scarf. */
 .fur { fill: var(--fur, #a9622c) }
 .skin { fill: var(--skin, #fbe0bd) }
+.hand { fill: var(--hand, #e9b582) }
 .scarf { fill: var(--scarf, #f6efdd); stroke: rgb(51 32 26 / 0.25); transition: fill 0.5s }
 .ear { fill: #f2b79b }
 .cheek { fill: #f29a86; opacity: 0.6 }
@@ -11,7 +12,7 @@
 .tail, .arm, .finger, .line { fill: none; stroke-linecap: round }
 .tail { stroke: var(--fur, #a9622c); stroke-width: 6 }
 .arm { stroke: color-mix(in srgb, var(--fur, #a9622c) 86%, black); stroke-width: 9 }
-.finger { stroke: var(--skin, #fbe0bd); stroke-width: 4.5 }
+.finger { stroke: var(--hand, #e9b582); stroke-width: 4.5 }
 .line { stroke: var(--ink); stroke-width: 2.2 }
 
 /* --beat keeps the troop from blinking and swaying in step. */

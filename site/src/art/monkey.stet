@@ -10,8 +10,8 @@ pub view Figure(mood: Mood) {
     <ellipse class="skin" cy="36" rx="13" ry="15"/>
     <ellipse class="fur" cx="-19" cy="47" rx="12" ry="9"/>
     <ellipse class="fur" cx="19" cy="47" rx="12" ry="9"/>
-    <ellipse class="skin" cx="-17" cy="54" rx="9" ry="4.5"/>
-    <ellipse class="skin" cx="17" cy="54" rx="9" ry="4.5"/>
+    <ellipse class="hand" cx="-17" cy="54" rx="9" ry="4.5"/>
+    <ellipse class="hand" cx="17" cy="54" rx="9" ry="4.5"/>
     <Arms mood={mood}/>
     <path class="scarf" d="M-22 8q22 10 44 0l1 9q-9 6-17 7l-6 10-6-10q-8-1-17-7z"/>
     <g transform="translate(0 -18)"><Head mood={mood}/></g>
@@ -20,20 +20,20 @@ pub view Figure(mood: Mood) {
 
 view Arms(mood: Mood) {
   <path class="arm" d="M-19 20q-11 13 7 21"/>
-  <circle class="skin" cx="-9" cy="42" r="5"/>
+  <circle class="hand" cx="-9" cy="42" r="5"/>
   match mood {
     :calm | :sly => {
       <path class="arm" d="M19 20q11 13-7 21"/>
-      <circle class="skin" cx="9" cy="42" r="5"/>
+      <circle class="hand" cx="9" cy="42" r="5"/>
     }
     :friendly => {
       <path class="arm" d="M19 22q17 9 27-4"/>
-      <circle class="skin" cx="48" cy="15" r="6"/>
+      <circle class="hand" cx="48" cy="15" r="6"/>
       <path class="finger" d="M47 12V5"/>
     }
     :angry => {
       <path class="arm" d="M19 21l25-4"/>
-      <circle class="skin" cx="47" cy="17" r="5.5"/>
+      <circle class="hand" cx="47" cy="17" r="5.5"/>
       <path class="finger" d="M48 14l11-2"/>
     }
   }

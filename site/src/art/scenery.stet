@@ -65,7 +65,10 @@ pub view Crag(shape: Shape) {
     <stop offset="1" stop-color="#85796f" stop-opacity="0"/>
   </linearGradient>
   <g transform="translate({shape.center().x} {shape.center().y + 26.0}) scale({@across} {@down})">
-    <path d="M-100 0l1 38 4 14 1 34 7 16 2 30 6 48H78l7-44 1-30 8-22v-30l5-18z" fill="url(#rock)"/>
+    <path
+      d="M-100 0l1 38 4 14 1 34 7 16 2 30 6 48H78l7-44 1-30 8-22v-30l4-20 2-34z"
+      fill="url(#rock)"
+    />
     <path
       class="facets"
       fill="url(#rock)"

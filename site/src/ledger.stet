@@ -1,0 +1,64 @@
+// The scroll beside the clearing, which keeps the score and the record.
+import ./narration
+import ./play
+import ./threads { Knot }
+
+pub view Ledger() {
+  live evidence = play.game.evidence
+
+  <section class="ledger" aria-label="The score">
+    <hgroup>
+      <p>"Trial {Int(play.trial) + 1} · The King is {play.trial.temper.name}"</p>
+      <h2>{play.trial.title}</h2>
+    </hgroup>
+    <Incense sticks={play.trial.incense()} burned={@evidence.hearings.size}/>
+    <p class="ways">
+      <strong key={@evidence.remaining.size}>{@evidence.remaining.size.with_commas()}</strong>
+      if @evidence.remaining.size == 1 { " way" } else { " ways" }
+      " that the doubles could be hiding"
+    </p>
+    <Record/>
+  </section>
+}
+
+view Incense(sticks: Int, burned: Int) {
+  <figure class="incense">
+    <svg viewBox="-140 0 280 62" aria-hidden="true">
+      for stick in 0..sticks {
+        offset = F64(stick) - F64(sticks - 1) / 2.0
+        <g
+          transform="translate({offset * 10.0} 48) rotate({offset * 2.2})"
+          class.burned={stick < burned}
+        >
+          <path class="stick" d="M0 0v-42"/>
+          if stick == burned { <circle class="ember" cy="-42" r="3.2"/> }
+        </g>
+      }
+
+      reach = F64(sticks) * 5.0 + 14.0
+      <path class="bowl" d="M{-reach} 46H{reach}q-2 14-16 14H{16.0 - reach}q-14 0-16-14z"/>
+      <path class="rim" d="M{-reach - 2.0} 46H{reach + 2.0}"/>
+    </svg>
+    <figcaption class.late={burned > sticks}>{narration.incense_left(sticks, burned)}</figcaption>
+  </figure>
+}
+
+// The latest hearing is at the top.
+view Record() {
+  live hearings = play.game.evidence.hearings
+
+  if @hearings.is_empty() {
+    <p class="no-record">"Each hearing burns one stick, and is written down here."</p>
+  } else {
+    <ol class="record" aria-label="Hearings" tabindex="0" reversed>
+      for place in reverse 0..@hearings.size {
+        <li>
+          <svg viewBox="-13 -13 26 26" aria-hidden="true">
+            <Knot reply={@hearings[place].reply}/>
+          </svg>
+          {narration.verdicts(@hearings[place])}
+        </li>
+      }
+    </ol>
+  }
+}
