@@ -74,7 +74,7 @@ header {
 aside {
   position: relative;
   display: grid;
-  grid-template-rows: minmax(0, 1fr);
+  grid-template-rows: auto minmax(0, 1fr);
   contain: size;
 }
 

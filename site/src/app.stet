@@ -2,6 +2,7 @@ import icons { Icon }
 import widgets/tabs
 import ./art/scenery { Landscape }
 import ./clearing { Clearing }
+import ./heckler { Heckler }
 import ./ledger { Ledger }
 import ./play
 import ./prompt { Prompt }
@@ -25,7 +26,10 @@ view Page() {
           <Clearing key={play.trial}/>
           <Prompt/>
         </div>
-        <aside><Ledger/></aside>
+        <aside>
+          <Heckler/>
+          <Ledger/>
+        </aside>
       </tabs.Panel>
     </main>
   </div>

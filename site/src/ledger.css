@@ -2,7 +2,8 @@
   display: flex;
   flex-direction: column;
   gap: 0.7rem;
-  min-height: 0;
+  align-self: start;
+  max-height: 100%;
   padding: 0.9rem 1.1rem;
   border: 1px solid var(--paper-edge);
   border-radius: 16px;
@@ -14,7 +15,7 @@
 hgroup { display: block }
 p, h2, figure { margin: 0 }
 hgroup p { color: var(--faded-ink); font-size: 0.8rem }
-h2 { font-size: 1.35rem; font-weight: 700 }
+h2 { font: 700 1.4rem / 1.25 var(--font-heading) }
 
 .incense svg { display: block; width: 100%; max-width: 18rem; margin-inline: auto }
 figcaption { margin-top: 0.2rem; color: var(--ink); font-size: 0.9rem }

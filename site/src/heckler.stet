@@ -1,0 +1,87 @@
+// The King watches from his cloud, and has something to say about everything.
+import ./art/monkey_king { King }
+import ./art/monkey { Mood }
+import ./names { name }
+import ./narration { News }
+import ./play
+import ./rules/game { Game }
+import ./rules/hearing { Reply }
+import ./rules/king { Temper }
+
+data Remark { mood: Mood, words: Text }
+
+pub view Heckler() {
+  live said = remark(play.news, play.game, play.trial.temper)
+
+  <div class="heckler">
+    <p key={@said.words}>
+      <span class="sr-only">"The Monkey King says: "</span><q>{@said.words}</q>
+    </p>
+    <King mood={@said.mood}/>
+  </div>
+}
+
+fn remark(news: News, game: Game, temper: Temper) -> Remark {
+  if game.is_solved() {
+    return Remark { mood: :angry, words: "Every last hair! You have sharp eyes." }
+  }
+
+  turn = game.evidence.hearings.size
+  match news {
+    :opening => Remark { mood: :sly, words: greeting(temper) }
+    :repeated(_) => Remark { mood: :friendly, words: "Again? They’ll only say the same." }
+    :named(monkey, _) => Remark {
+      mood: :angry,
+      words: "Bah! Even I can’t make a double of {name(monkey)}.",
+    }
+    :refused(_, _) => Remark {
+      mood: :friendly,
+      words: "Ha! And what if the purple ones were mine?",
+    }
+    :heard(_, found) if not found.exposed.is_empty() => Remark {
+      mood: :angry,
+      words: in_turn(laments, turn),
+    }
+    :heard(_, found) if not found.cleared.is_empty() => Remark {
+      mood: :calm,
+      words: in_turn(shrugs, turn),
+    }
+    :heard(hearing, _) => Remark { mood: :sly, words: in_turn(taunts(hearing.reply), turn) }
+  }
+}
+
+table greeting(temper: Temper) -> Str {
+  :careless => "I made these in a hurry. I do hope that none of them slips up."
+  :playful  => "I plucked a hair, blew on it, and… now which one was it?"
+  :cunning  => "No more games. You’ll hear whatever tells you least."
+}
+
+const laments: List<Text> = [
+  "Ow! That was a good hair.",
+  "Careful! Those take ages to grow.",
+  "I never liked that one anyway.",
+]
+
+const shrugs: List<Text> = [
+  "Yes, yes. Flesh and fur.",
+  "Honest, and so dull.",
+  "You may keep that one.",
+]
+
+fn taunts(reply: Reply) -> List<Text> {
+  if reply == :both_vouch {
+    [
+      "Such good friends! My hairs get along well, too.",
+      "Two of a kind. But which kind?",
+      "How sweet. I almost believe them.",
+    ]
+  } else {
+    [
+      "One liar, or two? I forget.",
+      "I do love a good quarrel.",
+      "Such tempers! They get that from me.",
+    ]
+  }
+}
+
+fn in_turn(lines: [Text], turn: Int) -> Text { lines[turn % lines.size] }
