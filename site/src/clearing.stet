@@ -2,7 +2,6 @@
 import ./art/scenery { Crag }
 import ./member { Member }
 import ./play
-import ./rules/bands
 import ./seating { Shape }
 import ./threads { Thread }
 
@@ -21,7 +20,6 @@ task follow_window {
 
 pub view Clearing() {
   live seats = @shape.seats(play.trial.size)
-  live troop_bands = bands.bands(play.game.evidence)
 
   <div class="clearing {@shape.name}" role="group" aria-label="The troop">
     <svg viewBox="0 0 {@shape.width} {@shape.height}" aria-hidden="true">
@@ -34,8 +32,7 @@ pub view Clearing() {
       </g>
     </svg>
     for monkey in play.game.monkeys() {
-      band = @troop_bands.first_where(band => band.members.has(monkey)) else continue
-      <Member monkey={monkey} band={band} seat={@seats[monkey]} shape={@shape}/>
+      <Member monkey={monkey} seat={@seats[monkey]} shape={@shape}/>
     }
   </div>
 }

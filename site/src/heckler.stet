@@ -29,6 +29,7 @@ fn remark(news: News, game: Game, temper: Temper) -> Remark {
   turn = game.evidence.hearings.size
   match news {
     :opening => Remark { mood: :sly, words: greeting(temper) }
+    :advised(_) => Remark { mood: :angry, words: "Who asked that old fossil?" }
     :repeated(_) => Remark { mood: :friendly, words: "Again? They’ll only say the same." }
     :named(monkey, _) => Remark {
       mood: :angry,

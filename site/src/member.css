@@ -69,6 +69,17 @@ svg {
 [aria-pressed=true] .shadow { fill: rgb(255 248 232 / 0.7); stroke: var(--vermilion); stroke-width: 3; scale: 1.3 1 }
 [aria-pressed=true] .name { background: var(--vermilion); color: white }
 
+.advised::before {
+  content: "";
+  position: absolute;
+  inset: -4%;
+  z-index: -1;
+  border: 3px dashed var(--ink);
+  border-radius: 50%;
+  background: rgb(255 255 255 / 0.7);
+  animation: circle 14s linear infinite;
+}
+
 .speaking { z-index: 2 }
 .speaking .body { animation: hop 0.4s }
 .second svg { scale: -1 1 }
@@ -105,6 +116,10 @@ svg {
 
 @keyframes bounce {
   to { transform: translateY(-9px) }
+}
+
+@keyframes circle {
+  to { rotate: 360deg }
 }
 
 @keyframes hop {

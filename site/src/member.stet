@@ -31,10 +31,11 @@ table mood_for(verdict: Kind?) -> Mood {
   some(:double) => :angry
 }
 
-// Bands whose leaders sit near each other get colors that are far apart.
-fn band_hue(band: Band) -> Int { (250 + 77 * band.leader()) % 360 }
+// Bands whose leaders sit near each other get colors that are far apart, and none is the color of
+// fur.
+fn band_hue(band: Band) -> Int { 140 + 107 * band.leader() % 250 }
 
-pub view Member(monkey: Monkey, band: Band, seat: Point, shape: Shape) {
+pub view Member(monkey: Monkey, seat: Point, shape: Shape) {
   live part = if play.on_stage is some(hearing) { part_in(hearing, monkey) } else { none }
   live place = if @part is some(part) { shape.stage(part.is_first) } else { seat }
   live width = if @part is none {
@@ -44,6 +45,7 @@ pub view Member(monkey: Monkey, band: Band, seat: Point, shape: Shape) {
   }
 
   live mark = play.game.mark(monkey)
+  live band = bands.band_of(play.game.evidence, monkey)
 
   // While the King shows why a witness won't do, his doubles drop their disguises.
   live is_suspect = play.news is :refused(_, assignment) and assignment.kind_of(monkey) == :double
@@ -54,23 +56,24 @@ pub view Member(monkey: Monkey, band: Band, seat: Point, shape: Shape) {
     class.suspect={@is_suspect and @part is none}
     class.witness={play.game.witness == monkey}
     class.speaking={@part is not none}
-    class.banded={band.size() > 1}
+    class.advised={play.news is :advised(advice) and advice.is_about(monkey) and @part is none}
+    class.banded={@band.size() > 1}
     class.second={@part?.is_first == false}
     aria-label={name(monkey)}
-    aria-description={standing(monkey, band)}
+    aria-description={standing(monkey, @band)}
     aria-disabled={not play.is_callable(monkey)}
     aria-pressed={play.called == monkey}
     style.left="{100.0 * @place.x / shape.width}%"
     style.top="{100.0 * @place.y / shape.height}%"
     style.width="{100.0 * @width / shape.width}%"
     style.--beat="{-F64(monkey * 37 % 60) / 10.0}s"
-    style.--hue="{band_hue(band)}"
+    style.--hue="{band_hue(@band)}"
     on.click={play.call(monkey)}
   >
     <Portrait monkey={monkey} mood={@mood}/>
     <span class="name">{name(monkey)}</span>
-    if band.size() > 1 and @mark == :unknown {
-      <span class="band" title="In a band of {band.size()}">"{band.size()}"</span>
+    if @band.size() > 1 and @mark == :unknown {
+      <span class="band" title="In a band of {@band.size()}">"{@band.size()}"</span>
     }
     if @part is some(part) {
       <span class="speech says-{part.verdict.name}">

@@ -1,7 +1,9 @@
 // What the page says about the trial.
 import ./names { listed, name }
+import ./rules/bands
 import ./rules/game { Game, Mark }
-import ./rules/hearing { Hearing }
+import ./rules/gibbon { Advice }
+import ./rules/hearing { Hearing, Pair }
 import ./rules/troop { Assignment, Kind, Monkey }
 
 // The latest thing that has happened.
@@ -11,6 +13,7 @@ pub type News =
   | repeated(Hearing)
   | named(Monkey, Findings)
   | refused(Monkey, Assignment)
+  | advised(Advice)
 
 // The monkeys whose marks have just changed.
 pub data Findings { cleared: List<Monkey>, exposed: List<Monkey> }
@@ -32,12 +35,39 @@ pub fn report(news: News, game: Game) -> Text {
       + "Among these {game.evidence.size}, {doubles_hidden(game)}."
     :heard(hearing, found) => "{verdicts(hearing)}, so {lesson(hearing)}.{conclusion(found)}"
     :repeated(hearing) => "You’ve heard those two already: {verdicts(hearing)}."
-    :named(monkey, found) => "However the doubles are hiding, {name(monkey)} is real. You have a witness!{conclusion(found)}"
+    :named(monkey, found) => "However the doubles are hiding, {name(monkey)} is real. "
+      + "You have a witness!{conclusion(found)}"
+    :advised(advice) => "“{counsel(advice, game)}”"
     :refused(monkey, assignment) => {
       doubles = game.monkeys().filter(it => assignment.kind_of(it) == :double)
       "You can’t trust {name(monkey)} yet. Every verdict so far would fit with {listed(doubles)} "
         + (if doubles.size == 1 { "as the double." } else { "as the doubles." })
     }
+  }
+}
+
+fn counsel(advice: Advice, game: Game) -> Text {
+  match advice {
+    :match_bands(pair) => "Call {name(pair.first)} and {name(pair.second)}. {why_match(pair, game)}"
+    :name(monkey) =>
+      "Name {name(monkey)}. If that one were a double, the real monkeys couldn’t be the majority."
+    :ask_witness(pair) =>
+      "Ask {name(pair.first)} about {name(pair.second)}. One true verdict settles a whole band, "
+        + "so begin with the largest."
+  }
+}
+
+fn why_match(pair: Pair, game: Game) -> Text {
+  first = bands.band_of(game.evidence, pair.first).size()
+  second = bands.band_of(game.evidence, pair.second).size()
+  if first != second {
+    return "Their bands aren’t equal, but they’re the best match that’s left."
+  }
+
+  if first == 1 {
+    "If they vouch, they’re a band. If they quarrel, leave both aside, since they take a double with them."
+  } else {
+    "Each speaks for a band of {first}. Equal bands either join up or cancel out."
   }
 }
 
@@ -83,19 +113,24 @@ pub fn speech(about: Monkey, verdict: Kind) -> Text {
 pub fn instruction(game: Game, called: Monkey?) -> Text {
   if game.is_solved() { return "The whole troop is sorted." }
   if called is some(monkey) {
-    is_trusted = game.mark(monkey) == :trustworthy
-    return if is_trusted {
-      "Call a monkey for {name(monkey)} to judge."
-    } else {
-      "Now call a partner for {name(monkey)}."
+    if game.mark(monkey) == :trustworthy { return "Call a monkey for {name(monkey)} to judge." }
+    if seeks_witness(game) {
+      return "Call a partner for {name(monkey)}, or name your witness."
     }
+
+    return "Now call a partner for {name(monkey)}."
   }
 
-  if game.witness is none and not game.evidence.hearings.is_empty() {
+  if seeks_witness(game) {
     "Call another pair, or pick a monkey who must be real to be your witness."
   } else {
     "Call two monkeys forward to judge each other."
   }
+}
+
+// Nobody can be proved real before the first hearing, so the page doesn't offer a witness then.
+pub fn seeks_witness(game: Game) -> Bool {
+  game.witness is none and not game.evidence.hearings.is_empty()
 }
 
 pub fn incense_left(sticks: Int, burned: Int) -> Text {

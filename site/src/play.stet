@@ -1,6 +1,7 @@
 // The page's state, and everything that the player can do to it.
 import ./narration { News }
 import ./rules/game { Game }
+import ./rules/gibbon
 import ./rules/hearing { Hearing, Pair }
 import ./rules/king
 import ./rules/trials { Trial }
@@ -73,6 +74,14 @@ pub fn name_witness() {
   }
 
   call_witness()
+}
+
+pub fn ask_advice() {
+  end_hearing()
+  advice = gibbon.advise(@game) else return
+  @game.note_advice()
+  @news = :advised(advice)
+  @called = if advice is :name(monkey) { monkey } else { @game.witness }
 }
 
 fn begin_hearing(pair: Pair) {

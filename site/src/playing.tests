@@ -40,3 +40,18 @@ pub fn ask_witness(tab: BrowserTab, about: Str) {
   tab.click(about)
   wait(3s)
 }
+
+// Asks for advice and takes it, until the troop is sorted.
+pub fn follow_advice(tab: BrowserTab) {
+  while tab.is_visible("Ask the Old Gibbon") {
+    tab.click("Ask the Old Gibbon")
+    advised = marked(tab, "advised")
+    if advised == called(tab) {
+      tab.click("Name {advised[0]} as witness")
+    } else {
+      for name in advised { tab.click(name) }
+
+      wait(3s)
+    }
+  }
+}

@@ -1,10 +1,12 @@
 // The strip below the clearing, which says what has just happened and what to do next.
+import ./art/old_gibbon { OldGibbon }
 import ./names { name }
 import ./narration
 import ./play
 
 pub view Prompt() {
   <section class="prompt" aria-label="What to do" tabindex="-1">
+    if play.news is :advised(_) and play.on_stage is none { <OldGibbon/> }
     <div class="words" role="status">
       if play.on_stage is some(hearing) {
         <p class="report">
@@ -17,10 +19,13 @@ pub view Prompt() {
       }
     </div>
     <div class="actions">
-      if play.game.witness is none and play.called is some(monkey) {
+      if narration.seeks_witness(play.game) and play.called is some(monkey) {
         <button class="primary" on.click={play.name_witness()}>
           "Name {name(monkey)} as witness"
         </button>
+      }
+      if not play.game.is_solved() {
+        <button on.click={play.ask_advice()}>"Ask the Old Gibbon"</button>
       }
     </div>
   </section>

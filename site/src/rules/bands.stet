@@ -25,6 +25,11 @@ pub fn bands(evidence: Evidence) -> List<Band> {
   found
 }
 
+pub fn band_of(evidence: Evidence, monkey: Monkey) -> Band {
+  bands(evidence).first_where(band => band.members.has(monkey))
+    else panic("the monkey isn't in the troop")
+}
+
 pub spec fn are_alike(evidence: Evidence, one: Monkey, other: Monkey) -> Bool {
   every assignment in evidence.remaining { assignment.kind_of(one) == assignment.kind_of(other) }
 }

@@ -10,6 +10,7 @@ pub type Game {
   pub readonly witness: Monkey? = none,
   // The number of times that the player has named a witness who might have been a double.
   pub readonly blunders: Int = 0,
+  pub readonly was_advised: Bool = false,
 }
   // Nothing that's said later can shake the witness.
   claim if @witness is some(witness) {
@@ -87,6 +88,8 @@ pub fn Game.name_witness(edit self, monkey: Monkey) -> Naming {
   @witness = monkey
   :accepted
 }
+
+pub fn Game.note_advice(edit self) { @was_advised = true }
 
 // Whoever the doubles really are, and whatever they've said, the marks never wrong anyone. This
 // assumes only what the player is told at the start.

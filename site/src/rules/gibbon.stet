@@ -12,6 +12,14 @@ import ./troop { Monkey, TroopSize }
 
 pub type Advice = match_bands(Pair) | name(Monkey) | ask_witness(Pair)
 
+pub fn Advice.is_about(self, monkey: Monkey) -> Bool {
+  match self {
+    :match_bands(pair) => pair.has(monkey)
+    :name(witness) => witness == monkey
+    :ask_witness(pair) => pair.second == monkey
+  }
+}
+
 // The hearings that his method can need, when every reply goes against him.
 pub fn hearings_needed(size: TroopSize) -> Int {
   if size <= 4 { 2 } else { size + troop.most_doubles(size) - 2 }

@@ -1,0 +1,44 @@
+import test_tabs { css }
+import ./playing {
+  called, follow_advice, hear, instruction, marked, open_trial, pair_everyone, report,
+}
+
+with test_tabs
+
+test "the Old Gibbon points out a pair, and sends back a monkey who was waiting" {
+  tab = open_trial(9)
+  hear(tab, "Almond", "Bamboo")
+  tab.click("Iris")
+  tab.click("Ask the Old Gibbon")
+  expect report(tab).starts_with("“Call Cassia and Date. If they vouch, they’re a band.")
+  expect marked(tab, "advised") == ["Cassia", "Date"] and called(tab) == []
+}
+
+test "his advice takes in the hearing that's on stage" {
+  tab = open_trial(9)
+  tab.click("Almond")
+  tab.click("Bamboo")
+  tab.click("Ask the Old Gibbon")
+  expect marked(tab, "advised") == ["Cassia", "Date"]
+}
+
+test "he calls a witness forward, and then says whom to ask about" {
+  tab = open_trial(9)
+  pair_everyone(tab)
+  tab.click("Ask the Old Gibbon")
+  expect report(tab).starts_with("“Name Elm.")
+  tab.click("Name Elm as witness")
+  tab.click("Ask the Old Gibbon")
+  expect report(tab).starts_with("“Ask Elm about ") and marked(tab, "advised").size == 1
+}
+
+test "his advice sorts every troop before the incense is gone" {
+  set_time_limit(120s)
+  size = each(3, 5, 7, 9, 11, 13, 15)
+  tab = open_trial(size)
+  follow_advice(tab)
+  (real, doubles) = (marked(tab, "trustworthy").size, marked(tab, "exposed").size)
+  expect real + doubles == size and real > doubles and doubles > 0
+  expect instruction(tab) == "The whole troop is sorted."
+  expect tab.texts(css(".ways strong")) == ["1"] and tab.count(css(".late")) == 0
+}
