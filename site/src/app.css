@@ -55,6 +55,8 @@ header {
   font-variant-numeric: lining-nums;
 }
 
+.peaches { --peach-width: 0.8rem; display: flex }
+
 .trial {
   display: grid;
   grid-template-columns: minmax(0, 1fr) 20rem;

@@ -1,5 +1,6 @@
 import icons { Icon }
 import widgets/tabs
+import ./art/peach { Peach }
 import ./art/scenery { Landscape }
 import ./clearing { Clearing }
 import ./heckler { Heckler }
@@ -46,6 +47,9 @@ view TrialTabs() {
   >
     view label(trial) {
       <span class="size">"{trial.size}"<span class="sr-only">" monkeys"</span></span>
+      <span class="peaches" aria-hidden="true">
+        for peach in 0..3 { <Peach is_won={peach < play.basket.peaches(trial)}/> }
+      </span>
     }
   </tabs.Tabs>
 }

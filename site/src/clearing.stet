@@ -1,6 +1,7 @@
 // The clearing, with the troop around it.
 import ./art/scenery { Crag }
 import ./member { Member }
+import ./outcome { Outcome }
 import ./play
 import ./seating { Shape }
 import ./threads { Thread }
@@ -34,5 +35,6 @@ pub view Clearing() {
     for monkey in play.game.monkeys() {
       <Member monkey={monkey} seat={@seats[monkey]} shape={@shape}/>
     }
+    if play.game.is_solved() { <Outcome/> }
   </div>
 }

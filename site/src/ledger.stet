@@ -10,6 +10,12 @@ pub view Ledger() {
     <hgroup>
       <p>"Trial {Int(play.trial) + 1} · The King is {play.trial.temper.name}"</p>
       <h2>{play.trial.title}</h2>
+      if play.basket.best(play.trial) is some(best) {
+        <p class="best">
+          "Your best: {best.peaches.with_noun("peach", "peaches")}, "
+          {best.hearings.with_noun("hearing", "hearings")}
+        </p>
+      }
     </hgroup>
     <Incense sticks={play.trial.incense()} burned={@evidence.hearings.size}/>
     <p class="ways">
@@ -43,7 +49,8 @@ view Incense(sticks: Int, burned: Int) {
   </figure>
 }
 
-// The latest hearing is at the top.
+// The latest hearing is at the top. A lone accuser is named first, so its arrow points to the
+// right.
 view Record() {
   live hearings = play.game.evidence.hearings
 
@@ -54,7 +61,10 @@ view Record() {
       for place in reverse 0..@hearings.size {
         <li>
           <svg viewBox="-13 -13 26 26" aria-hidden="true">
-            <Knot reply={@hearings[place].reply}/>
+            <Knot
+              reply={@hearings[place].reply}
+              degrees={if @hearings[place].reply == :second_accuses { 180.0 } else { 0.0 }}
+            />
           </svg>
           {narration.verdicts(@hearings[place])}
         </li>

@@ -1,16 +1,21 @@
 // The page's state, and everything that the player can do to it.
+import storage
 import ./narration { News }
 import ./rules/game { Game }
 import ./rules/gibbon
 import ./rules/hearing { Hearing, Pair }
 import ./rules/king
+import ./rules/peaches { Basket, Best }
 import ./rules/trials { Trial }
 import ./rules/troop { Monkey }
 
 const hearing_time = 2600ms
 
-pub var trial = Trial.waterfall
-pub var game = Game(Trial.waterfall.size)
+live saved = storage.slot("peaches", Basket {})
+pub live basket = @saved.value
+
+pub var trial = @basket.first_unsolved()
+pub var game = Game(@trial.size)
 pub var news = News.opening
 
 // The monkey who has been called, and is waiting for a partner.
@@ -74,6 +79,14 @@ pub fn name_witness() {
   }
 
   call_witness()
+  collect_peaches()
+}
+
+fn collect_peaches() {
+  if not @game.is_solved() { return }
+  solved = @trial
+  score = Best { peaches: peaches.earned(@game, solved), hearings: @game.evidence.hearings.size }
+  @saved.change(it => it.add(solved, score))
 }
 
 pub fn ask_advice() {
@@ -110,4 +123,5 @@ fn end_hearing() {
   before = copy @game
   if @game.hear(hearing) { @news = :heard(hearing, narration.findings(before, @game)) }
   call_witness()
+  collect_peaches()
 }

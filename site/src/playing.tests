@@ -55,3 +55,11 @@ pub fn follow_advice(tab: BrowserTab) {
     }
   }
 }
+
+// Finishes the trial that `pair_everyone` began, on the last of its eleven sticks.
+pub fn sort_the_rest(tab: BrowserTab) {
+  propose(tab, "Fig")
+  for name in ["Almond", "Bamboo", "Cassia", "Date", "Ginger", "Hazel", "Iris"] {
+    ask_witness(tab, name)
+  }
+}

@@ -1,0 +1,58 @@
+// The peaches that a trial earns, and the best that the player has done at each.
+import json { Json }
+import ./game { Game }
+import ./trials { Trial }
+
+pub type Peaches = Int where 0 <= it <= 3
+
+// Each is worth one peach.
+pub table Feat | title: Str {
+  sorted       | "Sorted the troop"
+  in_time      | "Before the incense ran out"
+  unaided      | "With no blunder or advice"
+}
+
+pub fn Feat.is_earned(self, game: Game, trial: Trial) -> Bool {
+  game.is_solved() and match self {
+    :sorted => true
+    :in_time => game.evidence.hearings.size <= trial.incense()
+    :unaided => game.blunders == 0 and not game.was_advised
+  }
+}
+
+pub fn earned(game: Game, trial: Trial) -> Peaches {
+  Feat.all.count(feat => feat.is_earned(game, trial))
+}
+
+// The most peaches and the fewest hearings, which may come from different games.
+pub data Best { peaches: Peaches, hearings: Size }
+Best is Json
+
+// The keys are the trials' names.
+pub data Basket { trials: Map<Text, Best> = Map() }
+Basket is Json
+
+pub fn Basket.best(self, trial: Trial) -> Best? { @trials.get(trial.name) }
+
+pub fn Basket.peaches(self, trial: Trial) -> Peaches { @best(trial)?.peaches else 0 }
+
+pub fn Basket.add(edit self, trial: Trial, score: Best) {
+  claim @peaches(trial) == max(old @peaches(trial), score.peaches)
+
+  // Playing again never costs the player anything, at this trial or another.
+  claim every name, before in old @trials {
+    @trials.get(name) is some(now)
+      and now.peaches >= before.peaches
+      and now.hearings <= before.hearings
+  }
+
+  best = @best(trial) else score
+  @trials[trial.name] = Best {
+    peaches: max(best.peaches, score.peaches),
+    hearings: min(best.hearings, score.hearings),
+  }
+}
+
+pub fn Basket.first_unsolved(self) -> Trial {
+  Trial.all.first_where(trial => @best(trial) is none) else :waterfall
+}

@@ -1,0 +1,34 @@
+import ./helpers { played, quarrel, vouch }
+
+fn feats(game: Game) -> List<Feat> { Feat.all.filter(feat => feat.is_earned(game, :waterfall)) }
+
+test "a troop that's sorted on the last stick earns every peach" {
+  var game = played(3, [quarrel(0, 1), vouch(2, 0)])
+  expect earned(game, :waterfall) == 0
+  _ = game.name_witness(2)
+  expect earned(game, :waterfall) == 3
+}
+
+test "one hearing too many costs a peach" {
+  var game = played(3, [quarrel(0, 1), vouch(2, 0), quarrel(2, 1)])
+  _ = game.name_witness(2)
+  expect feats(game) == [:sorted, :unaided]
+}
+
+test "a blunder costs a peach, and so does advice" {
+  var game = played(3, [quarrel(0, 1), vouch(2, 0)])
+  if each(true, false) { _ = game.name_witness(1) } else { game.note_advice() }
+  _ = game.name_witness(2)
+  expect feats(game) == [:sorted, :in_time]
+}
+
+test "the basket keeps the best of each figure" {
+  var basket = Basket {}
+  basket.add(:bridge, Best { peaches: 3, hearings: 8 })
+  basket.add(:bridge, Best { peaches: 2, hearings: 6 })
+  basket.add(:bridge, Best { peaches: 1, hearings: 9 })
+  expect basket.best(:bridge) == Best { peaches: 3, hearings: 6 }
+  expect basket.peaches(:orchard) == 0 and basket.first_unsolved() == :waterfall
+  basket.add(:waterfall, Best { peaches: 1, hearings: 3 })
+  expect basket.first_unsolved() == :orchard
+}
