@@ -89,3 +89,16 @@ aside {
   .court { min-height: 0 }
   aside { contain: none }
 }
+
+@media (max-width: 1180px) {
+  .label { display: none }
+}
+
+@media (max-width: 640px) {
+  header { gap: 0.35rem 0; margin-bottom: 0.5rem }
+  h1 { font-size: 1.15rem }
+  .tools { gap: 0 }
+  .tools button { padding-inline: 0.55rem }
+  .trials { order: 1; width: 100% }
+  .trials :global([role=tab]) { flex: 1; min-width: 0 }
+}

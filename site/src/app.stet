@@ -1,25 +1,48 @@
 import icons { Icon }
+import widgets/shortcuts { Command }
 import widgets/tabs
 import ./art/peach { Peach }
 import ./art/scenery { Landscape }
 import ./clearing { Clearing }
 import ./heckler { Heckler }
+import ./help { Help }
 import ./ledger { Ledger }
+import ./names
 import ./play
 import ./prompt { Prompt }
 import ./rules/trials { Trial }
+import ./rules/troop { Monkey }
+
+type Key = call(Monkey) | name_witness | show_help
+
+var is_help_open = false
+var keyboard = shortcuts.Listener()
+
+live commands = play.game.monkeys().map(call_command) + [
+  Command { id: Key.name_witness, label: "Name as witness", keys: "w" },
+  Command { id: Key.show_help, label: "How to play", keys: "?" },
+]
+
+fn call_command(monkey: Monkey) -> Command<Key> {
+  Command { id: :call(monkey), label: "Call {names.name(monkey)}", keys: names.initial(monkey) }
+}
+
+fn press(event: KeyEvent) {
+  key = @keyboard.press(event, @commands) else return
+  match key {
+    :call(monkey) => play.call(monkey)
+    :name_witness => play.name_witness()
+    :show_help => @is_help_open = true
+  }
+}
 
 view Page() {
-  <div class="page light">
+  <div class="page light" on.keydown={press(event)}>
     <Landscape/>
     <header>
       <h1>"Monkeys Judging Monkeys"</h1>
       <TrialTabs/>
-      <div class="tools">
-        <button class="ghost" on.click={play.start_over()}>
-          <Icon name={icons.rotate_ccw}/>"Start over"
-        </button>
-      </div>
+      <Tools/>
     </header>
     <main>
       <tabs.Panel id="trials" class="trial">
@@ -33,7 +56,22 @@ view Page() {
         </aside>
       </tabs.Panel>
     </main>
+    if @is_help_open { <Help on.close={@is_help_open = false}/> }
   </div>
+}
+
+view Tools() {
+  <div class="tools">
+    <Tool icon={icons.rotate_ccw} label="Start over" on.click={play.start_over()}/>
+    <Tool icon={icons.circle_question_mark} label="How to play" on.click={@is_help_open = true}/>
+  </div>
+}
+
+// A narrow screen shows only the icon.
+view Tool(icon: icons.Drawing, label: Str, ...button) {
+  <button class="ghost" aria-label={label} ...>
+    <Icon name={icon}/><span class="label">{label}</span>
+  </button>
 }
 
 view TrialTabs() {

@@ -1,4 +1,5 @@
-import test_tabs { css, open_tab }
+import test_tabs { css, open_tab, wait }
+import ./playing { called, marked, open_trial }
 
 with test_tabs
 
@@ -7,4 +8,41 @@ test "each trial has its own troop" {
   expect tab.texts(css(".member")) == ["Almond", "Bamboo", "Cassia"]
   tab.click("15 monkeys")
   expect tab.count(css(".member")) == 15 and tab.is_visible("Olive")
+}
+
+test "a monkey's initial calls it, and W names it" {
+  tab = open_trial(9)
+  tab.press("o")
+  expect called(tab) == []
+  tab.press("i")
+  tab.press("w")
+  expect called(tab) == ["Iris"]
+  tab.press("i")
+
+  for key in ["a", "b", "c", "d", "e", "f", "g", "h", "e", "w"] { tab.press(key) }
+
+  expect marked(tab, "witness") == ["Elm"]
+}
+
+test "the rules open and close, and no key reaches the troop meanwhile" {
+  tab = open_tab("/")
+  tab.click("How to play")
+  expect tab.is_visible("Both vouch.")
+  tab.press("a")
+  tab.click("Back to the troop")
+  expect not tab.is_visible("Both vouch.") and called(tab) == []
+  tab.press("?")
+  expect tab.is_visible("Both vouch.")
+}
+
+test "the largest troop fits a phone" {
+  tab = open_trial(15)
+  tab.resize(360, 740)
+  wait(1s)
+  expect tab.count(css(".clearing.tall")) == 1 and not tab.overflows_horizontally(css("html"))
+}
+
+test "no sequence of presses breaks the page" {
+  set_time_limit(120s)
+  open_tab("/").run_random_steps(100)
 }

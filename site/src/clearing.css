@@ -18,3 +18,19 @@ svg {
 
 .threads { transition: opacity 0.4s }
 .dimmed { opacity: 0.25 }
+
+.inscription {
+  position: absolute;
+  top: 51%;
+  left: 50%;
+  width: 40%;
+  margin: 0;
+  color: #6b4a22;
+  font: italic clamp(0.85rem, 2.2cqw, 1.35rem) / 1.25 var(--font-heading);
+  text-align: center;
+  text-wrap: balance;
+  translate: -50% -50%;
+}
+
+.tall .inscription { top: 47%; width: 44% }
+.inscription strong { display: block; margin-bottom: 0.3em; font-size: 1.4em; font-style: normal; line-height: 1.1 }

@@ -32,9 +32,18 @@ pub view Clearing() {
         }
       </g>
     </svg>
+    if play.game.evidence.hearings.is_empty() and play.on_stage is none { <Inscription/> }
     for monkey in play.game.monkeys() {
       <Member monkey={monkey} seat={@seats[monkey]} shape={@shape}/>
     }
     if play.game.is_solved() { <Outcome/> }
   </div>
+}
+
+// This is written on the ground until the first hearing.
+view Inscription() {
+  <p class="inscription">
+    <strong>"Not all of these monkeys are real."</strong>
+    "Find one that you can trust, and then sort out the rest."
+  </p>
 }

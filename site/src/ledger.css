@@ -53,7 +53,6 @@ figcaption { margin-top: 0.2rem; color: var(--ink); font-size: 0.9rem }
 }
 
 .record li { display: flex; align-items: center; gap: 0.45rem; margin: 0; padding-block: 0.2rem }
-.record svg { flex: none; width: 1.3rem }
 
 @keyframes settle {
   from { scale: 1.35; opacity: 0.2 }

@@ -1,7 +1,7 @@
 // The scroll beside the clearing, which keeps the score and the record.
 import ./narration
 import ./play
-import ./threads { Knot }
+import ./threads { Sign }
 
 pub view Ledger() {
   live evidence = play.game.evidence
@@ -49,8 +49,7 @@ view Incense(sticks: Int, burned: Int) {
   </figure>
 }
 
-// The latest hearing is at the top. A lone accuser is named first, so its arrow points to the
-// right.
+// The latest hearing is at the top.
 view Record() {
   live hearings = play.game.evidence.hearings
 
@@ -60,12 +59,7 @@ view Record() {
     <ol class="record" aria-label="Hearings" tabindex="0" reversed>
       for place in reverse 0..@hearings.size {
         <li>
-          <svg viewBox="-13 -13 26 26" aria-hidden="true">
-            <Knot
-              reply={@hearings[place].reply}
-              degrees={if @hearings[place].reply == :second_accuses { 180.0 } else { 0.0 }}
-            />
-          </svg>
+          <Sign reply={@hearings[place].reply}/>
           {narration.verdicts(@hearings[place])}
         </li>
       }

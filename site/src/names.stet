@@ -8,6 +8,8 @@ const names: List<Text> = [
 
 pub fn name(monkey: Monkey) -> Text { names[monkey] }
 
+pub fn initial(monkey: Monkey) -> Text { names[monkey].first_bytes(1).lower_ascii() }
+
 // Joins names as in "Almond, Date and Fig".
 pub fn listed(monkeys: [Monkey]) -> Text {
   last = monkeys.last() else return "nobody"

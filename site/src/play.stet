@@ -71,7 +71,7 @@ fn is_trusted(monkey: Monkey) -> Bool { @game.mark(monkey) == :trustworthy }
 
 pub fn name_witness() {
   monkey = @called else return
-  if @game.witness is not none { return }
+  if not narration.seeks_witness(@game) { return }
   before = copy @game
   @news = match @game.name_witness(monkey) {
     :accepted => :named(monkey, narration.findings(before, @game))

@@ -23,3 +23,12 @@ p { margin: 0 }
 }
 
 .actions { display: grid; gap: 0.35rem }
+
+/* On a phone, it stays in view while the clearing scrolls behind it. */
+@media (max-width: 640px) {
+  .prompt { position: sticky; bottom: 0.4rem; flex-wrap: wrap; gap: 0.5rem; padding: 0.6rem 0.8rem }
+  .report { font-size: 0.85rem }
+  .instruction { font-size: 1rem }
+  .actions { display: flex; width: 100% }
+  .actions button { flex: auto; padding-inline: 0.5rem; font-size: 0.85rem }
+}

@@ -18,6 +18,7 @@
 .first_accuses .cord, .second_accuses .cord { stroke-dasharray: 0 8 }
 .settled { opacity: 0.3 }
 
+.sign { flex: none; width: var(--sign-width, 1.3rem); height: auto }
 .knot circle { fill: var(--tone); stroke: var(--paper); stroke-width: 2 }
 .knot path { fill: white }
 

@@ -18,9 +18,16 @@ pub view Thread(hearing: Hearing, from: Point, to: Point, center: Point) {
   </g>
 }
 
-// A reply's sign. If only one monkey accuses, it points at the accused, given that `degrees` is the
-// direction from the first to the second.
-pub view Knot(reply: Reply, degrees: F64 = 0.0) {
+// A knot to put beside some words. Those name a lone accuser first, so its arrow points right.
+pub view Sign(reply: Reply) {
+  <svg class="sign" viewBox="-13 -13 26 26" aria-hidden="true">
+    <Knot reply={reply} degrees={if reply == :second_accuses { 180.0 } else { 0.0 }}/>
+  </svg>
+}
+
+// A reply's emblem. If only one monkey accuses, it points at the accused, given that `degrees` is
+// the direction from the first to the second.
+view Knot(reply: Reply, degrees: F64) {
   <g class="knot {reply.name}">
     <circle r="12"/>
     match reply {

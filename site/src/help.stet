@@ -1,0 +1,47 @@
+// The rules, in a dialog.
+import widgets/dialog
+import ./rules/hearing { Reply }
+import ./threads { Sign }
+
+pub view Help(on.close) {
+  <dialog.Dialog class="help light" aria-labelledby="help-title" on.close={on.close()}>
+    <h2 id="help-title" tabindex="-1" autofocus>"How to play"</h2>
+    <p>
+      "The Monkey King has turned some of his hairs into doubles. There’s at least one, but "
+      <strong>"real monkeys always outnumber them."</strong>
+      " Call two forward, and each says what the other is. A real monkey is always right, and a "
+      "double says whatever will confuse you."
+    </p>
+    <ul>
+      <Meaning reply={:both_vouch} title="Both vouch.">
+        "They’re both real or both doubles. They join a band, and wear the same scarf."
+      </Meaning>
+      <Meaning reply={:both_accuse} title="Both accuse.">
+        "At least one is a double, and maybe both are."
+      </Meaning>
+      <Meaning reply={:first_accuses} title="Only one accuses.">
+        "The other has vouched for its own accuser, which only a double would do."
+      </Meaning>
+    </ul>
+    <p>
+      <strong>"First find a witness: "</strong>
+      "a monkey who must be real. Guessing won’t do, because the King doesn’t choose his doubles "
+      "until he has to. Then have your witness judge everyone who’s still in doubt."
+    </p>
+    <p>
+      "You win a peach for sorting the troop, one for finishing before the incense runs out, and "
+      "one for doing it with no false witness and no advice. The incense is always enough."
+    </p>
+    <p class="keys">
+      "With a keyboard, type a monkey’s initial to call it, "
+      <kbd>"W"</kbd>
+      " to name it as witness, and "
+      <kbd>"?"</kbd> " to see this."
+    </p>
+    <button class="primary" on.click={on.close()}>"Back to the troop"</button>
+  </dialog.Dialog>
+}
+
+view Meaning(reply: Reply, title: Str, children: view()) {
+  <li><Sign reply={reply}/><span><strong>"{title} "</strong>children()</span></li>
+}
