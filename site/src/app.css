@@ -100,5 +100,6 @@ aside {
   .tools { gap: 0 }
   .tools button { padding-inline: 0.55rem }
   .trials { order: 1; width: 100% }
+  .roles { order: 2; margin-inline: auto }
   .trials :global([role=tab]) { flex: 1; min-width: 0 }
 }

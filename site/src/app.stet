@@ -42,6 +42,7 @@ view Page() {
     <header>
       <h1>"Monkeys Judging Monkeys"</h1>
       <TrialTabs/>
+      <Roles/>
       <Tools/>
     </header>
     <main>
@@ -57,6 +58,17 @@ view Page() {
       </tabs.Panel>
     </main>
     if @is_help_open { <Help on.close={@is_help_open = false}/> }
+  </div>
+}
+
+view Roles() {
+  <div class="segmented roles" role="group" aria-label="Your part">
+    <button aria-pressed={play.role == :judge} on.click={play.open(:judge, play.trial)}>
+      "Be the judge"
+    </button>
+    <button aria-pressed={play.role == :king} on.click={play.open(:king, play.trial)}>
+      "Be the King"
+    </button>
   </div>
 }
 
@@ -81,7 +93,7 @@ view TrialTabs() {
     aria-label="Trials"
     items={Trial.all}
     selected={play.trial}
-    on.select={play.open(value)}
+    on.select={play.open(play.role, value)}
   >
     view label(trial) {
       <span class="size">"{trial.size}"<span class="sr-only">" monkeys"</span></span>

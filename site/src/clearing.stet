@@ -32,7 +32,9 @@ pub view Clearing() {
         }
       </g>
     </svg>
-    if play.game.evidence.hearings.is_empty() and play.on_stage is none { <Inscription/> }
+    if play.game.evidence.hearings.is_empty() and play.role == :judge and play.on_stage is none {
+      <Inscription/>
+    }
     for monkey in play.game.monkeys() {
       <Member monkey={monkey} seat={@seats[monkey]} shape={@shape}/>
     }

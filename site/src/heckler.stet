@@ -11,7 +11,11 @@ import ./rules/king { Temper }
 data Remark { mood: Mood, words: Text }
 
 pub view Heckler() {
-  live said = remark(play.news, play.game, play.trial.temper)
+  live said = if play.role == :king {
+    coaching(play.game, play.trial.incense())
+  } else {
+    remark(play.news, play.game, play.trial.temper)
+  }
 
   <div class="heckler">
     <p key={@said.words}>
@@ -19,6 +23,19 @@ pub view Heckler() {
     </p>
     <King mood={@said.mood}/>
   </div>
+}
+
+// When the player takes his part, he's on their side.
+fn coaching(game: Game, sticks: Int) -> Remark {
+  if game.is_solved() and game.evidence.hearings.size == sticks {
+    Remark { mood: :friendly, words: "Magnificent! Are you sure that you aren’t one of my hairs?" }
+  } else if game.is_solved() {
+    Remark { mood: :angry, words: "Call that lying? He’s barely out of breath." }
+  } else if game.witness is none {
+    Remark { mood: :sly, words: "You do the lying. Make him burn all {sticks} sticks!" }
+  } else {
+    Remark { mood: :calm, words: "He has a witness. Keep him guessing about the rest." }
+  }
 }
 
 fn remark(news: News, game: Game, temper: Temper) -> Remark {

@@ -32,6 +32,10 @@ pub view Help(on.close) {
       "You win a peach for sorting the troop, one for finishing before the incense runs out, and "
       "one for doing it with no false witness and no advice. The incense is always enough."
     </p>
+    <p>
+      <strong>"Or be the King. "</strong>
+      "The Old Gibbon is the judge, and you choose the lies. Can you make him burn every stick?"
+    </p>
     <p class="keys">
       "With a keyboard, type a monkey’s initial to call it, "
       <kbd>"W"</kbd>

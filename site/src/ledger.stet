@@ -8,9 +8,12 @@ pub view Ledger() {
 
   <section class="ledger" aria-label="The score">
     <hgroup>
-      <p>"Trial {Int(play.trial) + 1} · The King is {play.trial.temper.name}"</p>
+      <p>
+        "Trial {Int(play.trial) + 1} · "
+        if play.role == :king { "You are the King" } else { "The King is {play.trial.temper.name}" }
+      </p>
       <h2>{play.trial.title}</h2>
-      if play.basket.best(play.trial) is some(best) {
+      if play.role == :judge and play.basket.best(play.trial) is some(best) {
         <p class="best">
           "Your best: {best.peaches.with_noun("peach", "peaches")}, "
           {best.hearings.with_noun("hearing", "hearings")}

@@ -5,24 +5,21 @@ import ./names { name }
 import ./narration
 import ./play
 import ./rules/bands { Band }
-import ./rules/hearing { Hearing }
 import ./rules/troop { Kind, Monkey }
 import ./seating { Point, Shape }
 
-// A monkey's part in the hearing that's on stage.
-data Part { is_first: Bool, about: Monkey, verdict: Kind }
+// A monkey's part in a hearing. It has no verdict while it waits for the player to choose one.
+data Part { is_first: Bool, about: Monkey, verdict: Kind? }
 
-fn part_in(hearing: Hearing, monkey: Monkey) -> Part? {
-  (pair, reply) = (hearing.pair, hearing.reply)
+fn part_of(monkey: Monkey) -> Part? {
+  pair = try (play.on_stage?.pair else play.summoned)
+  if not pair.has(monkey) { return none }
+  reply = play.on_stage?.reply
   if monkey == pair.first {
-    return Part { is_first: true, about: pair.second, verdict: reply.first_says }
+    Part { is_first: true, about: pair.second, verdict: reply?.first_says }
+  } else {
+    Part { is_first: false, about: pair.first, verdict: reply?.second_says }
   }
-
-  if monkey == pair.second {
-    return Part { is_first: false, about: pair.first, verdict: reply.second_says }
-  }
-
-  none
 }
 
 table mood_for(verdict: Kind?) -> Mood {
@@ -36,7 +33,7 @@ table mood_for(verdict: Kind?) -> Mood {
 fn band_hue(band: Band) -> Int { 140 + 107 * band.leader() % 250 }
 
 pub view Member(monkey: Monkey, seat: Point, shape: Shape) {
-  live part = if play.on_stage is some(hearing) { part_in(hearing, monkey) } else { none }
+  live part = part_of(monkey)
   live place = if @part is some(part) { shape.stage(part.is_first) } else { seat }
   live width = if @part is none {
     shape.monkey_width(play.trial.size)
@@ -75,10 +72,8 @@ pub view Member(monkey: Monkey, seat: Point, shape: Shape) {
     if @band.size() > 1 and @mark == :unknown {
       <span class="band" title="In a band of {@band.size()}">"{@band.size()}"</span>
     }
-    if @part is some(part) {
-      <span class="speech says-{part.verdict.name}">
-        {narration.speech(part.about, part.verdict)}
-      </span>
+    if @part is some(part) and part.verdict is some(verdict) {
+      <span class="speech says-{verdict.name}">{narration.speech(part.about, verdict)}</span>
     }
   </button>
 }

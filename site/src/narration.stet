@@ -15,11 +15,12 @@ pub type News =
   | refused(Monkey, Assignment)
   | advised(Advice)
 
-// The monkeys whose marks have just changed.
-pub data Findings { cleared: List<Monkey>, exposed: List<Monkey> }
+// The witness who has just been named, and the other monkeys whose marks have just changed.
+pub data Findings { witness: Monkey?, cleared: List<Monkey>, exposed: List<Monkey> }
 
 pub fn findings(before: Game, after: Game) -> Findings {
   Findings {
+    witness: if before.witness is none { after.witness } else { none },
     cleared: newly_marked(before, after, :trustworthy).filter(monkey => after.witness != monkey),
     exposed: newly_marked(before, after, :exposed),
   }
@@ -33,7 +34,8 @@ pub fn report(news: News, game: Game) -> Text {
   match news {
     :opening => "Real monkeys always tell the truth, and doubles say what they like. "
       + "Among these {game.evidence.size}, {doubles_hidden(game)}."
-    :heard(hearing, found) => "{verdicts(hearing)}, so {lesson(hearing)}.{conclusion(found)}"
+    :heard(hearing, found) =>
+      "{verdicts(hearing)}, so {lesson(hearing)}.{gibbon_naming(found)}{conclusion(found)}"
     :repeated(hearing) => "You’ve heard those two already: {verdicts(hearing)}."
     :named(monkey, found) => "However the doubles are hiding, {name(monkey)} is real. "
       + "You have a witness!{conclusion(found)}"
@@ -68,6 +70,15 @@ fn why_match(pair: Pair, game: Game) -> Text {
     "If they vouch, they’re a band. If they quarrel, leave both aside, since they take a double with them."
   } else {
     "Each speaks for a band of {first}. Equal bands either join up or cancel out."
+  }
+}
+
+// Only the Old Gibbon names a witness in the same turn as a hearing.
+fn gibbon_naming(found: Findings) -> Text {
+  if found.witness is some(monkey) {
+    " The Old Gibbon names {name(monkey)} as his witness."
+  } else {
+    ""
   }
 }
 
@@ -127,6 +138,8 @@ pub fn instruction(game: Game, called: Monkey?) -> Text {
     "Call two monkeys forward to judge each other."
   }
 }
+
+pub fn summons(pair: Pair) -> Text { "What do {name(pair.first)} and {name(pair.second)} say?" }
 
 // Nobody can be proved real before the first hearing, so the page doesn't offer a witness then.
 pub fn seeks_witness(game: Game) -> Bool {

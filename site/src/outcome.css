@@ -39,6 +39,7 @@ li {
   animation: arrive 0.35s calc(0.9s + var(--order) * 0.2s) backwards;
 }
 
+.havoc { margin: 0; font-size: 0.95rem }
 .missed { color: var(--faded-ink); text-decoration: line-through }
 .buttons { display: flex; flex-wrap: wrap; justify-content: center; gap: 0.4rem }
 

@@ -8,25 +8,42 @@ pub view Outcome() {
 
   <section class="outcome" aria-label="The outcome">
     <h2>"Sorted in {@hearings.with_noun("hearing", "hearings")}"</h2>
-    <ul>
-      for feat in Feat.all {
-        is_won = feat.is_earned(play.game, play.trial)
-        <li class.missed={not is_won} style.--order="{Int(feat)}">
-          <Peach is_won={is_won}/>
-          <span>
-            <span class="sr-only">
-              if is_won { "Won: " } else { "Missed: " }
-            </span>
-            {feat.title}
-          </span>
-        </li>
-      }
-    </ul>
+    if play.role == :judge { <Feats/> } else { <Havoc spare={play.trial.incense() - @hearings}/> }
     <div class="buttons">
       <button on.click={play.start_over()}>"Play again"</button>
       if play.trial.next() is some(next) {
-        <button class="primary" autofocus on.click={play.open(next)}>"Next trial"</button>
+        <button class="primary" autofocus on.click={play.open(play.role, next)}>
+          "Next trial"
+        </button>
       }
     </div>
   </section>
+}
+
+view Feats() {
+  <ul>
+    for feat in Feat.all {
+      is_won = feat.is_earned(play.game, play.trial)
+      <li class.missed={not is_won} style.--order="{Int(feat)}">
+        <Peach is_won={is_won}/>
+        <span>
+          <span class="sr-only">
+            if is_won { "Won: " } else { "Missed: " }
+          </span>
+          {feat.title}
+        </span>
+      </li>
+    }
+  </ul>
+}
+
+// The Old Gibbon always finishes in time, so the most that the King can do is leave him no sticks.
+view Havoc(spare: Int) {
+  <p class="havoc">
+    if spare == 0 {
+      "You made him burn every stick. No King could do better."
+    } else {
+      "He had {spare.with_noun("stick", "sticks")} to spare. Other lies would have cost him them all."
+    }
+  </p>
 }

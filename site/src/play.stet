@@ -3,17 +3,22 @@ import storage
 import ./narration { News }
 import ./rules/game { Game }
 import ./rules/gibbon
-import ./rules/hearing { Hearing, Pair }
+import ./rules/hearing { Hearing, Pair, Reply }
 import ./rules/king
 import ./rules/peaches { Basket, Best }
-import ./rules/trials { Trial }
+import ./rules/trials { Role, Trial }
 import ./rules/troop { Monkey }
 
-const hearing_time = 2600ms
+// The King already knows what will be said, so he needs less time to read it.
+table hearing_time(player: Role) -> Duration {
+  :judge => 2600ms
+  :king  => 1500ms
+}
 
 live saved = storage.slot("peaches", Basket {})
 pub live basket = @saved.value
 
+pub var role = Role.judge
 pub var trial = @basket.first_unsolved()
 pub var game = Game(@trial.size)
 pub var news = News.opening
@@ -25,14 +30,17 @@ pub var called: Monkey? = none
 // the page gives the verdicts away early.
 pub var on_stage: Hearing? = none
 
-// The trials that the player has left, so that each can be taken up where it was.
-var paused = Map<Trial, Game>()
+// The pair whom the Old Gibbon has called, when the player is the King.
+pub live summoned = if @role == :king { gibbon.next_pair(@game) } else { none }
 
-pub fn open(chosen: Trial) {
+// The trials that the player has left, so that each can be taken up where it was.
+var paused = Map<(Role, Trial), Game>()
+
+pub fn open(next_role: Role, next_trial: Trial) {
   end_hearing()
-  @paused[@trial] = @game
-  @trial = chosen
-  take_up(@paused.get(chosen) else Game(chosen.size))
+  @paused[(@role, @trial)] = @game
+  (@role, @trial) = (next_role, next_trial)
+  take_up(@paused.get((next_role, next_trial)) else Game(next_trial.size))
 }
 
 pub fn start_over() { take_up(Game(@trial.size)) }
@@ -46,7 +54,7 @@ fn take_up(next: Game) {
 
 // The witness judges everyone else, so it steps forward without being asked.
 fn call_witness() {
-  @called = if @game.is_solved() { none } else { @game.witness }
+  @called = if @role == :king or @game.is_solved() { none } else { @game.witness }
 }
 
 // The player has pressed a monkey. That cuts a hearing short, so nobody has to wait for one.
@@ -64,7 +72,7 @@ pub fn call(monkey: Monkey) {
 }
 
 pub fn is_callable(monkey: Monkey) -> Bool {
-  @game.mark(monkey) != :exposed and not @game.is_solved()
+  @role == :judge and @game.mark(monkey) != :exposed and not @game.is_solved()
 }
 
 fn is_trusted(monkey: Monkey) -> Bool { @game.mark(monkey) == :trustworthy }
@@ -83,7 +91,7 @@ pub fn name_witness() {
 }
 
 fn collect_peaches() {
-  if not @game.is_solved() { return }
+  if @role == :king or not @game.is_solved() { return }
   solved = @trial
   score = Best { peaches: peaches.earned(@game, solved), hearings: @game.evidence.hearings.size }
   @saved.change(it => it.add(solved, score))
@@ -109,11 +117,17 @@ fn begin_hearing(pair: Pair) {
   @on_stage = Hearing { pair, reply }
 }
 
+// The player, as the King, has chosen a reply.
+pub fn dictate(reply: Reply) {
+  hearing = Hearing { pair: @summoned else return, reply }
+  if @on_stage is none and @game.evidence.allows(hearing) { @on_stage = hearing }
+}
+
 task time_hearing {
   run while @on_stage is not none
   restart on @on_stage
 
-  await sleep(hearing_time)
+  await sleep(hearing_time(@role))
   end_hearing()
 }
 
@@ -121,7 +135,9 @@ fn end_hearing() {
   hearing = @on_stage else return
   @on_stage = none
   before = copy @game
-  if @game.hear(hearing) { @news = :heard(hearing, narration.findings(before, @game)) }
+  if not @game.hear(hearing) { panic("a hearing that the rules refuse was put on stage") }
+  if @role == :king { gibbon.name_any_witness(edit @game) }
+  @news = :heard(hearing, narration.findings(before, @game))
   call_witness()
   collect_peaches()
 }

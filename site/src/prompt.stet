@@ -3,30 +3,45 @@ import ./art/old_gibbon { OldGibbon }
 import ./names { name }
 import ./narration
 import ./play
+import ./replies { Replies }
+
+live report = if play.on_stage is some(hearing) {
+  "{name(hearing.pair.first)} and {name(hearing.pair.second)} look each other over…"
+} else if play.role == :king and play.news == :opening {
+  "The Old Gibbon calls the pairs, and you choose any reply that could still be true."
+} else {
+  narration.report(play.news, play.game)
+}
+
+live instruction = match (play.on_stage, play.summoned) {
+  (none, none) => narration.instruction(play.game, play.called)
+  (none, some(pair)) => narration.summons(pair)
+  (some(_), none) => "You needn’t wait to call the next monkey."
+  (some(_), some(_)) => "The Old Gibbon listens."
+}
 
 pub view Prompt() {
   <section class="prompt" aria-label="What to do" tabindex="-1">
     if play.news is :advised(_) and play.on_stage is none { <OldGibbon/> }
     <div class="words" role="status">
-      if play.on_stage is some(hearing) {
-        <p class="report">
-          "{name(hearing.pair.first)} and {name(hearing.pair.second)} look each other over…"
-        </p>
-        <p class="instruction">"You needn’t wait to call the next monkey."</p>
-      } else {
-        <p class="report">{narration.report(play.news, play.game)}</p>
-        <p class="instruction">{narration.instruction(play.game, play.called)}</p>
-      }
+      <p class="report">{@report}</p>
+      <p class="instruction">{@instruction}</p>
     </div>
-    <div class="actions">
-      if narration.seeks_witness(play.game) and play.called is some(monkey) {
-        <button class="primary" on.click={play.name_witness()}>
-          "Name {name(monkey)} as witness"
-        </button>
-      }
-      if not play.game.is_solved() {
-        <button on.click={play.ask_advice()}>"Ask the Old Gibbon"</button>
-      }
-    </div>
+    if play.summoned is some(pair) {
+      <Replies pair={pair}/>
+    } else if not play.game.is_solved() {
+      <Actions/>
+    }
   </section>
+}
+
+view Actions() {
+  <div class="actions">
+    if narration.seeks_witness(play.game) and play.called is some(monkey) {
+      <button class="primary" on.click={play.name_witness()}>
+        "Name {name(monkey)} as witness"
+      </button>
+    }
+    <button on.click={play.ask_advice()}>"Ask the Old Gibbon"</button>
+  </div>
 }

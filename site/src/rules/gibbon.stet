@@ -42,6 +42,18 @@ pub fn advise(game: Game) -> Advice? {
   :match_bands(try best_match(game.evidence, doubtful))
 }
 
+// When he's the judge, he names a witness as soon as there is one.
+pub fn name_any_witness(edit game: Game) {
+  if advise(game) is some(:name(monkey)) { _ = game.name_witness(monkey) }
+}
+
+pub fn next_pair(game: Game) -> Pair? {
+  match try advise(game) {
+    :match_bands(pair) | :ask_witness(pair) => pair
+    :name(_) => none
+  }
+}
+
 // If the player has followed his method, there are two equal bands that aren't set aside. Otherwise
 // he takes the nearest thing.
 fn best_match(evidence: Evidence, doubtful: [Band]) -> Pair? {

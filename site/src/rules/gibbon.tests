@@ -20,13 +20,9 @@ test "he names a witness as soon as there is one, and then asks about the larges
 
 // Follows his advice as far as the next hearing, and returns the pair that he calls.
 fn next_call(edit game: Game) -> Pair? {
-  match try advise(game) {
-    :match_bands(called) | :ask_witness(called) => called
-    :name(monkey) => {
-      expect game.name_witness(monkey) == :accepted
-      next_call(edit game)
-    }
-  }
+  name_any_witness(edit game)
+  expect game.blunders == 0
+  next_pair(game)
 }
 
 // The replies decide whom he calls, so no two of his games have the same transcript.

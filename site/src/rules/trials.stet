@@ -3,6 +3,9 @@ import ./gibbon
 import ./king { Temper }
 import ./troop { TroopSize }
 
+// The judge calls the pairs, and the King chooses the replies. The page plays the other part.
+pub type Role = judge | king
+
 pub table Trial | size: TroopSize | temper: Temper | title: Str {
   waterfall     | 3               | :playful       | "Three at the Waterfall"
   orchard       | 5               | :careless      | "Mischief in the Orchard"

@@ -1,0 +1,24 @@
+.replies {
+  display: grid;
+  grid-template-columns: repeat(2, 12.25rem);
+  gap: 0.3rem;
+}
+
+button {
+  justify-content: start;
+  gap: 0.45rem;
+  height: auto;
+  min-height: 0;
+  padding: 0.2rem 0.5rem;
+  font-size: 0.82rem;
+  line-height: 1.15;
+  text-align: left;
+  white-space: normal;
+}
+
+small { display: block; color: var(--faded-ink); font-size: 0.72rem; font-weight: 400 }
+
+@media (max-width: 640px) {
+  .replies { grid-template-columns: 1fr 1fr; width: 100% }
+  button { min-height: 2.75rem }
+}

@@ -1,0 +1,85 @@
+import test_tabs { BrowserTab, css, wait }
+import ./playing { called, hear, instruction, marked, open_trial, report }
+
+with test_tabs
+
+fn open_as_king(size: Int) -> BrowserTab {
+  tab = open_trial(size)
+  tab.click("Be the King")
+  tab
+}
+
+fn say(tab: BrowserTab, reply: Str) {
+  tab.click(reply)
+  wait(2s)
+}
+
+test "each reply says how many ways it leaves, and one that leaves none is refused" {
+  tab = open_as_king(5)
+  expect instruction(tab) == "What do Almond and Bamboo say?"
+  expect marked(tab, "speaking") == ["Almond", "Bamboo"]
+  expect tab.texts(css(".replies small"))
+    == ["leaves 7 ways", "leaves 9 ways", "leaves 5 ways", "leaves 5 ways"]
+
+  say(tab, "Both accuse")
+  say(tab, "Both accuse")
+  expect report(tab).ends_with("The Old Gibbon names Elm as his witness.")
+  expect instruction(tab) == "What do Elm and Almond say?"
+  expect tab.texts(css(".replies small"))
+    == ["leaves 2 ways", "leaves 2 ways", "leaves 2 ways", "can’t be true"]
+  expect tab.is_disabled("Only Almond accuses") and not tab.is_disabled("Only Elm accuses")
+}
+
+test "a one-sided reply is spoken, drawn and judged the right way round" {
+  (accuser, liar) = each(("Almond", "Bamboo"), ("Bamboo", "Almond"))
+  tab = open_as_king(5)
+  tab.click("Only {accuser} accuses")
+  expect tab.texts(css("[aria-label={accuser}] .speech")) == ["{liar} is a double!"]
+  expect tab.texts(css("[aria-label={liar}] .speech")) == ["{accuser} is real!"]
+  wait(2s)
+  expect report(tab)
+    == "{accuser} accuses {liar}, who vouches for {accuser}, "
+      + "so {liar} is lying either way. That exposes {liar}."
+  expect marked(tab, "exposed") == [liar]
+
+  // Bamboo sits to the right of Almond.
+  turn = tab.attribute(css(".thread .knot path"), "transform") else ""
+  degrees = turn["rotate(".size..turn.size - 1].to_float() else panic("the arrow isn't turned")
+  expect (-90.0 < degrees < 90.0) == (liar == "Bamboo")
+}
+
+test "the best lies burn every stick, and win no peaches" {
+  tab = open_as_king(3)
+  say(tab, "Both accuse")
+  say(tab, "Both vouch")
+  expect tab.is_visible("You made him burn every stick. No King could do better.")
+  expect tab.count(css(".peach.won")) == 0
+
+  tab.click("Play again")
+  say(tab, "Both vouch")
+  expect tab.has_text(css(".havoc"), "He had 1 stick to spare.")
+  tab.click("Next trial")
+  expect tab.is_visible("Trial 2 · You are the King")
+}
+
+test "the King can't call a monkey, or answer twice at once" {
+  tab = open_as_king(5)
+  tab.press("e")
+  expect called(tab) == []
+  tab.click("Both vouch")
+  expect tab.is_disabled("Both accuse")
+  wait(2s)
+  expect tab.texts(css(".record li")) == ["Almond and Bamboo vouch for each other"]
+}
+
+test "each part has its own game" {
+  tab = open_trial(9)
+  hear(tab, "Hazel", "Iris")
+  tab.click("Be the King")
+  expect tab.count(css(".record li")) == 0
+  tab.click("Both vouch")
+  tab.click("Be the judge")
+  expect tab.texts(css(".record li")) == ["Hazel and Iris accuse each other"]
+  tab.click("Be the King")
+  expect tab.texts(css(".record li")) == ["Almond and Bamboo vouch for each other"]
+}
