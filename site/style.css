@@ -17,6 +17,13 @@
   --paper-shadow: 0 6px 22px rgb(40 60 60 / 0.22);
 }
 
+/* The look's buttons are gray, which is cold beside the paper. */
+:root, .light {
+  --secondary: #f4e5bf;
+  --muted: #f9ecd0;
+  --accent: #f4e5bf;
+}
+
 body {
   background: #cfe0d2;
   color: var(--ink);

@@ -65,9 +65,10 @@ header {
   padding: 0;
 }
 
+/* A long prompt grows upward, so that the monkeys never move under the pointer. */
 .court {
   display: grid;
-  grid-template-rows: 1fr auto;
+  grid-template-rows: 1fr 6.25rem;
   align-items: center;
   min-height: calc(100dvh - 4.75rem);
 }
@@ -80,14 +81,18 @@ aside {
   contain: size;
 }
 
+/* This stands in for the ledger, on a screen where that's out of sight. */
+.sticks { display: none; margin: 0 0 0 auto; font-size: 0.8rem; font-weight: 700 }
+
 .tools { display: flex; gap: 0.25rem; margin-left: auto }
 .tools button { color: var(--ink) }
 
 @media (max-width: 900px) {
   .page { padding-inline: 0.6rem }
   .trial { grid-template-columns: minmax(0, 1fr); gap: 0.75rem }
-  .court { min-height: 0 }
+  .court { grid-template-rows: none; min-height: 0 }
   aside { contain: none }
+  .sticks { display: block }
 }
 
 @media (max-width: 1180px) {
@@ -100,6 +105,7 @@ aside {
   .tools { gap: 0 }
   .tools button { padding-inline: 0.55rem }
   .trials { order: 1; width: 100% }
-  .roles { order: 2; margin-inline: auto }
+  .roles, .sticks { order: 2 }
+  .roles button { padding-inline: 0.5rem; font-size: 0.8rem }
   .trials :global([role=tab]) { flex: 1; min-width: 0 }
 }

@@ -8,6 +8,7 @@ import ./heckler { Heckler }
 import ./help { Help }
 import ./ledger { Ledger }
 import ./names
+import ./narration
 import ./play
 import ./prompt { Prompt }
 import ./rules/trials { Trial }
@@ -43,6 +44,9 @@ view Page() {
       <h1>"Monkeys Judging Monkeys"</h1>
       <TrialTabs/>
       <Roles/>
+      <p class="sticks">
+        {narration.incense_left(play.trial.incense(), play.game.evidence.hearings.size)}
+      </p>
       <Tools/>
     </header>
     <main>

@@ -29,8 +29,9 @@ pub view Help(on.close) {
       "until he has to. Then have your witness judge everyone who’s still in doubt."
     </p>
     <p>
-      "You win a peach for sorting the troop, one for finishing before the incense runs out, and "
-      "one for doing it with no false witness and no advice. The incense is always enough."
+      "You win a peach for sorting the troop, one for making the incense last, and one for "
+      "doing it with no advice and no unproved witness. Each hearing burns a stick, and with the "
+      "right pairs there are always enough."
     </p>
     <p>
       <strong>"Or be the King. "</strong>

@@ -46,7 +46,11 @@ pub view Member(monkey: Monkey, seat: Point, shape: Shape) {
 
   // While the King shows why a witness won't do, his doubles drop their disguises.
   live is_suspect = play.news is :refused(_, assignment) and assignment.kind_of(monkey) == :double
-  live mood = if @part is none and @is_suspect { Mood.sly } else { mood_for(@part?.verdict) }
+  live mood = match @part {
+    some(part) => mood_for(part.verdict)
+    none if @is_suspect => :sly
+    none => if play.game.is_solved() { :friendly } else { :calm }
+  }
 
   <button
     class="member plain {@mark.name}"

@@ -32,7 +32,7 @@ fn newly_marked(before: Game, after: Game, mark: Mark) -> List<Monkey> {
 
 pub fn report(news: News, game: Game) -> Text {
   match news {
-    :opening => "Real monkeys always tell the truth, and doubles say what they like. "
+    :opening => "Real monkeys are the majority, and tell the truth. Doubles say what they like. "
       + "Among these {game.evidence.size}, {doubles_hidden(game)}."
     :heard(hearing, found) =>
       "{verdicts(hearing)}, so {lesson(hearing)}.{gibbon_naming(found)}{conclusion(found)}"

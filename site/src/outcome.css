@@ -1,12 +1,12 @@
 .outcome {
   --peach-width: clamp(1.6rem, 6cqw, 3.4rem);
   position: absolute;
-  top: 49%;
+  top: 51%;
   left: 50%;
   z-index: 2;
   display: grid;
   gap: clamp(0.4rem, 1.2cqw, 0.8rem);
-  width: max(40cqw, 20rem);
+  width: max(38cqw, 19rem);
   padding: clamp(0.6rem, 1.8cqw, 1.2rem);
   border: 2px solid var(--gold);
   border-radius: 18px;
@@ -41,7 +41,7 @@ li {
 
 .havoc { margin: 0; font-size: 0.95rem }
 .missed { color: var(--faded-ink); text-decoration: line-through }
-.buttons { display: flex; flex-wrap: wrap; justify-content: center; gap: 0.4rem }
+.buttons { display: flex; flex-wrap: wrap; justify-content: center; gap: 0.6rem }
 
 @media (max-width: 640px) {
   .outcome { width: 58cqw }

@@ -6,13 +6,16 @@ import ./rules/peaches { Feat }
 pub view Outcome() {
   live hearings = play.game.evidence.hearings.size
 
+  // Someone who's only passing through the tabs keeps the focus there.
+  live is_fresh = play.news != :opening
+
   <section class="outcome" aria-label="The outcome">
     <h2>"Sorted in {@hearings.with_noun("hearing", "hearings")}"</h2>
     if play.role == :judge { <Feats/> } else { <Havoc spare={play.trial.incense() - @hearings}/> }
     <div class="buttons">
       <button on.click={play.start_over()}>"Play again"</button>
       if play.trial.next() is some(next) {
-        <button class="primary" autofocus on.click={play.open(play.role, next)}>
+        <button class="primary" autofocus={@is_fresh} on.click={play.open(play.role, next)}>
           "Next trial"
         </button>
       }

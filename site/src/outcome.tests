@@ -33,7 +33,7 @@ test "a wasted hearing and a blunder each cost a peach, until the trial is playe
   hear(tab, "Almond", "Cassia")
   sort_the_rest(tab)
   expect tab.is_visible("1 hearing past the last stick")
-  expect missed(tab) == ["Missed: Before the incense ran out", "Missed: With no blunder or advice"]
+  expect missed(tab) == ["Missed: Made the incense last", "Missed: Had no blunder or advice"]
   expect peaches_on_tabs(tab)[3] == 1
 
   tab.click("Play again")
@@ -46,7 +46,7 @@ test "a wasted hearing and a blunder each cost a peach, until the trial is playe
 test "the next trial is a press away, and the page reopens at the first that's unsolved" {
   tab = open_tab("/")
   follow_advice(tab)
-  expect missed(tab) == ["Missed: With no blunder or advice"] and tab.is_focused("Next trial")
+  expect missed(tab) == ["Missed: Had no blunder or advice"] and tab.is_focused("Next trial")
   tab.click("Next trial")
   expect tab.is_visible("Mischief in the Orchard")
   tab.reload()
@@ -65,4 +65,12 @@ test "a damaged save is ignored" {
   tab.store(:local, "peaches", `{"trials":{"waterfall":{"peaches":9,"hearings":-1}}}`)
   tab.reload()
   expect tab.is_visible("Three at the Waterfall") and peaches_on_tabs(tab)[0] == 0
+}
+
+test "the arrow keys pass a solved trial without losing their place" {
+  tab = open_tab("/")
+  follow_advice(tab)
+  tab.click("5 monkeys")
+  tab.press_in("5 monkeys", "left")
+  expect tab.is_visible("Next trial") and tab.is_focused("3 monkeys")
 }

@@ -1,11 +1,12 @@
 .prompt {
   position: relative;
   z-index: 3;
+  align-self: end;
   display: flex;
   align-items: center;
   gap: 0.5rem 1.25rem;
   min-height: 6.25rem;
-  padding: 0.6rem 1.25rem;
+  padding: 0.5rem 1.25rem;
   border: 1px solid var(--paper-edge);
   border-radius: 16px;
   background: var(--paper);
@@ -13,7 +14,7 @@
 }
 
 .words { flex: 1 }
-p { margin: 0 }
+p { max-width: none; margin: 0 }
 .report { font-size: 0.95rem; line-height: 1.4 }
 
 .instruction {
@@ -22,7 +23,9 @@ p { margin: 0 }
   font: 700 1.15rem / 1.3 var(--font-heading);
 }
 
-.actions { display: grid; gap: 0.35rem }
+.actions { display: grid; gap: 0.3rem }
+.actions button { height: auto; padding-block: 0.2rem; line-height: 1.15 }
+small { display: block; color: var(--faded-ink); font-size: 0.72rem; font-weight: 400 }
 
 /* On a phone, it stays in view while the clearing scrolls behind it. */
 @media (max-width: 640px) {

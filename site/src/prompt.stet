@@ -4,6 +4,7 @@ import ./names { name }
 import ./narration
 import ./play
 import ./replies { Replies }
+import ./rules/peaches
 
 live report = if play.on_stage is some(hearing) {
   "{name(hearing.pair.first)} and {name(hearing.pair.second)} look each other over…"
@@ -36,12 +37,18 @@ pub view Prompt() {
 }
 
 view Actions() {
+  live price: Text? = if peaches.is_unaided(play.game) { "costs a peach" } else { none }
+
   <div class="actions">
     if narration.seeks_witness(play.game) and play.called is some(monkey) {
       <button class="primary" on.click={play.name_witness()}>
         "Name {name(monkey)} as witness"
       </button>
     }
-    <button on.click={play.ask_advice()}>"Ask the Old Gibbon"</button>
+    <button aria-label="Ask the Old Gibbon" aria-description={@price} on.click={play.ask_advice()}>
+      <span>
+        "Ask the Old Gibbon" if @price is some(price) { <small>{price}</small> }
+      </span>
+    </button>
   </div>
 }

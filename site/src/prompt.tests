@@ -42,3 +42,10 @@ test "his advice sorts every troop before the incense is gone" {
   expect instruction(tab) == "The whole troop is sorted."
   expect tab.texts(css(".ways strong")) == ["1"] and tab.count(css(".late")) == 0
 }
+
+test "advice shows its price until that peach is gone" {
+  tab = open_trial(9)
+  expect tab.is_visible("costs a peach")
+  tab.click("Ask the Old Gibbon")
+  expect not tab.is_visible("costs a peach")
+}

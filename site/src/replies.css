@@ -20,5 +20,5 @@ small { display: block; color: var(--faded-ink); font-size: 0.72rem; font-weight
 
 @media (max-width: 640px) {
   .replies { grid-template-columns: 1fr 1fr; width: 100% }
-  button { min-height: 2.75rem }
+  button { min-height: 2.75rem; gap: 0.3rem; padding-inline: 0.35rem; font-size: 0.76rem }
 }

@@ -7,8 +7,8 @@ pub view Thread(hearing: Hearing, from: Point, to: Point, center: Point) {
   // It bends toward the middle, so that it shows even between neighbors.
   live bend = from.toward(to, 0.5).toward(center, 0.75)
   live knot = from.toward(to, 0.5).toward(@bend, 0.5)
-  live is_settled =
-    [hearing.pair.first, hearing.pair.second].all(monkey => play.game.mark(monkey) != :unknown)
+  live marks = [hearing.pair.first, hearing.pair.second].map(monkey => play.game.mark(monkey))
+  live is_settled = @marks.has(:exposed) or not @marks.has(:unknown)
 
   <g class="thread {hearing.reply.name}" class.settled={@is_settled}>
     <path class="cord" d="M{from.x} {from.y}Q{@bend.x} {@bend.y} {to.x} {to.y}"/>

@@ -8,17 +8,19 @@ pub type Peaches = Int where 0 <= it <= 3
 // Each is worth one peach.
 pub table Feat | title: Str {
   sorted       | "Sorted the troop"
-  in_time      | "Before the incense ran out"
-  unaided      | "With no blunder or advice"
+  in_time      | "Made the incense last"
+  unaided      | "Had no blunder or advice"
 }
 
 pub fn Feat.is_earned(self, game: Game, trial: Trial) -> Bool {
   game.is_solved() and match self {
     :sorted => true
     :in_time => game.evidence.hearings.size <= trial.incense()
-    :unaided => game.blunders == 0 and not game.was_advised
+    :unaided => is_unaided(game)
   }
 }
+
+pub fn is_unaided(game: Game) -> Bool { game.blunders == 0 and not game.was_advised }
 
 pub fn earned(game: Game, trial: Trial) -> Peaches {
   Feat.all.count(feat => feat.is_earned(game, trial))
