@@ -95,7 +95,7 @@ aside {
   .sticks { display: block }
 }
 
-@media (max-width: 1180px) {
+@media (max-width: 1260px) {
   .label { display: none }
 }
 

@@ -13,6 +13,7 @@ import ./play
 import ./prompt { Prompt }
 import ./rules/trials { Trial }
 import ./rules/troop { Monkey }
+import ./sound
 
 type Key = call(Monkey) | name_witness | show_help
 
@@ -79,6 +80,13 @@ view Roles() {
 view Tools() {
   <div class="tools">
     <Tool icon={icons.rotate_ccw} label="Start over" on.click={play.start_over()}/>
+    <button
+      class="ghost icon"
+      aria-label={if sound.is_muted { "Turn sound on" } else { "Turn sound off" }}
+      on.click={sound.toggle()}
+    >
+      <Icon name={if sound.is_muted { icons.volume_x } else { icons.volume_2 }}/>
+    </button>
     <Tool icon={icons.circle_question_mark} label="How to play" on.click={@is_help_open = true}/>
   </div>
 }

@@ -46,3 +46,10 @@ test "no sequence of presses breaks the page" {
   set_time_limit(120s)
   open_tab("/").run_random_steps(100)
 }
+
+test "the sound stays off after a reload" {
+  tab = open_tab("/")
+  tab.click("Turn sound off")
+  tab.reload()
+  expect tab.is_visible("Turn sound on")
+}

@@ -8,6 +8,7 @@ import ./rules/king
 import ./rules/peaches { Basket, Best }
 import ./rules/trials { Role, Trial }
 import ./rules/troop { Monkey }
+import ./sound
 
 // The King already knows what will be said, so he needs less time to read it.
 table hearing_time(player: Role) -> Duration {
@@ -62,6 +63,7 @@ pub fn call(monkey: Monkey) {
   was_on_stage = @on_stage is some(hearing) and hearing.pair.has(monkey)
   end_hearing()
   if was_on_stage or not is_callable(monkey) { return }
+  sound.play(:call)
   match @called {
     none => @called = monkey
     some(first) if first == monkey => @called = none
@@ -81,13 +83,28 @@ pub fn name_witness() {
   monkey = @called else return
   if not narration.seeks_witness(@game) { return }
   before = copy @game
-  @news = match @game.name_witness(monkey) {
-    :accepted => :named(monkey, narration.findings(before, @game))
-    :refused(assignment) => :refused(monkey, assignment)
+  match @game.name_witness(monkey) {
+    :accepted => announce(:named(monkey, narration.findings(before, @game)))
+    :refused(assignment) => announce(:refused(monkey, assignment))
   }
+}
 
+// This follows every move that changes the game.
+fn announce(latest: News) {
+  @news = latest
+  if tune_for(latest) is some(tune) { sound.play(tune) }
   call_witness()
   collect_peaches()
+}
+
+fn tune_for(latest: News) -> sound.Tune? {
+  if @game.is_solved() { return :victory }
+  match latest {
+    :named(_, _) => :witness
+    :refused(_, _) => :blunder
+    :heard(_, found) if not found.exposed.is_empty() => :smoke
+    else => none
+  }
 }
 
 fn collect_peaches() {
@@ -112,15 +129,22 @@ fn begin_hearing(pair: Pair) {
     return
   }
 
-  @called = none
   reply = king.reply(@game.evidence, pair, @trial.temper, Random.below(1 << 30))
-  @on_stage = Hearing { pair, reply }
+  stage(Hearing { pair, reply })
+}
+
+// Each verdict is sounded as its speech bubble appears.
+fn stage(hearing: Hearing) {
+  @called = none
+  @on_stage = hearing
+  sound.play(if hearing.reply.first_says == :real { :vouch } else { :accuse }, after_seconds: 0.35)
+  sound.play(if hearing.reply.second_says == :real { :vouch } else { :accuse }, after_seconds: 0.8)
 }
 
 // The player, as the King, has chosen a reply.
 pub fn dictate(reply: Reply) {
   hearing = Hearing { pair: @summoned else return, reply }
-  if @on_stage is none and @game.evidence.allows(hearing) { @on_stage = hearing }
+  if @on_stage is none and @game.evidence.allows(hearing) { stage(hearing) }
 }
 
 task time_hearing {
@@ -137,7 +161,5 @@ fn end_hearing() {
   before = copy @game
   if not @game.hear(hearing) { panic("a hearing that the rules refuse was put on stage") }
   if @role == :king { gibbon.name_any_witness(edit @game) }
-  @news = :heard(hearing, narration.findings(before, @game))
-  call_witness()
-  collect_peaches()
+  announce(:heard(hearing, narration.findings(before, @game)))
 }

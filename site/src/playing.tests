@@ -4,6 +4,9 @@ import test_tabs { BrowserTab, css, open_tab, wait }
 // The King is cunning with 9 or 15 monkeys, so there the tests can work out what he'll say.
 pub fn open_trial(size: Int) -> BrowserTab {
   tab = open_tab("/")
+
+  // Sound needs Chromium, which is slower, so it's left to the tests that open the page themselves.
+  tab.store(:local, "muted", "true")
   tab.click("{size} monkeys")
   tab
 }
