@@ -87,16 +87,19 @@ aside {
 .tools { display: flex; gap: 0.25rem; margin-left: auto }
 .tools button { color: var(--ink) }
 
+@media (max-width: 1260px) {
+  header { column-gap: 0.75rem }
+  h1 { font-size: 1.35rem }
+  .label { display: none }
+  .trial { grid-template-columns: minmax(0, 1fr) 17rem }
+}
+
 @media (max-width: 900px) {
   .page { padding-inline: 0.6rem }
   .trial { grid-template-columns: minmax(0, 1fr); gap: 0.75rem }
   .court { grid-template-rows: none; min-height: 0 }
   aside { contain: none }
   .sticks { display: block }
-}
-
-@media (max-width: 1260px) {
-  .label { display: none }
 }
 
 @media (max-width: 640px) {

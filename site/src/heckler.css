@@ -7,6 +7,7 @@
 
 p {
   position: relative;
+  justify-self: end;
   margin: 0;
   padding: 0.65rem 0.8rem;
   border-radius: 14px;

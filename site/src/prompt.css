@@ -23,8 +23,9 @@ p { max-width: none; margin: 0 }
   font: 700 1.15rem / 1.3 var(--font-heading);
 }
 
-.actions { display: grid; gap: 0.3rem }
-.actions button { height: auto; padding-block: 0.2rem; line-height: 1.15 }
+.actions { display: grid; gap: 0.3rem; width: 12.5rem }
+.actions button { height: auto; min-height: 2.4rem; padding-block: 0.2rem; line-height: 1.15 }
+.actions [aria-disabled=true] { background: none; box-shadow: inset 0 0 0 1px var(--paper-edge); color: var(--faded-ink); opacity: 1 }
 small { display: block; color: var(--faded-ink); font-size: 0.72rem; font-weight: 400 }
 
 /* On a phone, it stays in view while the clearing scrolls behind it. */
@@ -32,6 +33,6 @@ small { display: block; color: var(--faded-ink); font-size: 0.72rem; font-weight
   .prompt { position: sticky; bottom: 0.4rem; flex-wrap: wrap; gap: 0.5rem; padding: 0.6rem 0.8rem }
   .report { font-size: 0.85rem }
   .instruction { font-size: 1rem }
-  .actions { display: flex; width: 100% }
-  .actions button { flex: auto; padding-inline: 0.5rem; font-size: 0.85rem }
+  .actions { grid-template-columns: 1fr 1fr; width: 100% }
+  .actions button { padding-inline: 0.3rem; font-size: 0.82rem; white-space: normal }
 }

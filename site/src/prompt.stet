@@ -36,15 +36,21 @@ pub view Prompt() {
   </section>
 }
 
+// Both buttons are always there, or a double click on the first would land on the second.
 view Actions() {
+  live candidate = if narration.seeks_witness(play.game) { play.called } else { none }
   live price: Text? = if peaches.is_unaided(play.game) { "costs a peach" } else { none }
 
   <div class="actions">
-    if narration.seeks_witness(play.game) and play.called is some(monkey) {
-      <button class="primary" on.click={play.name_witness()}>
+    <button class="primary" aria-disabled={@candidate is none} on.click={play.name_witness()}>
+      if play.game.witness is some(witness) {
+        "{name(witness)} is your witness"
+      } else if @candidate is some(monkey) {
         "Name {name(monkey)} as witness"
-      </button>
-    }
+      } else {
+        "Name a witness"
+      }
+    </button>
     <button aria-label="Ask the Old Gibbon" aria-description={@price} on.click={play.ask_advice()}>
       <span>
         "Ask the Old Gibbon" if @price is some(price) { <small>{price}</small> }

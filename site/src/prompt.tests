@@ -49,3 +49,16 @@ test "advice shows its price until that peach is gone" {
   tab.click("Ask the Old Gibbon")
   expect not tab.is_visible("costs a peach")
 }
+
+test "a witness can be named only after a hearing, and only once for a double click" {
+  tab = open_trial(9)
+  tab.click("Iris")
+  expect tab.is_disabled("Name a witness")
+  tab.click("Iris")
+  pair_everyone(tab)
+  tab.click("Elm")
+  advice_button = tab.bounding_box("Ask the Old Gibbon")
+  tab.double_click("Name Elm as witness")
+  expect tab.is_disabled("Elm is your witness") and tab.is_visible("costs a peach")
+  expect tab.bounding_box("Ask the Old Gibbon") == advice_button
+}

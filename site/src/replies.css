@@ -1,16 +1,16 @@
 .replies {
   display: grid;
-  grid-template-columns: repeat(2, 12.25rem);
+  grid-template-columns: repeat(2, 11rem);
   gap: 0.3rem;
 }
 
 button {
   justify-content: start;
-  gap: 0.45rem;
+  gap: 0.35rem;
   height: auto;
   min-height: 0;
   padding: 0.2rem 0.5rem;
-  font-size: 0.82rem;
+  font-size: 0.78rem;
   line-height: 1.15;
   text-align: left;
   white-space: normal;
