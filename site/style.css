@@ -19,9 +19,9 @@
 
 /* The look's buttons are gray, which is cold beside the paper. */
 :root, .light {
-  --secondary: #f4e5bf;
-  --muted: #f9ecd0;
-  --accent: #f4e5bf;
+  --secondary: light-dark(#f8e9c4, #2b2118);
+  --muted: light-dark(#f9ecd0, #2b2118);
+  --accent: light-dark(#f8e9c4, #2b2118);
 }
 
 body {
