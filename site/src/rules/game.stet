@@ -53,6 +53,7 @@ pub fn Game.hear(edit self, hearing: Hearing) -> Bool {
   claim result == (old @may_call(hearing.pair) and old @evidence.allows(hearing))
   claim if result { @evidence.hearings == old @evidence.hearings + [hearing] }
   claim if not result { identical(self, old self) }
+  claim @evidence.size == old @evidence.size
   claim @witness == old @witness and @blunders == old @blunders
 
   // A mark is never taken back.

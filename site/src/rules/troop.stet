@@ -32,10 +32,16 @@ pub fn Assignment.count(self, kind: Kind, size: TroopSize) -> Int {
 // The King has made at least one double, all of them are in the troop, and the real monkeys
 // outnumber them.
 pub fn Assignment.is_allowed(self, size: TroopSize) -> Bool {
-  0 < Int(@doubles) < (1 << size) and @count(:real, size) > @count(:double, size)
+  Int(@doubles) < (1 << size) and 0 < @count(:double, size) < @count(:real, size)
 }
 
 pub fn most_doubles(size: TroopSize) -> Int { (size - 1) / 2 }
+
+// This is the range that the page announces, and no assignment in it is left out.
+pub proof fn doubles_are_few(assignment: Assignment, size: TroopSize) {
+  require Int(assignment.doubles) < (1 << size)
+  claim assignment.is_allowed(size) == (1 <= assignment.count(:double, size) <= most_doubles(size))
+}
 
 pub fn monkeys(size: TroopSize) -> List<Monkey> {
   claim result.size == size
@@ -60,7 +66,7 @@ pub fn assignments(size: TroopSize) -> List<Assignment> {
   claim not result.is_empty()
 
   var allowed = List<Assignment>()
-  for doubles in 1..(1 << size) {
+  for doubles in 0..(1 << size) {
     invariant are_distinct(allowed) and every earlier in allowed { Int(earlier.doubles) < doubles }
 
     assignment = Assignment { doubles: u16(doubles) }
