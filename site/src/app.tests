@@ -1,5 +1,5 @@
-import test_tabs { css, open_tab, wait }
-import ./playing { called, marked, open_trial }
+import test_tabs { css, open_tab }
+import ./playing { called, hear, marked, open_trial }
 
 with test_tabs
 
@@ -35,10 +35,11 @@ test "the rules open and close, and no key reaches the troop meanwhile" {
   expect tab.is_visible("Both vouch.")
 }
 
-test "the largest troop fits a phone" {
+test "the largest troop fits a phone, with the incense in view" {
   tab = open_trial(15)
   tab.resize(360, 740)
-  wait(1s)
+  hear(tab, "Almond", "Olive")
+  expect tab.texts(css(".sticks")) == ["19 of 20 incense sticks left"]
   expect tab.count(css(".clearing.tall")) == 1 and not tab.overflows_horizontally(css("html"))
 }
 

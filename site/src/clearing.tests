@@ -1,5 +1,5 @@
 import test_tabs { BrowserTab, css }
-import ./playing { hear, open_trial }
+import ./playing { ask_witness, hear, open_trial, pair_everyone, propose, report }
 
 with test_tabs
 
@@ -25,4 +25,15 @@ test "monkeys who vouch for each other wear the size of their band" {
   expect tab.count(css(".thread.both_accuse")) == 2 and tab.count(css(".thread.both_vouch")) == 1
   expect band_of(tab, "Elm") == ["2"] and band_of(tab, "Fig") == ["2"]
   expect tab.count(css(".band")) == 2
+  expect report(tab) == "Elm and Fig vouch for each other, so they’re both real or both doubles."
+}
+
+test "a thread fades once it has nothing more to tell" {
+  tab = open_trial(9)
+  pair_everyone(tab)
+  expect tab.count(css(".settled")) == 0
+  propose(tab, "Fig")
+  expect tab.count(css(".settled")) == 1 and tab.count(css(".settled.both_vouch")) == 1
+  ask_witness(tab, "Almond")
+  expect tab.count(css(".settled.both_accuse")) == 2
 }

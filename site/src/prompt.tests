@@ -62,3 +62,12 @@ test "a witness can be named only after a hearing, and only once for a double cl
   expect tab.is_disabled("Elm is your witness") and tab.is_visible("costs a peach")
   expect tab.bounding_box("Ask the Old Gibbon") == advice_button
 }
+
+test "he matches two bands, and says how large they are" {
+  tab = open_trial(15)
+  for initial in "abcdefghijklmn".chars { tab.press("{initial}") }
+
+  tab.click("Ask the Old Gibbon")
+  expect tab.texts(css(".band")) == ["2", "2", "2", "2"]
+  expect report(tab).starts_with("“Call Iris and Mango. Each speaks for a band of 2.")
+}

@@ -28,6 +28,8 @@ test "each reply says how many ways it leaves, and one that leaves none is refus
   expect tab.texts(css(".replies small"))
     == ["leaves 2 ways", "leaves 2 ways", "leaves 2 ways", "can’t be true"]
   expect tab.is_disabled("Only Almond accuses") and not tab.is_disabled("Only Elm accuses")
+  tab.press_in("Only Almond accuses", "enter")
+  expect tab.count(css(".speech")) == 0
 }
 
 test "a one-sided reply is spoken, drawn and judged the right way round" {
@@ -68,6 +70,7 @@ test "the King can't call a monkey, or answer twice at once" {
   expect called(tab) == []
   tab.click("Both vouch")
   expect tab.is_disabled("Both accuse")
+  tab.press_in("Both accuse", "enter")
   wait(2s)
   expect tab.texts(css(".record li")) == ["Almond and Bamboo vouch for each other"]
 }
