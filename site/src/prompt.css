@@ -25,7 +25,15 @@ p { max-width: none; margin: 0 }
 
 .actions { display: grid; gap: 0.3rem; width: 12.5rem }
 .actions button { height: auto; min-height: 2.4rem; padding-block: 0.2rem; line-height: 1.15 }
-.actions [aria-disabled=true] { background: none; box-shadow: inset 0 0 0 1px var(--paper-edge); color: var(--faded-ink); opacity: 1 }
+
+.actions [aria-disabled=true] {
+  border: 1px dashed var(--paper-edge);
+  background: none;
+  box-shadow: none;
+  color: var(--faded-ink);
+  opacity: 0.8;
+}
+
 small { display: block; color: var(--faded-ink); font-size: 0.72rem; font-weight: 400 }
 
 /* On a phone, it stays in view while the clearing scrolls behind it. */
