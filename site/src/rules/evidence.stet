@@ -1,5 +1,5 @@
 // Everything that has been said so far, and each assignment that still fits it.
-import ./hearing { Hearing, Pair, Reply }
+import ./hearing { Hearing, Pair, Reply, are_same_two }
 import ./troop { Assignment, Kind, Monkey, TroopSize }
 
 pub type Evidence {
@@ -28,6 +28,8 @@ pub fn Evidence.new(size: TroopSize) -> Evidence {
 
 // The number of assignments that would remain after this hearing.
 pub fn Evidence.left_after(self, hearing: Hearing) -> Int {
+  claim (result > 0) == @allows(hearing)
+
   @remaining.count(assignment => hearing.fits(assignment))
 }
 
@@ -48,6 +50,7 @@ pub fn Evidence.possible_replies(self, pair: Pair) -> List<Reply> {
 pub fn Evidence.record(edit self, hearing: Hearing) {
   proved require @allows(hearing)
   claim @size == old @size and @hearings == old @hearings + [hearing]
+  claim @remaining.size == old @left_after(hearing)
 
   @hearings.push(hearing)
   @remaining = @remaining.filter(assignment => hearing.fits(assignment))
@@ -62,7 +65,16 @@ pub fn Evidence.proves(self, monkey: Monkey, kind: Kind) -> Bool {
   @remaining.all(assignment => assignment.kind_of(monkey) == kind)
 }
 
+pub spec fn Evidence.has_heard(self, pair: Pair) -> Bool {
+  any hearing in @hearings { are_same_two(hearing.pair, pair) }
+}
+
 // The earlier hearing of these two, whichever of them was called first.
 pub fn Evidence.hearing_of(self, pair: Pair) -> Hearing? {
+  claim match result {
+    none => not @has_heard(pair)
+    some(earlier) => @hearings.has(earlier) and are_same_two(earlier.pair, pair)
+  }
+
   @hearings.first_where(hearing => hearing.pair.has(pair.first) and hearing.pair.has(pair.second))
 }

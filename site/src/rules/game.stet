@@ -1,6 +1,6 @@
 // One troop's trial: the hearings, the naming of a witness, and the marks that follow.
 import ./evidence { Evidence, explains }
-import ./hearing { Hearing, Pair }
+import ./hearing { Hearing, Pair, are_same_two }
 import ./troop { Assignment, Monkey, TroopSize }
 
 pub type Mark = unknown | trustworthy | exposed
@@ -16,8 +16,25 @@ pub type Game {
   claim if @witness is some(witness) {
     witness < @evidence.size and @evidence.proves(witness, :real)
   }
+  // Only monkeys of the troop are heard, and no two are heard together twice.
+  claim every hearing in @evidence.hearings {
+    hearing.pair.first < @evidence.size and hearing.pair.second < @evidence.size
+  }
+  claim every later, hearing in @evidence.hearings {
+    every earlier in 0..later {
+      not are_same_two(@evidence.hearings[earlier].pair, hearing.pair)
+    }
+  }
 
-pub fn Game.new(size: TroopSize) -> Game { Game { evidence: Evidence(size) } }
+pub fn Game.new(size: TroopSize) -> Game {
+  claim result.evidence.size == size and result.is_untouched()
+
+  Game { evidence: Evidence(size) }
+}
+
+pub spec fn Game.is_untouched(self) -> Bool {
+  @evidence.hearings.is_empty() and @witness is none and @blunders == 0 and not @was_advised
+}
 
 pub fn Game.monkeys(self) -> List<Monkey> { troop.monkeys(@evidence.size) }
 
@@ -31,6 +48,10 @@ pub fn Game.mark(self, monkey: Monkey) -> Mark {
 }
 
 pub fn Game.marked(self, mark: Mark) -> List<Monkey> {
+  claim every monkey: Monkey {
+    result.has(monkey) == (monkey < @evidence.size and @mark(monkey) == mark)
+  }
+
   @monkeys().filter(monkey => @mark(monkey) == mark)
 }
 
@@ -42,6 +63,9 @@ pub fn Game.is_solved(self) -> Bool {
 
 // Two monkeys of the troop may be heard together once, while there's still something to learn.
 pub fn Game.may_call(self, pair: Pair) -> Bool {
+  spec are_in_troop = max(pair.first, pair.second) < @evidence.size
+  claim result == (are_in_troop and not @evidence.has_heard(pair) and not @is_solved())
+
   pair.first < @evidence.size
     and pair.second < @evidence.size
     and @evidence.hearing_of(pair) is none
@@ -54,7 +78,7 @@ pub fn Game.hear(edit self, hearing: Hearing) -> Bool {
   claim if result { @evidence.hearings == old @evidence.hearings + [hearing] }
   claim if not result { identical(self, old self) }
   claim @evidence.size == old @evidence.size
-  claim @witness == old @witness and @blunders == old @blunders
+  claim @witness == old @witness and @blunders == old @blunders and @was_advised == old @was_advised
 
   // A mark is never taken back.
   claim every monkey: Monkey {
@@ -71,7 +95,7 @@ pub type Naming = accepted | refused(Assignment)
 
 pub fn Game.name_witness(edit self, monkey: Monkey) -> Naming {
   require monkey < @evidence.size
-  claim identical(@evidence, old @evidence)
+  claim identical(@evidence, old @evidence) and @was_advised == old @was_advised
   claim match result {
     :accepted => @witness == monkey and @blunders == old @blunders
     :refused(assignment) => explains(assignment, @evidence.size, @evidence.hearings)
@@ -90,7 +114,11 @@ pub fn Game.name_witness(edit self, monkey: Monkey) -> Naming {
   :accepted
 }
 
-pub fn Game.note_advice(edit self) { @was_advised = true }
+pub fn Game.note_advice(edit self) {
+  claim identical(self, Game { ..old self, was_advised: true })
+
+  @was_advised = true
+}
 
 // Whoever the doubles really are, and whatever they've said, the marks never wrong anyone. This
 // assumes only what the player is told at the start.

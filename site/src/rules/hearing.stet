@@ -5,6 +5,11 @@ pub data Pair { first: Monkey, second: Monkey } where first != second
 
 pub fn Pair.has(self, monkey: Monkey) -> Bool { monkey == @first or monkey == @second }
 
+// Whether these are the same two monkeys, in either order.
+pub spec fn are_same_two(one: Pair, other: Pair) -> Bool {
+  one == other or (one.first == other.second and one.second == other.first)
+}
+
 // The two verdicts of a hearing. Each is the kind that the speaker says the other monkey is.
 pub table Reply  | first_says: Kind | second_says: Kind {
   both_vouch     | :real            | :real
