@@ -18,6 +18,13 @@ pub table Reply  | first_says: Kind | second_says: Kind {
   second_accuses | :real            | :double
 }
 
+// A double who vouches for its accuser gives itself away, and never has to.
+pub fn Reply.is_slip(self) -> Bool {
+  claim result == (self is :first_accuses | :second_accuses)
+
+  @first_says != @second_says
+}
+
 pub data Hearing { pair: Pair, reply: Reply }
 
 // A real monkey says what the other one is, and a double may say anything.

@@ -8,8 +8,17 @@ pub type Temper = careless | playful | cunning
 
 // Chooses what the pair say about each other. The same seed gives the same reply.
 pub fn reply(evidence: Evidence, pair: Pair, temper: Temper, seed: Int) -> Reply {
+  claim never panics
+  claim terminates
   claim evidence.allows(Hearing { pair, reply: result })
+  claim if result.is_slip() { temper == :careless }
 
+  // No reply would keep more assignments than a cunning King's, and that includes the slips.
+  claim if temper == :cunning {
+    every other: Reply { ways(evidence, pair, other) <= ways(evidence, pair, result) }
+  }
+
+  proof a_quarrel_hides_more_than_a_slip(evidence, pair)
   choices = evidence.possible_replies(pair)
   match temper {
     :careless => by_chance(evidence, pair, choices, seed)
@@ -18,25 +27,49 @@ pub fn reply(evidence: Evidence, pair: Pair, temper: Temper, seed: Int) -> Reply
   }
 }
 
-// A double who vouches for its accuser gives itself away, and never has to.
-fn without_slips(choices: [Reply]) -> List<Reply> {
-  claim every choice in result { choices.has(choice) }
-
-  choices.filter(choice => choice.first_says == choice.second_says)
+fn ways(evidence: Evidence, pair: Pair, choice: Reply) -> Int {
+  evidence.left_after(Hearing { pair, reply: choice })
 }
 
+proof fn a_quarrel_hides_more_than_a_slip(evidence: Evidence, pair: Pair) {
+  claim ways(evidence, pair, :first_accuses) <= ways(evidence, pair, :both_accuse)
+  claim ways(evidence, pair, :second_accuses) <= ways(evidence, pair, :both_accuse)
+}
+
+fn without_slips(choices: [Reply]) -> List<Reply> { choices.filter(choice => not choice.is_slip()) }
+
 // A reply is likelier the more assignments fit it, much as if the doubles had been dealt at random.
+// It holds a ticket for each of them, and one ticket is drawn.
 fn by_chance(evidence: Evidence, pair: Pair, choices: [Reply], seed: Int) -> Reply {
+  proved require 0 < choices.size <= Reply.all.size
+  proved require every choice in choices { evidence.allows(Hearing { pair, reply: choice }) }
   claim choices.has(result)
 
   var dice = random.new(seed)
-  weights = choices.map(choice => F64(evidence.left_after(Hearing { pair, reply: choice })))
-  choices[dice.weighted(weights) else panic("the King has no reply")]
+  tickets = choices.map(choice => ways(evidence, pair, choice))
+  choices[holder_of(dice.below(tickets.sum()), tickets)]
+}
+
+// The tickets are numbered from 0, and dealt out in order, so many to each holder.
+fn holder_of(ticket: Int, counts: [Int]) -> Int {
+  proved require 0 <= ticket < counts.sum() and every count in counts { count >= 0 }
+  claim 0 <= result < counts.size
+  claim counts[..result].sum() <= ticket < counts[..result].sum() + counts[result]
+
+  var left = ticket
+  for holder, count in counts {
+    invariant 0 <= left == ticket - counts[..holder].sum()
+
+    if left < count { return holder }
+    left -= count
+  }
+
+  never
 }
 
 fn least_telling(evidence: Evidence, pair: Pair, choices: [Reply]) -> Reply {
   claim choices.has(result)
+  claim every choice in choices { ways(evidence, pair, choice) <= ways(evidence, pair, result) }
 
-  choices.max_by(choice => evidence.left_after(Hearing { pair, reply: choice }))
-    else panic("the King has no reply")
+  choices.max_by(choice => ways(evidence, pair, choice)) else panic("the King has no reply")
 }

@@ -10,6 +10,29 @@ test "only a careless King lets a double give itself away" {
   expect replies_given(Evidence(7), pair(0, 1), :playful) == [:both_vouch, :both_accuse]
 }
 
+// Whether each reply comes up about that often, over so many seeds.
+fn has_odds(temper: Temper, evidence: Evidence, called: Pair, odds: [Int]) -> Bool {
+  draws = 3000
+  given = List.filled_by(draws, seed => reply(evidence, called, temper, seed))
+  Reply.all.all(wanted => {
+    expected = draws * odds[Int(wanted)] / odds.sum()
+    (given.count(it => it == wanted) - expected).abs() <= expected / 7
+  })
+}
+
+test "a reply is as likely as the assignments that fit it are many" {
+  // Of these 9 assignments, 5 fit a friendship and 4 a quarrel. Each of the pair is a double in 2.
+  evidence = after(5, [quarrel(0, 1)])
+  expect has_odds(:careless, evidence, pair(2, 3), [5, 4, 2, 2])
+
+  // Among three, only the third monkey's being the double lets a pair vouch.
+  expect has_odds(:playful, Evidence(3), pair(0, 1), [1, 2, 0, 0])
+}
+
+test "each holder has just its own number of tickets" {
+  expect List.filled_by(6, ticket => holder_of(ticket, [2, 0, 3, 1])) == [0, 0, 2, 2, 2, 3]
+}
+
 test "a cunning King keeps the most assignments" {
   // Of the 15 assignments, 9 fit a quarrel and 7 fit a friendship.
   expect replies_given(Evidence(5), pair(0, 1), :cunning) == [:both_accuse]
