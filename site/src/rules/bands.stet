@@ -14,10 +14,43 @@ pub fn bands(evidence: Evidence) -> List<Band> {
     every member in band.members { are_alike(evidence, member, band.leader()) }
   }
 
+  claim every monkey: Monkey {
+    (monkey < evidence.size) == any band in result { band.members.has(monkey) }
+  }
+
+  claim every later, band in result {
+    every earlier in 0..later {
+      every member in band.members { not result[earlier].members.has(member) }
+    }
+  }
+
+  // Nobody is left out of the band of a monkey whom it has vouched for, and who vouched back.
+  claim every hearing in evidence.hearings {
+    if hearing.reply == :both_vouch
+        and max(hearing.pair.first, hearing.pair.second) < evidence.size {
+      every band in result {
+        band.members.has(hearing.pair.first) == band.members.has(hearing.pair.second)
+      }
+    }
+  }
+
   leaders = leaders_of(evidence)
   everyone = troop.monkeys(evidence.size)
   var found = List<Band>()
-  for leader in everyone {
+  for done, leader in everyone {
+    invariant every monkey in everyone {
+      if leaders[monkey] < done {
+        any band in found { band.members.has(monkey) }
+      }
+    }
+
+    invariant every band in found {
+      every monkey: Monkey {
+        band.members.has(monkey)
+          == (monkey < evidence.size and leaders[monkey] == leaders[band.leader()])
+      }
+    }
+
     members = everyone.filter(monkey => leaders[monkey] == leader)
     if not members.is_empty() { found.push(Band { members }) }
   }
@@ -26,6 +59,10 @@ pub fn bands(evidence: Evidence) -> List<Band> {
 }
 
 pub fn band_of(evidence: Evidence, monkey: Monkey) -> Band {
+  require monkey < evidence.size
+  claim never panics
+  claim result.members.has(monkey)
+
   bands(evidence).first_where(band => band.members.has(monkey))
     else panic("the monkey isn't in the troop")
 }
@@ -38,6 +75,10 @@ pub spec fn are_alike(evidence: Evidence, one: Monkey, other: Monkey) -> Bool {
 fn leaders_of(evidence: Evidence) -> List<Monkey> {
   claim result.size == troop.largest_troop
   claim every monkey, leader in result { are_alike(evidence, monkey, leader) }
+  claim every monkey, leader in result { leader <= monkey }
+  claim every hearing in evidence.hearings {
+    if hearing.reply == :both_vouch { result[hearing.pair.first] == result[hearing.pair.second] }
+  }
 
   var leaders = troop.monkeys(troop.largest_troop)
   for hearing in evidence.hearings {

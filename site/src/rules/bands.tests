@@ -5,6 +5,12 @@ test "a band is everyone who's joined by vouching, however indirectly" {
   expect bands(evidence).map(band => band.members) == [[0], [1, 3, 5, 6], [2], [4]]
 }
 
+test "a band takes in nobody else, even a monkey who's proved to be of its kind" {
+  evidence = after(5, [vouch(0, 1), vouch(1, 2), heard(0, 3, :first_accuses), quarrel(4, 2)])
+  expect evidence.proves(3, :double) and evidence.proves(4, :double)
+  expect bands(evidence).map(band => band.members) == [[0, 1, 2], [3], [4]]
+}
+
 test "it takes both to vouch" {
   expect bands(after(5, [heard(0, 1, :first_accuses)])).size == 5
 }
