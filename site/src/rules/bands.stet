@@ -10,28 +10,10 @@ pub fn Band.leader(self) -> Monkey { @members[0] }
 
 // Each monkey is in one band, which may be just itself.
 pub fn bands(evidence: Evidence) -> List<Band> {
-  claim every band in result {
-    every member in band.members { are_alike(evidence, member, band.leader()) }
-  }
-
+  claim every band in result { is_of_one_kind(evidence, band) and is_whole(evidence, band) }
+  claim are_apart(result)
   claim every monkey: Monkey {
     (monkey < evidence.size) == any band in result { band.members.has(monkey) }
-  }
-
-  claim every later, band in result {
-    every earlier in 0..later {
-      every member in band.members { not result[earlier].members.has(member) }
-    }
-  }
-
-  // Nobody is left out of the band of a monkey whom it has vouched for, and who vouched back.
-  claim every hearing in evidence.hearings {
-    if hearing.reply == :both_vouch
-        and max(hearing.pair.first, hearing.pair.second) < evidence.size {
-      every band in result {
-        band.members.has(hearing.pair.first) == band.members.has(hearing.pair.second)
-      }
-    }
   }
 
   leaders = leaders_of(evidence)
@@ -65,6 +47,29 @@ pub fn band_of(evidence: Evidence, monkey: Monkey) -> Band {
 
   bands(evidence).first_where(band => band.members.has(monkey))
     else panic("the monkey isn't in the troop")
+}
+
+pub spec fn is_of_one_kind(evidence: Evidence, band: Band) -> Bool {
+  every member in band.members { are_alike(evidence, member, band.leader()) }
+}
+
+// Of two in the troop who have vouched for each other, the band has both or neither.
+pub spec fn is_whole(evidence: Evidence, band: Band) -> Bool {
+  every hearing in evidence.hearings {
+    (first, second) = (hearing.pair.first, hearing.pair.second)
+    if hearing.reply == :both_vouch and max(first, second) < evidence.size {
+      band.members.has(first) == band.members.has(second)
+    }
+  }
+}
+
+// No monkey is in two of these bands.
+pub spec fn are_apart(listed: [Band]) -> Bool {
+  every later, band in listed {
+    every earlier in 0..later {
+      every member in band.members { not listed[earlier].members.has(member) }
+    }
+  }
 }
 
 pub spec fn are_alike(evidence: Evidence, one: Monkey, other: Monkey) -> Bool {

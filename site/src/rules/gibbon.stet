@@ -8,7 +8,9 @@ import ./bands { Band }
 import ./evidence { Evidence }
 import ./game { Game }
 import ./hearing { Pair }
-import ./troop { Monkey, TroopSize }
+import ./troop { Assignment, Monkey, TroopSize }
+
+part proofs/gibbon
 
 pub type Advice = match_bands(Pair) | name(Monkey) | ask_witness(Pair)
 
@@ -25,13 +27,27 @@ pub fn hearings_needed(size: TroopSize) -> Int {
   if size <= 4 { 2 } else { size + troop.most_doubles(size) - 2 }
 }
 
+// The rules let these two be called, the first isn't exposed, and the second is still in doubt.
+pub spec fn is_worth_hearing(game: Game, pair: Pair) -> Bool {
+  game.may_call(pair) and game.mark(pair.first) != :exposed and game.mark(pair.second) == :unknown
+}
+
 // He has nothing to say about a trial that's solved.
 pub fn advise(game: Game) -> Advice? {
-  claim if result is some(:name(monkey)) { game.evidence.proves(monkey, :real) }
+  claim never panics
+  claim (result is none) == game.is_solved()
+  claim match result {
+    some(:match_bands(pair)) => game.witness is none and is_worth_hearing(game, pair)
+    some(:ask_witness(pair)) => game.witness == pair.first and is_worth_hearing(game, pair)
+    some(:name(monkey)) =>
+      game.witness is none and monkey < game.evidence.size and game.evidence.proves(monkey, :real)
+    none => true
+  }
 
-  doubtful = bands.bands(game.evidence).filter(band => game.mark(band.leader()) == :unknown)
+  doubtful = doubtful_bands(game)
   if game.witness is some(witness) {
     largest = try doubtful.max_by(band => band.size())
+    proof a_witness_has_settled_all_it_heard(game, witness, largest.leader())
     return :ask_witness(Pair { first: witness, second: largest.leader() })
   }
 
@@ -39,15 +55,35 @@ pub fn advise(game: Game) -> Advice? {
     return :name(monkey)
   }
 
-  :match_bands(try best_match(game.evidence, doubtful))
+  proof two_bands_have_not_quarreled(game, doubtful)
+  :match_bands(try best_match(game, doubtful))
+}
+
+fn doubtful_bands(game: Game) -> List<Band> {
+  claim are_the_doubtful(game, result)
+
+  all = bands.bands(game.evidence)
+  prove every band in all {
+    every member in band.members { game.mark(member) == game.mark(band.leader()) }
+  }
+
+  all.filter(band => game.mark(band.leader()) == :unknown)
 }
 
 // When he's the judge, he names a witness as soon as there is one.
 pub fn name_any_witness(edit game: Game) {
+  claim identical(game.evidence, old game.evidence)
+  claim game.blunders == old game.blunders and game.was_advised == old game.was_advised
+  claim old game.witness is none or game.witness == old game.witness
+  claim advise(game) is not some(:name(_))
+
   if advise(game) is some(:name(monkey)) { _ = game.name_witness(monkey) }
 }
 
 pub fn next_pair(game: Game) -> Pair? {
+  claim if result is some(pair) { is_worth_hearing(game, pair) }
+  claim (result is none) == (game.is_solved() or advise(game) is some(:name(_)))
+
   match try advise(game) {
     :match_bands(pair) | :ask_witness(pair) => pair
     :name(_) => none
@@ -56,7 +92,13 @@ pub fn next_pair(game: Game) -> Pair? {
 
 // If the player has followed his method, there are two equal bands that aren't set aside. Otherwise
 // he takes the nearest thing.
-fn best_match(evidence: Evidence, doubtful: [Band]) -> Pair? {
+fn best_match(game: Game, doubtful: [Band]) -> Pair? {
+  proved require are_the_doubtful(game, doubtful)
+  claim never panics
+  claim if result is some(pair) { is_worth_hearing(game, pair) }
+  claim if result is none { have_all_quarreled(game.evidence, doubtful) }
+
+  evidence = game.evidence
   aside = set_aside(evidence, doubtful)
   strangers =
     matches(doubtful).filter(((one, other)) => not bands.have_quarreled(evidence, one, other))
@@ -68,6 +110,7 @@ fn best_match(evidence: Evidence, doubtful: [Band]) -> Pair? {
     )
   )
 
+  proof strangers_may_be_called(game, doubtful, one, other)
   Pair { first: one.leader(), second: other.leader() }
 }
 
@@ -84,9 +127,22 @@ fn set_aside(evidence: Evidence, doubtful: [Band]) -> List<Band> {
 
 // Every way to choose two of the bands.
 fn matches(among: [Band]) -> List<(Band, Band)> {
+  claim every (one, other) in result {
+    any later in 0..among.size { among[later] == other and among[..later].has(one) }
+  }
+
+  claim has_matches_of(result, among, among.size)
+
   var all = List<(Band, Band)>()
   for place, one in among {
-    for other in among[place + 1..] { all.push((one, other)) }
+    invariant has_matches_of(all, among, place)
+
+    for done, other in among[place + 1..] {
+      invariant has_matches_of(all, among, place)
+      invariant every later in place + 1..place + 1 + done { all.has((one, among[later])) }
+
+      all.push((one, other))
+    }
   }
 
   all
