@@ -125,14 +125,14 @@ pub fn instruction(game: Game, called: Monkey?) -> Text {
   if game.is_solved() { return "The whole troop is sorted." }
   if called is some(monkey) {
     if game.mark(monkey) == :trustworthy { return "Call a monkey for {name(monkey)} to judge." }
-    if seeks_witness(game) {
+    if game.seeks_witness() {
       return "Call a partner for {name(monkey)}, or name your witness."
     }
 
     return "Now call a partner for {name(monkey)}."
   }
 
-  if seeks_witness(game) {
+  if game.seeks_witness() {
     "Call another pair, or pick a monkey who must be real to be your witness."
   } else {
     "Call two monkeys forward to judge each other."
@@ -140,11 +140,6 @@ pub fn instruction(game: Game, called: Monkey?) -> Text {
 }
 
 pub fn summons(pair: Pair) -> Text { "What do {name(pair.first)} and {name(pair.second)} say?" }
-
-// Nobody can be proved real before the first hearing, so the page doesn't offer a witness then.
-pub fn seeks_witness(game: Game) -> Bool {
-  game.witness is none and not game.evidence.hearings.is_empty()
-}
 
 pub fn incense_left(sticks: Int, burned: Int) -> Text {
   if burned <= sticks { return "{sticks - burned} of {sticks} incense sticks left" }

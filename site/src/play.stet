@@ -81,7 +81,7 @@ fn is_trusted(monkey: Monkey) -> Bool { @game.mark(monkey) == :trustworthy }
 
 pub fn name_witness() {
   monkey = @called else return
-  if not narration.seeks_witness(@game) { return }
+  if not @game.seeks_witness() { return }
   before = copy @game
   match @game.name_witness(monkey) {
     :accepted => announce(:named(monkey, narration.findings(before, @game)))

@@ -38,7 +38,7 @@ pub view Prompt() {
 
 // Both buttons are always there, or a double click on the first would land on the second.
 view Actions() {
-  live candidate = if narration.seeks_witness(play.game) { play.called } else { none }
+  live candidate = if play.game.seeks_witness() { play.called } else { none }
   live price: Text? = if peaches.is_unaided(play.game) { "costs a peach" } else { none }
 
   <div class="actions">

@@ -65,6 +65,19 @@ pub fn Evidence.proves(self, monkey: Monkey, kind: Kind) -> Bool {
   @remaining.all(assignment => assignment.kind_of(monkey) == kind)
 }
 
+// Before the first hearing, any monkey might be the only double.
+pub proof fn nobody_starts_out_real(evidence: Evidence) {
+  claim if evidence.hearings.is_empty() {
+    every monkey in 0..evidence.size { not evidence.proves(monkey, :real) }
+  }
+
+  if evidence.hearings.is_empty() {
+    prove every monkey in 0..evidence.size { not evidence.proves(monkey, :real) } by {
+      troop.one_double_is_allowed(evidence.size, monkey)
+    }
+  }
+}
+
 pub spec fn Evidence.has_heard(self, pair: Pair) -> Bool {
   any hearing in @hearings { are_same_two(hearing.pair, pair) }
 }

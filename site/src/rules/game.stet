@@ -1,5 +1,5 @@
 // One troop's trial: the hearings, the naming of a witness, and the marks that follow.
-import ./evidence { Evidence, explains }
+import ./evidence { Evidence, explains, nobody_starts_out_real }
 import ./hearing { Hearing, Pair, are_same_two }
 import ./troop { Assignment, Monkey, TroopSize }
 
@@ -88,6 +88,20 @@ pub fn Game.hear(edit self, hearing: Hearing) -> Bool {
   if not @may_call(hearing.pair) or not @evidence.allows(hearing) { return false }
   @evidence.record(hearing)
   true
+}
+
+// Whether a monkey who would do as the witness is still waiting to be named.
+pub spec fn Game.has_candidate(self) -> Bool {
+  @witness is none and any monkey in 0..@evidence.size { @evidence.proves(monkey, :real) }
+}
+
+// Nobody can be proved real before the first hearing, so the page doesn't offer a witness then.
+pub fn Game.seeks_witness(self) -> Bool {
+  claim if @has_candidate() { result }
+  claim if result { @witness is none }
+
+  proof nobody_starts_out_real(@evidence)
+  @witness is none and not @evidence.hearings.is_empty()
 }
 
 // A refusal comes with an assignment that fits every verdict, in which the monkey is a double.

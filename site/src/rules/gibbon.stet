@@ -37,7 +37,8 @@ pub fn advise(game: Game) -> Advice? {
   claim never panics
   claim (result is none) == game.is_solved()
   claim match result {
-    some(:match_bands(pair)) => game.witness is none and is_worth_hearing(game, pair)
+    some(:match_bands(pair)) =>
+      game.witness is none and not game.has_candidate() and is_worth_hearing(game, pair)
     some(:ask_witness(pair)) => game.witness == pair.first and is_worth_hearing(game, pair)
     some(:name(monkey)) =>
       game.witness is none and monkey < game.evidence.size and game.evidence.proves(monkey, :real)
@@ -72,17 +73,18 @@ fn doubtful_bands(game: Game) -> List<Band> {
 
 // When he's the judge, he names a witness as soon as there is one.
 pub fn name_any_witness(edit game: Game) {
+  claim never panics
   claim identical(game.evidence, old game.evidence)
   claim game.blunders == old game.blunders and game.was_advised == old game.was_advised
   claim old game.witness is none or game.witness == old game.witness
-  claim advise(game) is not some(:name(_))
+  claim not game.has_candidate()
 
   if advise(game) is some(:name(monkey)) { _ = game.name_witness(monkey) }
 }
 
 pub fn next_pair(game: Game) -> Pair? {
   claim if result is some(pair) { is_worth_hearing(game, pair) }
-  claim (result is none) == (game.is_solved() or advise(game) is some(:name(_)))
+  claim (result is none) == (game.is_solved() or game.has_candidate())
 
   match try advise(game) {
     :match_bands(pair) | :ask_witness(pair) => pair

@@ -73,8 +73,16 @@ pub fn assignments(size: TroopSize) -> List<Assignment> {
     if assignment.is_allowed(size) { allowed.push(assignment) }
   }
 
-  proof one_double_is_allowed(size)
+  proof one_double_is_allowed(size, 0)
   allowed
 }
 
-proof fn one_double_is_allowed(size: TroopSize) { claim Assignment { doubles: 1 }.is_allowed(size) }
+pub proof fn one_double_is_allowed(size: TroopSize, monkey: Monkey) {
+  require monkey < size
+
+  spec alone = Assignment { doubles: u16(1) << monkey }
+  claim alone.is_allowed(size) and alone.kind_of(monkey) == :double
+
+  prove every other in 0..size { (alone.kind_of(other) == :double) == (other == monkey) }
+  count_differs_at(range_list(0, size), monkey, it => alone.kind_of(it) == :double, _ => false)
+}
