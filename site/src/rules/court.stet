@@ -1,0 +1,220 @@
+// One trial as the player takes part in it: the game, who has been called, and what's on stage.
+import ./game { Game, Naming }
+import ./gibbon { Advice }
+import ./hearing { Hearing, Pair, Reply, are_same_two }
+import ./king
+import ./trials { Role, Trial }
+import ./troop { Monkey }
+
+pub type Court {
+  pub readonly role: Role,
+  pub readonly trial: Trial,
+  pub readonly game: Game,
+  // The monkey who has been called, and is waiting for a partner.
+  pub readonly called: Monkey? = none,
+  // The hearing that's being acted out. It only enters the game when it's over, so that nothing on
+  // the page gives the verdicts away early.
+  pub readonly on_stage: Hearing? = none,
+}
+  claim @game.evidence.size == @trial.size
+  claim if @called is some(monkey) { may_press(@role, @game, monkey) and @on_stage is none }
+  claim if @on_stage is some(hearing) {
+    @game.may_call(hearing.pair)
+      and @game.evidence.allows(hearing)
+      and may_be_said(@role, @trial, hearing.reply)
+  }
+  claim every hearing in @game.evidence.hearings { may_be_said(@role, @trial, hearing.reply) }
+  // The Old Gibbon never keeps the King waiting, and never blunders.
+  claim if @role == :king { not @game.has_candidate() and @game.blunders == 0 }
+
+spec fn may_press(role: Role, game: Game, monkey: Monkey) -> Bool {
+  role == :judge
+    and monkey < game.evidence.size
+    and game.mark(monkey) != :exposed
+    and not game.is_solved()
+}
+
+// The judge only ever hears a slip from a careless King.
+spec fn may_be_said(role: Role, trial: Trial, reply: Reply) -> Bool {
+  role == :king or trial.temper == :careless or not reply.is_slip()
+}
+
+pub fn Court.new(role: Role, trial: Trial) -> Court {
+  claim result.role == role and result.trial == trial and result.is_untouched()
+
+  game = Game(trial.size)
+  prove not game.seeks_witness()
+  Court { role, trial, game }
+}
+
+pub spec fn Court.is_untouched(self) -> Bool {
+  @game.is_untouched() and @called is none and @on_stage is none
+}
+
+// The witness judges everyone else, so it steps forward without being asked.
+pub fn Court.call_witness(edit self) {
+  claim identical(self, Court { ..old self, called: @called })
+  claim @called is none or @called == @game.witness
+
+  is_needed = @role == :judge and @on_stage is none and not @game.is_solved()
+  @called = if is_needed { @game.witness } else { none }
+}
+
+pub fn Court.is_callable(self, monkey: Monkey) -> Bool {
+  claim result == may_press(@role, @game, monkey)
+
+  @role == :judge
+    and monkey < @trial.size
+    and @game.mark(monkey) != :exposed
+    and not @game.is_solved()
+}
+
+fn Court.are_trusted(self, pair: Pair) -> Bool {
+  @game.mark(pair.first) == :trustworthy and @game.mark(pair.second) == :trustworthy
+}
+
+// What came of pressing a monkey. If it only stepped forward or back, it has `moved`.
+pub type Call = ignored | moved | repeated(Hearing) | staged(Hearing)
+
+// The judge has pressed a monkey. If that begins a hearing, the seed decides the King's luck.
+pub fn Court.call(edit self, monkey: Monkey, seed: Int) -> Call {
+  claim never panics
+  claim identical(self, Court { ..old self, called: @called, on_stage: @on_stage })
+  claim (result == :ignored) == (old @on_stage is not none or not old @is_callable(monkey))
+  claim match result {
+    :ignored => identical(self, old self)
+    :moved =>
+      @on_stage is none and @called == (if old @called == monkey { none } else { some(monkey) })
+    :repeated(earlier) => @on_stage is none
+      and @game.evidence.hearings.has(earlier)
+      and old @called is some(first)
+      and are_same_two(earlier.pair, Pair { first, second: monkey })
+    :staged(hearing) => @on_stage == hearing
+      and old @called == hearing.pair.first
+      and monkey == hearing.pair.second
+      and hearing.reply == king.reply(@game.evidence, hearing.pair, @trial.temper, seed)
+  }
+
+  // A second monkey is always heard with the first, unless they're both trusted.
+  claim if result != :ignored and old @called is some(first) and first != monkey {
+    (result == :moved) == (@game.mark(first) == :trustworthy and @game.mark(monkey) == :trustworthy)
+  }
+
+  if @on_stage is not none or not @is_callable(monkey) { return :ignored }
+  match @called {
+    some(first) if first == monkey => @called = none
+    some(first) if not @are_trusted(Pair { first, second: monkey }) =>
+      return @begin_hearing(Pair { first, second: monkey }, seed)
+    // Two who are both trusted have nothing to tell, so the second takes the first one's place.
+    else => @called = monkey
+  }
+
+  :moved
+}
+
+fn Court.begin_hearing(edit self, pair: Pair, seed: Int) -> Call {
+  proved require @is_callable(pair.first) and @is_callable(pair.second) and @on_stage is none
+
+  if @game.evidence.hearing_of(pair) is some(earlier) {
+    @call_witness()
+    return :repeated(earlier)
+  }
+
+  hearing = Hearing { pair, reply: king.reply(@game.evidence, pair, @trial.temper, seed) }
+  @called = none
+  @on_stage = hearing
+  :staged(hearing)
+}
+
+// The pair whom the Old Gibbon has called, when the player is the King.
+pub fn Court.summoned(self) -> Pair? {
+  claim (result is not none) == (@role == :king and not @game.is_solved())
+  claim if result is some(pair) { @game.may_call(pair) }
+
+  if @role == :king { gibbon.next_pair(@game) } else { none }
+}
+
+// The player, as the King, has chosen a reply. Returns the hearing, if it could be true.
+pub fn Court.dictate(edit self, reply: Reply) -> Hearing? {
+  claim never panics
+  claim (result is not none)
+    == (old @on_stage is none
+      and old @summoned() is some(pair)
+      and @game.evidence.allows(Hearing { pair, reply }))
+  claim match result {
+    none => identical(self, old self)
+    some(hearing) => @role == :king
+      and hearing.reply == reply
+      and old @summoned() == hearing.pair
+      and identical(self, Court { ..old self, on_stage: hearing })
+  }
+
+  hearing = Hearing { pair: try @summoned(), reply }
+  if @on_stage is not none or not @game.evidence.allows(hearing) { return none }
+  @on_stage = hearing
+  hearing
+}
+
+// Writes down just what was said on stage, and returns it.
+pub fn Court.end_hearing(edit self) -> Hearing? {
+  claim never panics
+  claim result == old @on_stage and @on_stage is none
+  claim @role == old @role and @trial == old @trial
+  claim match result {
+    none => identical(self, old self)
+    some(hearing) => @game.evidence.hearings == old @game.evidence.hearings + [hearing]
+  }
+
+  claim @game.blunders == old @game.blunders and @game.was_advised == old @game.was_advised
+  claim if @role == :judge { @game.witness == old @game.witness }
+
+  hearing = try @on_stage
+  @on_stage = none
+  if not @game.hear(hearing) { never }
+  if @role == :king { gibbon.name_any_witness(edit @game) }
+  @call_witness()
+  hearing
+}
+
+// The judge names the monkey who has been called. Returns none if it isn't the time for that.
+pub fn Court.name_witness(edit self) -> Naming? {
+  claim @role == old @role and @trial == old @trial and @on_stage == old @on_stage
+  claim identical(@game.evidence, old @game.evidence) and @game.was_advised == old @game.was_advised
+  claim (result is none) == (old @called is none or not old @game.seeks_witness())
+  claim match result {
+    none => identical(self, old self)
+    some(:accepted) => @game.witness == old @called and @game.blunders == old @game.blunders
+    some(:refused(assignment)) => @game.witness is none
+      and @game.blunders == old @game.blunders + 1
+      and @game.evidence.remaining.has(assignment)
+      and old @called is some(monkey)
+      and assignment.kind_of(monkey) == :double
+  }
+
+  monkey = try @called
+  if not @game.seeks_witness() { return none }
+  @called = none
+  naming = @game.name_witness(monkey)
+  @call_witness()
+  naming
+}
+
+// Advice always costs the judge its peach. The monkey whom it names, or the witness, steps forward.
+pub fn Court.ask_advice(edit self) -> Advice? {
+  claim never panics
+  claim @role == old @role and @trial == old @trial and @on_stage == old @on_stage
+  claim identical(@game.evidence, old @game.evidence)
+  claim @game.witness == old @game.witness and @game.blunders == old @game.blunders
+  claim (result is none) == (@role == :king or @on_stage is not none or @game.is_solved())
+  claim if result is none {
+    identical(self, old self)
+  } else {
+    @game.was_advised and result == gibbon.advise(old @game)
+  }
+
+  if @role == :king or @on_stage is not none { return none }
+  advice = try gibbon.advise(@game)
+  @game.note_advice()
+  @called = if advice is :name(monkey) { monkey } else { @game.witness }
+  advice
+}

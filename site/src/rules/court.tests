@@ -1,0 +1,29 @@
+import ./helpers { pair, quarrel }
+
+// At the palace the King is cunning, so the seed makes no difference.
+fn call_both(edit court: Court, first: Monkey, second: Monkey) -> Call {
+  expect court.call(first, 0) == :moved and court.called == first
+  court.call(second, 0)
+}
+
+test "a hearing enters the game only when it ends, and is then repeated for free" {
+  var court = Court(:judge, :palace)
+  expect call_both(edit court, 0, 1) == :staged(quarrel(0, 1))
+  expect court.game.evidence.hearings == []
+  expect court.call(2, 0) == :ignored and court.ask_advice() is none
+  expect court.end_hearing() == quarrel(0, 1) and court.end_hearing() is none
+  expect call_both(edit court, 1, 0) == :repeated(quarrel(0, 1))
+  expect court.game.evidence.hearings == [quarrel(0, 1)] and court.on_stage is none
+}
+
+test "a monkey from a larger troop can't be called" {
+  var court = Court(:judge, :palace)
+  expect court.call(9, 0) == :ignored and court.call(8, 0) == :moved
+}
+
+test "neither part can make the other's moves" {
+  var judged = Court(:judge, :orchard), lied = Court(:king, :orchard)
+  expect judged.summoned() is none and judged.dictate(:both_accuse) is none
+  expect lied.call(0, 0) == :ignored and lied.name_witness() is none and lied.ask_advice() is none
+  expect lied.summoned() == pair(0, 1) and lied.dictate(:both_accuse) == quarrel(0, 1)
+}
