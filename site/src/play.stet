@@ -3,6 +3,7 @@ import storage
 import ./narration { News }
 import ./rules/court { Court }
 import ./rules/hearing { Hearing, Reply }
+import ./rules/paused { Paused }
 import ./rules/peaches { Basket, Best }
 import ./rules/trials { Role, Trial }
 import ./rules/troop { Monkey }
@@ -27,13 +28,11 @@ pub live called = @court.called
 pub live on_stage = @court.on_stage
 pub live summoned = @court.summoned()
 
-// The trials that the player has left, so that each can be taken up where it was.
-var paused = Map<(Role, Trial), Court>()
+var paused = Paused()
 
 pub fn open(next_role: Role, next_trial: Trial) {
   end_hearing()
-  @paused[(@role, @trial)] = @court
-  take_up(@paused.get((next_role, next_trial)) else Court(next_role, next_trial))
+  take_up(@paused.exchange(@court, next_role, next_trial))
 }
 
 pub fn start_over() { take_up(Court(@role, @trial)) }

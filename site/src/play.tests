@@ -103,3 +103,22 @@ test "no hearing is wasted on two trusted monkeys, or by a double click" {
   wait(3s)
   expect called(tab) == ["Fig"] and tab.count(css(".thread")) == 5
 }
+
+test "a trial is taken up with its witness and its lost peach, but not after starting over" {
+  tab = open_trial(9)
+  pair_everyone(tab)
+  propose(tab, "Iris")
+  propose(tab, "Fig")
+  tab.click("Elm")
+  tab.click("5 monkeys")
+  expect marked(tab, "unknown").size == 5 and called(tab) == [] and tab.is_visible("costs a peach")
+
+  tab.click("9 monkeys")
+  expect marked(tab, "trustworthy") == ["Elm", "Fig"] and called(tab) == ["Fig"]
+  expect tab.count(css(".record li")) == 4 and not tab.is_visible("costs a peach")
+
+  tab.click("Start over")
+  tab.click("5 monkeys")
+  tab.click("9 monkeys")
+  expect marked(tab, "unknown").size == 9 and tab.count(css(".record li")) == 0
+}

@@ -86,3 +86,18 @@ test "each part has its own game" {
   tab.click("Be the King")
   expect tab.texts(css(".record li")) == ["Almond and Bamboo vouch for each other"]
 }
+
+test "the judge never takes over a trial that only the King has begun" {
+  tab = open_trial(3)
+  tab.click("Be the King")
+  tab.click("9 monkeys")
+  say(tab, "Only Almond accuses")
+  expect marked(tab, "exposed") == ["Bamboo"]
+
+  tab.click("Be the judge")
+  expect tab.is_visible("Trial 4 · The King is cunning")
+  expect tab.count(css(".record li")) == 0 and marked(tab, "unknown").size == 9
+
+  tab.click("Be the King")
+  expect marked(tab, "exposed") == ["Bamboo"]
+}
