@@ -4,7 +4,7 @@ import ./narration { News }
 import ./rules/court { Court }
 import ./rules/hearing { Hearing, Reply }
 import ./rules/paused { Paused }
-import ./rules/peaches { Basket, Best }
+import ./rules/peaches { Basket }
 import ./rules/trials { Role, Trial }
 import ./rules/troop { Monkey }
 import ./sound
@@ -87,9 +87,8 @@ fn tune_for(latest: News) -> sound.Tune? {
 }
 
 fn collect_peaches() {
-  if @role == :king or not @game.is_solved() { return }
+  score = peaches.score(@court) else return
   solved = @trial
-  score = Best { peaches: peaches.earned(@game, solved), hearings: @game.evidence.hearings.size }
   @saved.change(it => it.add(solved, score))
 }
 

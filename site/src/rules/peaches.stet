@@ -1,5 +1,6 @@
 // The peaches that a trial earns, and the best that the player has done at each.
 import json { Json }
+import ./court { Court }
 import ./game { Game }
 import ./trials { Trial }
 
@@ -23,12 +24,28 @@ pub fn Feat.is_earned(self, game: Game, trial: Trial) -> Bool {
 pub fn is_unaided(game: Game) -> Bool { game.blunders == 0 and not game.was_advised }
 
 pub fn earned(game: Game, trial: Trial) -> Peaches {
+  spec is_in_time = game.evidence.hearings.size <= trial.incense()
+  spec is_flawless = game.blunders == 0 and not game.was_advised
+  claim result == if game.is_solved() { 1 + Int(is_in_time) + Int(is_flawless) } else { 0 }
+
   Feat.all.count(feat => feat.is_earned(game, trial))
 }
 
 // The most peaches and the fewest hearings, which may come from different games.
 pub data Best { peaches: Peaches, hearings: Size }
 Best is Json
+
+// Only the judge scores, and only once the troop is sorted.
+pub fn score(court: Court) -> Best? {
+  claim (result is not none) == (court.role == :judge and court.game.is_solved())
+  claim if result is some(scored) {
+    scored.peaches == earned(court.game, court.trial)
+      and scored.hearings == court.game.evidence.hearings.size
+  }
+
+  if court.role == :king or not court.game.is_solved() { return none }
+  Best { peaches: earned(court.game, court.trial), hearings: court.game.evidence.hearings.size }
+}
 
 // The keys are the trials' names.
 pub data Basket { trials: Map<Text, Best> = Map() }
@@ -40,6 +57,9 @@ pub fn Basket.peaches(self, trial: Trial) -> Peaches { @best(trial)?.peaches els
 
 pub fn Basket.add(edit self, trial: Trial, score: Best) {
   claim @peaches(trial) == max(old @peaches(trial), score.peaches)
+  claim @best(trial)?.hearings
+    == min(old @best(trial)?.hearings else score.hearings, score.hearings)
+  claim every other: Trial { other == trial or @best(other) == old @best(other) }
 
   // Playing again never costs the player anything, at this trial or another.
   claim every name, before in old @trials {

@@ -32,3 +32,13 @@ test "the basket keeps the best of each figure" {
   basket.add(:waterfall, Best { peaches: 1, hearings: 3 })
   expect basket.first_unsolved() == :orchard
 }
+
+test "the page opens at the first trial again once they're all solved" {
+  var basket = Basket {}
+  for trial in Trial.all {
+    expect basket.first_unsolved() == trial
+    basket.add(trial, Best { peaches: 1, hearings: 30 })
+  }
+
+  expect basket.first_unsolved() == :waterfall
+}
