@@ -11,9 +11,13 @@ import ./names
 import ./narration
 import ./play
 import ./prompt { Prompt }
+import ./rules/court { Court }
 import ./rules/trials { Trial }
 import ./rules/troop { Monkey }
 import ./sound
+
+// The King's luck comes from a number that was drawn for that very press.
+claim before Court.call(seed: seed) { Random.below(_) returned seed }
 
 type Key = call(Monkey) | name_witness | show_help
 

@@ -1,4 +1,4 @@
-import test_tabs { css, wait }
+import test_tabs { BrowserTab, css, wait }
 import ./playing {
   ask_witness, called, hear, instruction, marked, propose, open_trial, pair_everyone, report,
 }
@@ -121,4 +121,35 @@ test "a trial is taken up with its witness and its lost peach, but not after sta
   tab.click("5 monkeys")
   tab.click("9 monkeys")
   expect marked(tab, "unknown").size == 9 and tab.count(css(".record li")) == 0
+}
+
+// Everything that Almond and Bamboo say about each other, over many fresh starts.
+fn first_verdicts(tab: BrowserTab) -> List<Text> {
+  var seen = List<Text>()
+  for _ in 0..30 {
+    tab.click("Start over")
+    tab.click("Almond")
+    tab.click("Bamboo")
+    said = tab.texts(css(".speech")).join(" ")
+    if not seen.has(said) { seen.push(said) }
+  }
+
+  seen.sorted()
+}
+
+test "each trial's King replies as his temper says, and only a cunning one is the same every time" {
+  set_time_limit(120s)
+  (quarrel, friendship) =
+    ("Bamboo is a double! Almond is a double!", "Bamboo is real! Almond is real!")
+  slips = ["Bamboo is a double! Almond is real!", "Bamboo is real! Almond is a double!"]
+  size = each(3, 5, 7, 9, 11, 13, 15)
+  (temper, expected): (Text, List<Text>) = match size {
+    5 | 11 => ("careless", [quarrel, slips[0], slips[1], friendship])
+    9 | 15 => ("cunning", [quarrel])
+    else => ("playful", [quarrel, friendship])
+  }
+
+  tab = open_trial(size)
+  expect tab.has_text(css(".ledger"), "The King is {temper}")
+  expect first_verdicts(tab) == expected
 }
