@@ -1,0 +1,35 @@
+import test_tabs { BrowserTab, css, wait }
+import ./playing { ask_witness, marked, open_trial, pair_everyone, propose }
+
+with test_tabs
+
+// The monkeys whose portraits have this part.
+fn drawn_with(tab: BrowserTab, part: Str) -> List<Text> {
+  tab.texts(css(".member .name")).filter(it => tab.count(css("[aria-label={it}] .{part}")) > 0)
+}
+
+fn described(tab: BrowserTab, monkey: Str) -> Text? {
+  tab.attribute(css(".member[aria-label={monkey}]"), "aria-description")
+}
+
+test "a monkey in doubt gets no halo by vouching, or by being vouched for" {
+  tab = open_trial(5)
+  tab.click("Be the King")
+  tab.click(each("Both vouch", "Both accuse", "Only Almond accuses", "Only Bamboo accuses"))
+  expect tab.count(css(".speech")) == 2
+  expect drawn_with(tab, "halo") == [] and drawn_with(tab, "hair") == []
+  wait(2s)
+  expect drawn_with(tab, "halo") == [] and drawn_with(tab, "hair") == marked(tab, "exposed")
+}
+
+test "the trustworthy have halos, the witness has rays, and a double is only a hair" {
+  tab = open_trial(9)
+  pair_everyone(tab)
+  expect drawn_with(tab, "halo") == [] and described(tab, "Elm") == "in doubt, in a band of 2"
+  propose(tab, "Fig")
+  ask_witness(tab, "Almond")
+  expect drawn_with(tab, "halo") == ["Elm", "Fig"] and drawn_with(tab, "rays") == ["Fig"]
+  expect drawn_with(tab, "hair") == ["Almond"] and not drawn_with(tab, "figure").has("Almond")
+  expect ["Almond", "Bamboo", "Elm", "Fig"].map(monkey => described(tab, monkey) else "")
+    == ["a double", "in doubt", "trustworthy", "your witness"]
+}
