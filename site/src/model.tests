@@ -125,7 +125,8 @@ fn take_step(tab: BrowserTab, notes: Notes, step: Step) {
   }
 }
 
-// A session has to get as far as a refused witness, advice, and the end of a trial in each role.
+// A session goes on until it has had a refused witness, advice, and the end of a trial in each
+// role.
 const parts_to_reach: List<Text> = [".suspect", ".advised", ".outcome .won", ".outcome .havoc"]
 
 test "the page agrees with a plain model, whatever is pressed and whenever" {
@@ -134,7 +135,8 @@ test "the page agrees with a plain model, whatever is pressed and whenever" {
   var notes = Notes { is_king: false, size: 5 }, left = Map<(Bool, Int), Notes>()
   var parts_seen = Set<Text>()
   tab = open_trial(notes.size)
-  for _ in 0..300 {
+  for count in 0..1000 {
+    if count >= 200 and parts_seen.size == parts_to_reach.size { break }
     (step, on_stage, candidate) = (choose_step(notes, edit dice), bubbles(tab), called(tab).first())
     take_step(tab, notes, step)
     if step != :start_over and bubbles(tab) != on_stage { notes.write_down(on_stage) }
