@@ -27,6 +27,9 @@ test "each hearing burns a stick, rules out assignments and is written down" {
     "Cassia and Date accuse each other",
     "Almond and Bamboo accuse each other",
   ]
+
+  expect tab.count(css(".record .both_accuse")) == 3
+  expect tab.count(css(".record li:nth-child(2) .both_vouch")) == 1
 }
 
 test "a repeated pair burns no incense" {

@@ -33,3 +33,33 @@ test "the trustworthy have halos, the witness has rays, and a double is only a h
   expect ["Almond", "Bamboo", "Elm", "Fig"].map(monkey => described(tab, monkey) else "")
     == ["a double", "in doubt", "trustworthy", "your witness"]
 }
+
+test "a speaker's face and the color of its bubble go with its verdict" {
+  tab = open_trial(5)
+  tab.click("Be the King")
+  tab.click("Only Bamboo accuses")
+  expect drawn_with(tab, "says-real") == ["Almond"] and drawn_with(tab, "says-double") == ["Bamboo"]
+
+  // Both open their mouths, but one smiles with its eyes shut, and the other glares.
+  expect drawn_with(tab, "mouth") == ["Almond", "Bamboo"]
+  expect not drawn_with(tab, "eyes").has("Almond") and drawn_with(tab, "eyes").has("Bamboo")
+}
+
+fn scarf_hue(tab: BrowserTab, monkey: Str) -> Text {
+  style = tab.attribute(css(".banded[aria-label={monkey}]"), "style") else panic("it has no band")
+  rest = style.cut_text("--hue:").1 else panic("its scarf has no hue")
+  rest.cut(';').0
+}
+
+test "a band shares a scarf, which another band of its size doesn't" {
+  tab = open_trial(9)
+  tab.click("Be the King")
+  for _ in 0..2 {
+    tab.click("Both vouch")
+    wait(2s)
+  }
+
+  expect scarf_hue(tab, "Almond") == scarf_hue(tab, "Bamboo")
+  expect scarf_hue(tab, "Cassia") == scarf_hue(tab, "Date")
+  expect scarf_hue(tab, "Almond") != scarf_hue(tab, "Cassia")
+}

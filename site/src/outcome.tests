@@ -24,6 +24,8 @@ test "a flawless trial wins three peaches, which outlast a reload" {
   expect peaches_on_tabs(tab) == [0, 0, 0, 3, 0, 0, 0]
   tab.click("9 monkeys")
   expect tab.texts(css(".best")) == ["Your best: 3 peaches, 11 hearings"]
+  tab.click("Be the King")
+  expect tab.texts(css(".best")) == []
 }
 
 test "a wasted hearing and a blunder each cost a peach, until the trial is played again" {

@@ -55,11 +55,12 @@ test "the best lies burn every stick, and win no peaches" {
   say(tab, "Both accuse")
   say(tab, "Both vouch")
   expect tab.is_visible("You made him burn every stick. No King could do better.")
-  expect tab.count(css(".peach.won")) == 0
+  expect tab.count(css(".peach.won")) == 0 and tab.has_text(css(".heckler"), "Magnificent!")
 
   tab.click("Play again")
   say(tab, "Both vouch")
   expect tab.has_text(css(".havoc"), "He had 1 stick to spare.")
+  expect tab.has_text(css(".heckler"), "Call that lying?")
   tab.click("Next trial")
   expect tab.is_visible("Trial 2 · You are the King")
 }
