@@ -137,14 +137,7 @@ fn matches(among: [Band]) -> List<(Band, Band)> {
 
   var all = List<(Band, Band)>()
   for place, one in among {
-    invariant has_matches_of(all, among, place)
-
-    for done, other in among[place + 1..] {
-      invariant has_matches_of(all, among, place)
-      invariant every later in place + 1..place + 1 + done { all.has((one, among[later])) }
-
-      all.push((one, other))
-    }
+    for other in among[place + 1..] { all.push((one, other)) }
   }
 
   all

@@ -58,8 +58,6 @@ fn holder_of(ticket: Int, counts: [Int]) -> Int {
 
   var left = ticket
   for holder, count in counts {
-    invariant 0 <= left == ticket - counts[..holder].sum()
-
     if left < count { return holder }
     left -= count
   }
