@@ -35,7 +35,12 @@ pub fn Assignment.is_allowed(self, size: TroopSize) -> Bool {
   Int(@doubles) < (1 << size) and 0 < @count(:double, size) < @count(:real, size)
 }
 
-pub fn most_doubles(size: TroopSize) -> Int { (size - 1) / 2 }
+pub fn most_doubles(size: TroopSize) -> Int {
+  // That many are outnumbered, and one more wouldn't be.
+  claim result < size - result and result + 1 >= size - (result + 1)
+
+  (size - 1) / 2
+}
 
 // This is the range that the page announces, and no assignment in it is left out.
 pub proof fn doubles_are_few(assignment: Assignment, size: TroopSize) {
