@@ -58,6 +58,11 @@ proof fn two_bands_have_not_quarreled(game: Game, doubtful: [Band]) {
     prove game.mark(wavering) == :unknown and game.mark(steady) == :unknown
     if doubtful.find_where(band => band.members.has(wavering)) is some(here)
         and doubtful.find_where(band => band.members.has(steady)) is some(there) {
+      // In the other assignment, the wavering monkey's band is all doubles,
+      prove other.kind_of(doubtful[here].leader()) == :double
+
+      // and the steady one's is all real.
+      prove other.kind_of(doubtful[there].leader()) == :real
       prove here != there
       real_bands_have_not_quarreled(evidence, one, doubtful[here], doubtful[there])
       real_bands_have_not_quarreled(evidence, one, doubtful[there], doubtful[here])
