@@ -102,3 +102,12 @@ test "the judge never takes over a trial that only the King has begun" {
   tab.click("Be the King")
   expect marked(tab, "exposed") == ["Bamboo"]
 }
+
+test "a double who has just told the truth isn't called a liar" {
+  tab = open_as_king(3)
+  say(tab, "Both accuse")
+  say(tab, "Only Cassia accuses")
+  expect marked(tab, "witness") == ["Cassia"]
+  expect report(tab)
+    .starts_with("Cassia accuses Almond, who vouches for Cassia, so Almond is a double either way.")
+}
