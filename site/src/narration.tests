@@ -13,3 +13,28 @@ test "the Old Gibbon admits it when the bands that he matches aren't equal" {
   expect report(:advised(:match_bands(pair(0, 3))), game)
     == "“Call Almond and Date. Their bands aren’t equal, but they’re the best match that’s left.”"
 }
+
+// What a lesson's words say of an assignment. A new wording needs its meaning here.
+fn is_true(words: Str, hearing: Hearing, truth: Assignment) -> Bool {
+  (first, second) = (hearing.pair.first, hearing.pair.second)
+  doubles = [first, second].count(monkey => truth.kind_of(monkey) == :double)
+  if words == "they’re both real or both doubles" { return doubles != 1 }
+  if words == "at least one of them is a double" { return doubles >= 1 }
+  for (monkey, other, said) in [
+    (first, second, hearing.reply.first_says),
+    (second, first, hearing.reply.second_says),
+  ] {
+    if words == "{name(monkey)} is a double either way" { return truth.kind_of(monkey) == :double }
+    if words == "{name(monkey)} is lying either way" { return truth.kind_of(other) != said }
+  }
+
+  panic("the test doesn't know what “{words}” means")
+}
+
+test "the lesson of a hearing is true of just the assignments that fit it" (hearing: Hearing) {
+  (first, second) = (u16(1) << hearing.pair.first, u16(1) << hearing.pair.second)
+  for doubles in [0, first, second, first | second] {
+    truth = Assignment { doubles }
+    expect is_true(lesson(hearing), hearing, truth) == hearing.fits(truth)
+  }
+}
