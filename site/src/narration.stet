@@ -109,8 +109,8 @@ fn lesson(hearing: Hearing) -> Text {
   match hearing.reply {
     :both_vouch => "they’re both real or both doubles"
     :both_accuse => "at least one of them is a double"
-    :first_accuses => "{name(hearing.pair.second)} is lying either way"
-    :second_accuses => "{name(hearing.pair.first)} is lying either way"
+    :first_accuses => "{name(hearing.pair.second)} is a double either way"
+    :second_accuses => "{name(hearing.pair.first)} is a double either way"
   }
 }
 

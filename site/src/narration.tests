@@ -20,12 +20,8 @@ fn is_true(words: Str, hearing: Hearing, truth: Assignment) -> Bool {
   doubles = [first, second].count(monkey => truth.kind_of(monkey) == :double)
   if words == "they’re both real or both doubles" { return doubles != 1 }
   if words == "at least one of them is a double" { return doubles >= 1 }
-  for (monkey, other, said) in [
-    (first, second, hearing.reply.first_says),
-    (second, first, hearing.reply.second_says),
-  ] {
+  for monkey in [first, second] {
     if words == "{name(monkey)} is a double either way" { return truth.kind_of(monkey) == :double }
-    if words == "{name(monkey)} is lying either way" { return truth.kind_of(other) != said }
   }
 
   panic("the test doesn't know what “{words}” means")

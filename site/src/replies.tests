@@ -33,21 +33,21 @@ test "each reply says how many ways it leaves, and one that leaves none is refus
 }
 
 test "a one-sided reply is spoken, drawn and judged the right way round" {
-  (accuser, liar) = each(("Almond", "Bamboo"), ("Bamboo", "Almond"))
+  (accuser, accused) = each(("Almond", "Bamboo"), ("Bamboo", "Almond"))
   tab = open_as_king(5)
   tab.click("Only {accuser} accuses")
-  expect tab.texts(css("[aria-label={accuser}] .speech")) == ["{liar} is a double!"]
-  expect tab.texts(css("[aria-label={liar}] .speech")) == ["{accuser} is real!"]
+  expect tab.texts(css("[aria-label={accuser}] .speech")) == ["{accused} is a double!"]
+  expect tab.texts(css("[aria-label={accused}] .speech")) == ["{accuser} is real!"]
   wait(2s)
   expect report(tab)
-    == "{accuser} accuses {liar}, who vouches for {accuser}, "
-      + "so {liar} is lying either way. That exposes {liar}."
-  expect marked(tab, "exposed") == [liar]
+    == "{accuser} accuses {accused}, who vouches for {accuser}, "
+      + "so {accused} is a double either way. That exposes {accused}."
+  expect marked(tab, "exposed") == [accused]
 
   // Bamboo sits to the right of Almond.
   turn = tab.attribute(css(".thread .knot path"), "transform") else ""
   degrees = turn["rotate(".size..turn.size - 1].to_float() else panic("the arrow isn't turned")
-  expect (-90.0 < degrees < 90.0) == (liar == "Bamboo")
+  expect (-90.0 < degrees < 90.0) == (accused == "Bamboo")
 }
 
 test "the best lies burn every stick, and win no peaches" {
