@@ -1,5 +1,8 @@
-import test_tabs { BrowserTab, css, open_tab }
-import ./playing { follow_advice, hear, marked, open_trial, pair_everyone, propose, sort_the_rest }
+import test_tabs { BrowserTab, css, open_tab, wait }
+import ./playing {
+  begin_last_hearing, follow_advice, hear, marked, open_trial, pair_everyone, propose,
+  sort_the_rest,
+}
 
 with test_tabs
 
@@ -43,6 +46,15 @@ test "a wasted hearing and a blunder each cost a peach, until the trial is playe
   pair_everyone(tab)
   sort_the_rest(tab)
   expect peaches_on_tabs(tab)[3] == 3
+}
+
+test "starting over after the last verdicts are spoken keeps the peaches" {
+  tab = open_trial(9)
+  pair_everyone(tab)
+  begin_last_hearing(tab)
+  wait(2s)
+  tab.click("Start over")
+  expect peaches_on_tabs(tab)[3] == 3 and marked(tab, "unknown").size == 9
 }
 
 test "the next trial is a press away, and the page reopens at the first that's unsolved" {

@@ -59,10 +59,16 @@ pub fn follow_advice(tab: BrowserTab) {
   }
 }
 
-// Finishes the trial that `pair_everyone` began, on the last of its eleven sticks.
-pub fn sort_the_rest(tab: BrowserTab) {
+// Takes the trial that `pair_everyone` began as far as its last hearing, which is left on stage.
+pub fn begin_last_hearing(tab: BrowserTab) {
   propose(tab, "Fig")
-  for name in ["Almond", "Bamboo", "Cassia", "Date", "Ginger", "Hazel", "Iris"] {
-    ask_witness(tab, name)
-  }
+  for name in ["Almond", "Bamboo", "Cassia", "Date", "Ginger", "Hazel"] { ask_witness(tab, name) }
+
+  tab.click("Iris")
+}
+
+// Finishes that trial, on the last of its eleven sticks.
+pub fn sort_the_rest(tab: BrowserTab) {
+  begin_last_hearing(tab)
+  wait(3s)
 }
