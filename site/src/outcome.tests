@@ -57,6 +57,31 @@ test "starting over after the last verdicts are spoken keeps the peaches" {
   expect peaches_on_tabs(tab)[3] == 3 and marked(tab, "unknown").size == 9
 }
 
+test "whatever is pressed during the last hearing, the peaches are won" {
+  control = each(
+    "Start over",
+    "How to play",
+    "Be the judge",
+    "Be the King",
+    "3 monkeys",
+    "9 monkeys",
+    "Ask the Old Gibbon",
+    "Fig is your witness",
+    "Almond",
+    "Elm",
+    "Fig",
+    "Iris",
+  )
+
+  tab = open_trial(9)
+  pair_everyone(tab)
+  begin_last_hearing(tab)
+  expect peaches_on_tabs(tab)[3] == 0
+  tab.press_in(control, "enter")
+  wait(3s)
+  expect tab.count(css("[role=tab] .won")) == 3
+}
+
 test "the next trial is a press away, and the page reopens at the first that's unsolved" {
   tab = open_tab("/")
   follow_advice(tab)
