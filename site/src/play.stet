@@ -35,7 +35,11 @@ pub fn open(next_role: Role, next_trial: Trial) {
   take_up(@paused.exchange(@court, next_role, next_trial))
 }
 
-pub fn start_over() { take_up(Court(@role, @trial)) }
+pub fn start_over() {
+  // The hearing on stage may be the one that wins the peaches.
+  end_hearing()
+  take_up(Court(@role, @trial))
+}
 
 fn take_up(next: Court) {
   @court = next
