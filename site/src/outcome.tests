@@ -82,6 +82,14 @@ test "whatever is pressed during the last hearing, the peaches are won" {
   expect tab.count(css("[role=tab] .won")) == 3
 }
 
+test "a reload during the last hearing keeps the peaches" {
+  tab = open_trial(9)
+  pair_everyone(tab)
+  begin_last_hearing(tab)
+  tab.reload()
+  expect peaches_on_tabs(tab)[3] == 3
+}
+
 test "the next trial is a press away, and the page reopens at the first that's unsolved" {
   tab = open_tab("/")
   follow_advice(tab)

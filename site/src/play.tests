@@ -153,3 +153,14 @@ test "each trial's King replies as his temper says, and only a cunning one is th
   expect tab.has_text(css(".ledger"), "The King is {temper}")
   expect first_verdicts(tab) == expected
 }
+
+test "a trial outlasts a reload, with its witness and its lost peach" {
+  tab = open_trial(9)
+  pair_everyone(tab)
+  propose(tab, "Iris")
+  propose(tab, "Fig")
+  tab.reload()
+  tab.click("9 monkeys")
+  expect tab.count(css(".record li")) == 4 and not tab.is_visible("costs a peach")
+  expect marked(tab, "trustworthy") == ["Elm", "Fig"] and called(tab) == ["Fig"]
+}
