@@ -78,6 +78,7 @@ fn compare(tab: BrowserTab, notes: Notes) {
   if not suspects.is_empty() and bubbles(tab).is_empty() { expect ways.has(suspects) }
 
   is_solved = trusted.size + exposed.size == notes.size
+  expect tab.is_visible("costs a peach") == not (is_solved or notes.is_king or notes.is_aided)
   expect tab.count(css(".outcome")) == Int(is_solved)
   if is_solved and not notes.is_king {
     sticks = [2, 5, 8][notes.size / 2 - 1]
@@ -94,6 +95,7 @@ type Step =
   | start_over
   | swap_role
   | open(Int)
+  | reload
 
 // Most steps carry the trial on, so that many trials are finished.
 fn choose_step(notes: Notes, edit dice: Rng) -> Step {
@@ -103,7 +105,8 @@ fn choose_step(notes: Notes, edit dice: Rng) -> Step {
     3 | 4 => :open(3 + 2 * dice.below(3))
     5 => :ask
     6..=10 => :name_witness
-    11..=15 => :pause
+    11 => :reload
+    12..=15 => :pause
     16..=31 if notes.is_king => :reply(dice.below(4))
     else => :press(troop_names[dice.below(notes.size)])
   }
@@ -122,6 +125,11 @@ fn take_step(tab: BrowserTab, notes: Notes, step: Step) {
     :start_over => tab.click("Start over")
     :swap_role => tab.click(if notes.is_king { "Be the judge" } else { "Be the King" })
     :open(size) => tab.click("{size} monkeys")
+    :reload => {
+      tab.reload()
+      tab.click(if notes.is_king { "Be the King" } else { "Be the judge" })
+      tab.click("{notes.size} monkeys")
+    }
   }
 }
 
