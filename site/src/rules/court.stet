@@ -3,6 +3,7 @@ import ./game { Game, Naming }
 import ./gibbon { Advice }
 import ./hearing { Hearing, Pair, Reply, are_same_two }
 import ./king
+import ./transcript { Transcript }
 import ./trials { Role, Trial }
 import ./troop { Monkey }
 
@@ -49,6 +50,59 @@ pub fn Court.new(role: Role, trial: Trial) -> Court {
 
 pub spec fn Court.is_untouched(self) -> Bool {
   @game.is_untouched() and @called is none and @on_stage is none
+}
+
+// Whether a trial could have gone this way, with the player in this role.
+pub spec fn could_give(role: Role, trial: Trial, transcript: Transcript) -> Bool {
+  transcript.is_possible(trial.size)
+    and (every hearing in transcript.hearings { may_be_said(role, trial, hearing.reply) })
+    and (role == :judge or transcript.blunders == 0)
+}
+
+// The hearing on stage counts as heard, so that leaving can neither lose it nor undo it.
+pub fn Court.transcript(self) -> Transcript {
+  claim never panics
+  claim could_give(@role, @trial, result)
+  claim result.hearings == match @on_stage {
+    none => @game.evidence.hearings
+    some(hearing) => @game.evidence.hearings + [hearing]
+  }
+
+  claim result.blunders == @game.blunders and result.was_advised == @game.was_advised
+  claim if @role == :judge { result.witness == @game.witness }
+
+  var settled = copy self
+  _ = settled.end_hearing()
+  settled.game.transcript()
+}
+
+// This is the court that gave the transcript, with nobody called or on stage.
+pub fn Court.resume(role: Role, trial: Trial, transcript: Transcript) -> Court? {
+  claim never panics
+  claim (result is not none) == could_give(role, trial, transcript)
+  claim if result is some(court) {
+    court.role == role and court.trial == trial and court.follows(transcript)
+  }
+
+  var game = try Game.replay(trial.size, transcript)
+  if role == :king {
+    if game.blunders > 0 { return none }
+    gibbon.name_any_witness(edit game)
+  } else if trial.temper != :careless and transcript.hearings.any(it => it.reply.is_slip()) {
+    return none
+  }
+
+  Court { role, trial, game }
+}
+
+// It has just what the transcript says, except that the Old Gibbon may have named a witness.
+pub spec fn Court.follows(self, transcript: Transcript) -> Bool {
+  @game.evidence.hearings == transcript.hearings
+    and (@game.witness == transcript.witness or (@role == :king and transcript.witness is none))
+    and @game.blunders == transcript.blunders
+    and @game.was_advised == transcript.was_advised
+    and @called is none
+    and @on_stage is none
 }
 
 // The witness judges everyone else, so it steps forward without being asked.

@@ -1,4 +1,4 @@
-import ./helpers { pair, quarrel }
+import ./helpers { heard, pair, quarrel, vouch }
 
 // At the palace the King is cunning, so the seed makes no difference.
 fn call_both(edit court: Court, first: Monkey, second: Monkey) -> Call {
@@ -26,4 +26,31 @@ test "neither part can make the other's moves" {
   expect judged.summoned() is none and judged.dictate(:both_accuse) is none
   expect lied.call(0, 0) == :ignored and lied.name_witness() is none and lied.ask_advice() is none
   expect lied.summoned() == pair(0, 1) and lied.dictate(:both_accuse) == quarrel(0, 1)
+}
+
+test "a court is resumed from its transcript as it is once the hearing on stage has ended" {
+  var court = Court(each(Role.judge, Role.king), :waterfall)
+  _ = court.dictate(:both_accuse)
+  _ = court.call(0, 0)
+  _ = court.call(1, 0)
+  resumed = Court.resume(court.role, :waterfall, court.transcript())
+  expect court.end_hearing() is not none and resumed == court
+}
+
+fn resumes(trial: Trial, hearings: [Hearing], witness: Monkey? = none) -> Bool {
+  transcript = Transcript { hearings, witness, blunders: 0, was_advised: false }
+  Court.resume(:judge, trial, transcript) is not none
+}
+
+test "a transcript that no trial could have given is refused" {
+  expect resumes(:waterfall, [quarrel(0, 1)], witness: 2)
+  expect not resumes(:waterfall, [quarrel(0, 1)], witness: 0)
+  expect not resumes(:waterfall, [quarrel(0, 1)], witness: 3)
+  expect not resumes(:waterfall, [quarrel(0, 3)])
+  expect not resumes(:waterfall, [quarrel(0, 1), quarrel(1, 0)])
+  expect not resumes(:waterfall, [vouch(0, 1), vouch(1, 2)])
+
+  // Only the King of the orchard is careless.
+  expect resumes(:orchard, [heard(0, 1, :first_accuses)])
+  expect not resumes(:bridge, [heard(0, 1, :first_accuses)])
 }

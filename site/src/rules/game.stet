@@ -1,6 +1,7 @@
 // One troop's trial: the hearings, the naming of a witness, and the marks that follow.
 import ./evidence { Evidence, explains, nobody_starts_out_real }
 import ./hearing { Hearing, Pair, are_same_two }
+import ./transcript { Transcript }
 import ./troop { Assignment, Monkey, TroopSize }
 
 pub type Mark = unknown | trustworthy | exposed
@@ -9,7 +10,7 @@ pub type Game {
   pub readonly evidence: Evidence,
   pub readonly witness: Monkey? = none,
   // The number of times that the player has named a witness who might have been a double.
-  pub readonly blunders: Int = 0,
+  pub readonly blunders: Size = 0,
   pub readonly was_advised: Bool = false,
 }
   // Nothing that's said later can shake the witness.
@@ -34,6 +35,39 @@ pub fn Game.new(size: TroopSize) -> Game {
 
 pub spec fn Game.is_untouched(self) -> Bool {
   @evidence.hearings.is_empty() and @witness is none and @blunders == 0 and not @was_advised
+}
+
+// Returns none unless the rules could have led to this transcript.
+pub fn Game.replay(size: TroopSize, transcript: Transcript) -> Game? {
+  claim never panics
+  claim (result is not none) == transcript.is_possible(size)
+  claim if result is some(game) { game.evidence.size == size and game.transcript() == transcript }
+
+  var evidence = Evidence(size)
+  for done, hearing in transcript.hearings {
+    invariant evidence.size == size and evidence.hearings == transcript.hearings[..done]
+
+    if max(hearing.pair.first, hearing.pair.second) >= size { return none }
+    if evidence.hearing_of(hearing.pair) is not none or not evidence.allows(hearing) { return none }
+    evidence.record(hearing)
+  }
+
+  (witness, blunders) = (transcript.witness, transcript.blunders)
+  if witness is some(named) and (named >= size or not evidence.proves(named, :real)) { return none }
+  Game { evidence, witness, blunders, was_advised: transcript.was_advised }
+}
+
+pub fn Game.transcript(self) -> Transcript {
+  claim result.hearings == @evidence.hearings and result.witness == @witness
+  claim result.blunders == @blunders and result.was_advised == @was_advised
+  claim result.is_possible(@evidence.size)
+
+  Transcript {
+    hearings: @evidence.hearings,
+    witness: @witness,
+    blunders: @blunders,
+    was_advised: @was_advised,
+  }
 }
 
 pub fn Game.monkeys(self) -> List<Monkey> { troop.monkeys(@evidence.size) }

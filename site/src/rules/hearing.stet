@@ -1,7 +1,9 @@
 // What two monkeys may say about each other, and what that shows.
+import json { Json }
 import ./troop { Assignment, Kind, Monkey }
 
 pub data Pair { first: Monkey, second: Monkey } where first != second
+Pair is Json
 
 pub fn Pair.has(self, monkey: Monkey) -> Bool { monkey == @first or monkey == @second }
 
@@ -18,6 +20,8 @@ pub table Reply  | first_says: Kind | second_says: Kind {
   second_accuses | :real            | :double
 }
 
+Reply is Json
+
 // A double who vouches for its accuser gives itself away, and never has to.
 pub fn Reply.is_slip(self) -> Bool {
   claim result == (self is :first_accuses | :second_accuses)
@@ -26,6 +30,7 @@ pub fn Reply.is_slip(self) -> Bool {
 }
 
 pub data Hearing { pair: Pair, reply: Reply }
+Hearing is Json
 
 // A real monkey says what the other one is, and a double may say anything.
 pub fn Hearing.fits(self, assignment: Assignment) -> Bool {
