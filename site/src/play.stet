@@ -18,7 +18,9 @@ table hearing_time(player: Role) -> Duration {
 live saved = storage.slot("peaches", Basket {})
 pub live basket = @saved.value
 
-var court = Court(:judge, @basket.first_unsolved())
+live paused = storage.slot("trials", Paused {}, on.outside_change: follow_other_tab())
+
+var court = first_court()
 pub var news = News.opening
 
 pub live role = @court.role
@@ -28,23 +30,46 @@ pub live called = @court.called
 pub live on_stage = @court.on_stage
 pub live summoned = @court.summoned()
 
-var paused = Paused()
+fn first_court() -> Court {
+  (first_role, first_trial) = @paused.value.unfinished else (Role.judge, @basket.first_unsolved())
+  @paused.value.resume(first_role, first_trial)
+}
+
+// The first court needs its witness called and its peaches collected, like any other.
+task begin { take_up(@court) }
 
 pub fn open(next_role: Role, next_trial: Trial) {
   end_hearing()
-  take_up(@paused.exchange(@court, next_role, next_trial))
+  take_up(@paused.value.resume(next_role, next_trial))
 }
 
 pub fn start_over() {
   // The hearing on stage may be the one that wins the peaches.
   end_hearing()
   take_up(Court(@role, @trial))
+  save_game()
+}
+
+// Without this, a move here would be saved over all that another tab has added to the same game.
+fn follow_other_tab() {
+  latest = @paused.value.resume(@role, @trial)
+  if latest.transcript() != @court.transcript() { take_up(latest) }
 }
 
 fn take_up(next: Court) {
   @court = next
   @court.call_witness()
   @news = :opening
+
+  // The page may have been closed during the last hearing.
+  collect_peaches()
+}
+
+// This follows every press that changes the transcript. A hearing is saved as it begins, so a timer
+// that runs late, in a tab that was asleep, can't save over a newer game.
+fn save_game() {
+  current = copy @court
+  @paused.change(it => it.keep(current))
 }
 
 // The player has pressed a monkey. That cuts a hearing short, so nobody has to wait for one.
@@ -57,7 +82,7 @@ pub fn call(monkey: Monkey) {
   match outcome {
     :ignored | :moved => {}
     :repeated(earlier) => @news = :repeated(earlier)
-    :staged(hearing) => sound_verdicts(hearing)
+    :staged(hearing) => begin_hearing(hearing)
   }
 }
 
@@ -67,6 +92,7 @@ pub fn name_witness() {
   monkey = @called else return
   before = copy @game
   naming = @court.name_witness() else return
+  save_game()
   match naming {
     :accepted => announce(:named(monkey, narration.findings(before, @game)))
     :refused(assignment) => announce(:refused(monkey, assignment))
@@ -77,6 +103,7 @@ pub fn name_witness() {
 fn announce(latest: News) {
   @news = latest
   if tune_for(latest) is some(tune) { sound.play(tune) }
+  if @game.is_solved() { @paused.change(it => it.unfinished = none) }
   collect_peaches()
 }
 
@@ -98,18 +125,22 @@ fn collect_peaches() {
 
 pub fn ask_advice() {
   end_hearing()
-  if @court.ask_advice() is some(advice) { @news = :advised(advice) }
+  advice = @court.ask_advice() else return
+  @news = :advised(advice)
+  save_game()
 }
 
-// Each verdict is sounded as its speech bubble appears.
-fn sound_verdicts(hearing: Hearing) {
+fn begin_hearing(hearing: Hearing) {
+  save_game()
+
+  // Each verdict is sounded as its speech bubble appears.
   sound.play(if hearing.reply.first_says == :real { :vouch } else { :accuse }, after_seconds: 0.35)
   sound.play(if hearing.reply.second_says == :real { :vouch } else { :accuse }, after_seconds: 0.8)
 }
 
 // The player, as the King, has chosen a reply.
 pub fn dictate(reply: Reply) {
-  if @court.dictate(reply) is some(hearing) { sound_verdicts(hearing) }
+  if @court.dictate(reply) is some(hearing) { begin_hearing(hearing) }
 }
 
 task time_hearing {

@@ -1,4 +1,4 @@
-import test_tabs { BrowserTab, css, wait }
+import test_tabs { BrowserTab, css, open_tab, wait }
 import ./playing {
   ask_witness, called, hear, instruction, marked, propose, open_trial, pair_everyone, report,
 }
@@ -163,4 +163,68 @@ test "a trial outlasts a reload, with its witness and its lost peach" {
   tab.click("9 monkeys")
   expect tab.count(css(".record li")) == 4 and not tab.is_visible("costs a peach")
   expect marked(tab, "trustworthy") == ["Elm", "Fig"] and called(tab) == ["Fig"]
+}
+
+fn record(tab: BrowserTab) -> List<Text> { tab.texts(css(".record li")) }
+
+test "the page reopens at the game that was under way, with the hearing on stage written down" {
+  tab = open_trial(3)
+  tab.click("Be the King")
+  tab.click("9 monkeys")
+  tab.click("Only Almond accuses")
+  tab.close()
+
+  later = open_tab("/")
+  expect later.is_visible("Trial 4 · You are the King") and marked(later, "exposed") == ["Bamboo"]
+}
+
+test "two tabs carry on the same game, and neither loses the other's moves" {
+  (one, other) = (open_trial(9), open_trial(9))
+  one.click("Almond")
+  one.click("Bamboo")
+  other.click("Cassia")
+  other.click("Date")
+  wait(3s)
+  hear(one, "Elm", "Fig")
+  expect record(one).size == 3 and record(other) == record(one)
+  other.reload()
+  expect record(other) == record(one)
+}
+
+test "a game in another tab doesn't disturb this one" {
+  (one, other) = (open_trial(9), open_trial(15))
+  one.click("Almond")
+  one.click("Bamboo")
+  for name in ["Cassia", "Date", "Elm"] { other.click(name) }
+
+  expect one.count(css(".speech")) == 2
+  wait(3s)
+  expect called(other) == ["Elm"] and report(one).starts_with("Almond and Bamboo accuse")
+  one.click("15 monkeys")
+  expect record(one) == ["Cassia and Date accuse each other"]
+}
+
+test "trials still wait for the player when nothing can be saved" {
+  tab = open_trial(9)
+  tab.set_storage_full(true)
+  hear(tab, "Almond", "Bamboo")
+  tab.click("15 monkeys")
+  hear(tab, "Cassia", "Date")
+  tab.click("9 monkeys")
+  expect record(tab) == ["Almond and Bamboo accuse each other"]
+  expect tab.is_visible("Your changes couldn't be saved on this device.")
+}
+
+test "a saved witness who isn't proved gets no halo, and costs no other game" {
+  tab = open_trial(15)
+  hear(tab, "Cassia", "Date")
+  tab.click("9 monkeys")
+  pair_everyone(tab)
+  propose(tab, "Fig")
+  text = tab.stored(:local, "trials") else ""
+  tab.store(:local, "trials", text.replace(`"witness":5`, `"witness":8`))
+  tab.reload()
+  expect marked(tab, "unknown").size == 9 and record(tab) == []
+  tab.click("15 monkeys")
+  expect record(tab).size == 1
 }

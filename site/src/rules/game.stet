@@ -41,7 +41,9 @@ pub spec fn Game.is_untouched(self) -> Bool {
 pub fn Game.replay(size: TroopSize, transcript: Transcript) -> Game? {
   claim never panics
   claim (result is not none) == transcript.is_possible(size)
-  claim if result is some(game) { game.evidence.size == size and game.transcript() == transcript }
+  claim if result is some(game) {
+    game.evidence.size == size and game.transcript() == transcript
+  }
 
   var evidence = Evidence(size)
   for done, hearing in transcript.hearings {
