@@ -63,3 +63,17 @@ test "a band shares a scarf, which another band of its size doesn't" {
   expect scarf_hue(tab, "Cassia") == scarf_hue(tab, "Date")
   expect scarf_hue(tab, "Almond") != scarf_hue(tab, "Cassia")
 }
+
+fn are_told_apart(one_hue: Int, other_hue: Int) -> Bool {
+  35 <= (one_hue - other_hue).floor_mod(360) <= 360 - 35
+}
+
+test "Bamboo's band and Iris's don't wear the same blue" {
+  tab = open_trial(15)
+  for initial in "adefghklbcmnij".chars { tab.press("{initial}") }
+
+  wait(3s)
+  expect marked(tab, "banded") == ["Bamboo", "Cassia", "Iris", "Jujube"]
+  hues = ["Bamboo", "Iris"].map(it => scarf_hue(tab, it).trim().to_int() else panic("no hue"))
+  expect are_told_apart(hues[0], hues[1])
+}
