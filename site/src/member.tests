@@ -1,5 +1,7 @@
 import test_tabs { BrowserTab, css, wait }
 import ./playing { ask_witness, marked, open_trial, pair_everyone, propose }
+import ./rules/evidence { Evidence }
+import ./rules/helpers { vouch }
 
 with test_tabs
 
@@ -76,4 +78,17 @@ test "Bamboo's band and Iris's don't wear the same blue" {
   expect marked(tab, "banded") == ["Bamboo", "Cassia", "Iris", "Jujube"]
   hues = ["Bamboo", "Iris"].map(it => scarf_hue(tab, it).trim().to_int() else panic("no hue"))
   expect are_told_apart(hues[0], hues[1])
+}
+
+test "every band's scarf can be told from every other's" (pairs: List<(Monkey, Monkey)>) {
+  var evidence = Evidence(15)
+  for (first, second) in pairs {
+    if first == second { continue }
+    hearing = vouch(first, second)
+    if evidence.allows(hearing) { evidence.record(hearing) }
+    hues = bands.bands(evidence).filter(band => band.size() > 1).map(band => band_hue(band))
+    for later, hue in hues {
+      expect hues[..later].all(other => are_told_apart(hue, other))
+    }
+  }
 }
