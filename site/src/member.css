@@ -34,7 +34,7 @@ svg {
   white-space: nowrap;
 }
 
-.banded { --scarf: oklch(0.55 0.17 var(--hue)) }
+.banded { --scarf: oklch(var(--lightness) 0.17 var(--hue)) }
 
 .band {
   position: absolute;

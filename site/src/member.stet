@@ -5,6 +5,7 @@ import ./names { name }
 import ./narration
 import ./play
 import ./rules/bands { Band }
+import ./rules/evidence { Evidence }
 import ./rules/troop { Kind, Monkey }
 import ./seating { Point, Shape }
 
@@ -28,9 +29,21 @@ table mood_for(verdict: Kind?) -> Mood {
   some(:double) => :angry
 }
 
-// Bands whose leaders sit near each other get colors that are far apart, and none is the color of
-// fur.
-fn band_hue(band: Band) -> Int { 140 + 107 * band.leader() % 250 }
+// There's one for each band that a troop can found. None is the color of fur, and those whose hues
+// are neighbors differ in lightness too.
+table Scarf | hue: Int | lightness: F64 {
+  blue      | 256      | 0.57
+  red       | 22       | 0.57
+  green     | 130      | 0.55
+  plum      | 340      | 0.42
+  teal      | 214      | 0.42
+  violet    | 298      | 0.3
+  pine      | 172      | 0.3
+}
+
+fn scarf_of(evidence: Evidence, band: Band) -> Scarf? {
+  Scarf.all[try bands.seniority(evidence, band)]
+}
 
 pub view Member(monkey: Monkey, seat: Point, shape: Shape) {
   live part = part_of(monkey)
@@ -43,6 +56,7 @@ pub view Member(monkey: Monkey, seat: Point, shape: Shape) {
 
   live mark = play.game.mark(monkey)
   live band = bands.band_of(play.game.evidence, monkey)
+  live scarf = scarf_of(play.game.evidence, @band)
 
   // While the King shows why a witness won't do, his doubles drop their disguises.
   live is_suspect = play.news is :refused(_, assignment) and assignment.kind_of(monkey) == :double
@@ -68,7 +82,8 @@ pub view Member(monkey: Monkey, seat: Point, shape: Shape) {
     style.top="{100.0 * @place.y / shape.height}%"
     style.width="{100.0 * @width / shape.width}%"
     style.--beat="{-F64(monkey * 37 % 60) / 10.0}s"
-    style.--hue="{band_hue(@band)}"
+    style.--hue={@scarf?.hue}
+    style.--lightness={@scarf?.lightness}
     on.click={play.call(monkey)}
   >
     <Portrait monkey={monkey} mood={@mood}/>

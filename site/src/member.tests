@@ -1,6 +1,5 @@
 import test_tabs { BrowserTab, css, wait }
 import ./playing { ask_witness, marked, open_trial, pair_everyone, propose }
-import ./rules/evidence { Evidence }
 import ./rules/helpers { vouch }
 
 with test_tabs
@@ -86,7 +85,9 @@ test "every band's scarf can be told from every other's" (pairs: List<(Monkey, M
     if first == second { continue }
     hearing = vouch(first, second)
     if evidence.allows(hearing) { evidence.record(hearing) }
-    hues = bands.bands(evidence).filter(band => band.size() > 1).map(band => band_hue(band))
+    hues = bands.bands(evidence)
+      .filter(band => band.size() > 1)
+      .map(band => scarf_of(evidence, band)?.hue else panic("a band has no scarf"))
     for later, hue in hues {
       expect hues[..later].all(other => are_told_apart(hue, other))
     }

@@ -96,6 +96,20 @@ fn leaders_of(evidence: Evidence) -> List<Monkey> {
   leaders
 }
 
+// How many bands had been founded before this one, or none for a monkey who's alone. A band that
+// was made by joining two takes after the older. It takes two monkeys who were alone to found one,
+// so fifteen can found only seven.
+pub fn seniority(evidence: Evidence, band: Band) -> Int? {
+  var banded = List<Monkey>(), founders = List<Monkey>()
+  for hearing in evidence.hearings {
+    if hearing.reply != :both_vouch { continue }
+    if not banded.any(monkey => hearing.pair.has(monkey)) { founders.push(hearing.pair.first) }
+    banded.extend([hearing.pair.first, hearing.pair.second])
+  }
+
+  founders.find_where(founder => band.members.has(founder))
+}
+
 // Whether a member of one band and a member of the other have accused each other.
 pub fn have_quarreled(evidence: Evidence, one: Band, other: Band) -> Bool {
   evidence.hearings.any(

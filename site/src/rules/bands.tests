@@ -21,3 +21,10 @@ test "a quarrel between two members is one between their bands" {
   expect have_quarreled(evidence, found[0], found[1])
   expect not have_quarreled(evidence, found[0], found[2])
 }
+
+test "a band keeps its seniority as others are founded, and passes it on when it joins a younger" {
+  founded = [vouch(5, 6), quarrel(0, 4), vouch(0, 1), vouch(2, 3)]
+  evidence = after(9, founded[..] + [vouch(1, 6), vouch(7, 3)])
+  expect bands(evidence).map(band => band.members) == [[0, 1, 5, 6], [2, 3, 7], [4], [8]]
+  expect bands(evidence).map(band => seniority(evidence, band)) == [some(0), some(2), none, none]
+}
