@@ -24,6 +24,15 @@ test "a monkey's initial calls it, and W names it" {
   expect marked(tab, "witness") == ["Elm"]
 }
 
+test "a key that's held a little too long doesn't skip the verdicts, or call its monkey again" {
+  tab = open_trial(9)
+  tab.press("a")
+  tab.key_down("b")
+  for _ in 0..2 { tab.key_repeat("b") }
+
+  expect tab.count(css(".speech")) == 2 and called(tab) == []
+}
+
 test "the rules open and close, and no key reaches the troop meanwhile" {
   tab = open_tab("/")
   tab.click("How to play")
