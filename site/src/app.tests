@@ -1,4 +1,4 @@
-import test_tabs { css, open_tab }
+import test_tabs { BrowserTab, css, open_tab }
 import ./playing { called, hear, marked, open_trial }
 
 with test_tabs
@@ -31,6 +31,28 @@ test "a key that's held a little too long doesn't skip the verdicts, or call its
   for _ in 0..2 { tab.key_repeat("b") }
 
   expect tab.count(css(".speech")) == 2 and called(tab) == []
+}
+
+// Types a whole trial in two browsers, plainly in one, and compares them after each key.
+fn expect_same_as_plain_keys(strike: fn(BrowserTab, Str)) {
+  (plain, other) = (open_trial(9), open_trial(9, browser: "other"))
+  for letter in "abcdefghiwfwabcdghi".chars {
+    plain.press("{letter}")
+    strike(other, "{letter}")
+    expect other.screen() == plain.screen()
+  }
+
+  expect other.is_visible("Iris is real!")
+}
+
+test "every key does the same, however long it's held" {
+  repeats = each(1, 2)
+  expect_same_as_plain_keys((tab, key) => {
+    tab.key_down(key)
+    for _ in 0..repeats { tab.key_repeat(key) }
+
+    tab.key_up(key)
+  })
 }
 
 test "the rules open and close, and no key reaches the troop meanwhile" {

@@ -2,8 +2,8 @@
 import test_tabs { BrowserTab, css, open_tab, wait }
 
 // The King is cunning with 9 or 15 monkeys, so there the tests can work out what he'll say.
-pub fn open_trial(size: Int) -> BrowserTab {
-  tab = open_tab("/")
+pub fn open_trial(size: Int, browser: Str = "tab") -> BrowserTab {
+  tab = open_tab("/", browser: browser)
 
   // Sound needs Chromium, which is slower, so it's left to the tests that open the page themselves.
   tab.store(:local, "muted", "true")
