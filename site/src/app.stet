@@ -35,6 +35,7 @@ fn call_command(monkey: Monkey) -> Command<Key> {
 
 fn press(event: KeyEvent) {
   key = @keyboard.press(event, @commands) else return
+  if event.repeat { return }
   match key {
     :call(monkey) => play.call(monkey)
     :name_witness => play.name_witness()
