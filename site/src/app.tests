@@ -55,6 +55,10 @@ test "every key does the same, however long it's held" {
   })
 }
 
+test "every key does the same as a capital" {
+  expect_same_as_plain_keys((tab, key) => tab.press("shift+{key}"))
+}
+
 test "the rules open and close, and no key reaches the troop meanwhile" {
   tab = open_tab("/")
   tab.click("How to play")
