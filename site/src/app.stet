@@ -24,13 +24,17 @@ type Key = call(Monkey) | name_witness | show_help
 var is_help_open = false
 var keyboard = shortcuts.Listener()
 
-live commands = play.game.monkeys().map(call_command) + [
-  Command { id: Key.name_witness, label: "Name as witness", keys: "w" },
-  Command { id: Key.show_help, label: "How to play", keys: "?" },
-]
+live commands = play.game.monkeys().flat_map(call_commands)
+  + letter_commands(:name_witness, "Name as witness", "w")
+  + [Command { id: Key.show_help, label: "How to play", keys: "?" }]
 
-fn call_command(monkey: Monkey) -> Command<Key> {
-  Command { id: :call(monkey), label: "Call {names.name(monkey)}", keys: names.initial(monkey) }
+fn call_commands(monkey: Monkey) -> List<Command<Key>> {
+  letter_commands(:call(monkey), "Call {names.name(monkey)}", names.initial(monkey))
+}
+
+// The page shows its letters as capitals, so they may be typed that way.
+fn letter_commands(id: Key, label: Str, letter: Str) -> List<Command<Key>> {
+  [Command { id, label, keys: letter }, Command { id, label, keys: "shift+{letter}" }]
 }
 
 fn press(event: KeyEvent) {
