@@ -111,3 +111,12 @@ test "a double who has just told the truth isn't called a liar" {
   expect report(tab)
     .starts_with("Cassia accuses Almond, who vouches for Cassia, so Almond is a double either way.")
 }
+
+test "the King is never told that the witness is his own" {
+  tab = open_as_king(5)
+  for _ in 0..2 { say(tab, "Both accuse") }
+
+  expect tab.attribute(css(".witness"), "aria-description") == "the Old Gibbon’s witness"
+  expect tab.count(css("[aria-description*=your]")) == 0
+  expect not tab.screen().contains("your witness")
+}
