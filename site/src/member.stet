@@ -116,7 +116,8 @@ view Portrait(monkey: Monkey, mood: Mood) {
 // What the drawing shows, for someone who can't see it.
 fn standing(monkey: Monkey, band: Band) -> Text {
   match play.game.mark(monkey) {
-    :trustworthy => if play.game.witness == monkey { "your witness" } else { "trustworthy" }
+    :trustworthy if play.game.witness != monkey => "trustworthy"
+    :trustworthy => if play.role == :judge { "your witness" } else { "the Old Gibbon’s witness" }
     :exposed => "a double"
     :unknown => if band.size() > 1 { "in doubt, in a band of {band.size()}" } else { "in doubt" }
   }
