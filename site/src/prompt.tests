@@ -1,4 +1,4 @@
-import test_tabs { css }
+import test_tabs { BrowserTab, css, wait }
 import ./playing {
   called, follow_advice, hear, instruction, marked, open_trial, pair_everyone, report,
 }
@@ -70,4 +70,25 @@ test "he matches two bands, and says how large they are" {
   tab.click("Ask the Old Gibbon")
   expect tab.texts(css(".band")) == ["2", "2", "2", "2"]
   expect report(tab).starts_with("“Call Iris and Mango. Each speaks for a band of 2.")
+}
+
+fn covers_a_monkey(tab: BrowserTab) -> Bool {
+  prompt = tab.bounding_box(css(".prompt"))
+  tab.bounding_boxes(css(".member, .member .name")).any(box => box.overlaps(prompt))
+}
+
+// The last of these hearings gives the Old Gibbon a witness, and so a long report.
+fn lie_at_length(tab: BrowserTab) {
+  tab.click("Be the King")
+  for _ in 0..11 {
+    tab.click("Both vouch")
+    wait(2s)
+  }
+}
+
+test "a long report doesn't cover the monkeys in half of a wide screen" {
+  tab = open_trial(15)
+  tab.resize(960, 700)
+  lie_at_length(tab)
+  expect not covers_a_monkey(tab)
 }
