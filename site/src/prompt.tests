@@ -92,3 +92,16 @@ test "a long report doesn't cover the monkeys in half of a wide screen" {
   lie_at_length(tab)
   expect not covers_a_monkey(tab)
 }
+
+// On a phone the prompt floats, and the clearing scrolls out from behind it.
+test "the prompt covers no monkey in any window that's wider than a phone" {
+  set_time_limit(120s)
+  tab = open_trial(15)
+  if each(true, false) { lie_at_length(tab) } else { tab.click("Ask the Old Gibbon") }
+  for width in [641, 900, 901, 1024, 1261, 1920] {
+    for height in [500, 600, 768] {
+      tab.resize(width, height)
+      expect not covers_a_monkey(tab)
+    }
+  }
+}
