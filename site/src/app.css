@@ -65,12 +65,11 @@ header {
   padding: 0;
 }
 
-/* A long prompt grows upward, so that the monkeys never move under the pointer. */
+/* The first row ignores the prompt's height, so that the monkeys never move under the pointer. */
 .court {
   display: grid;
-  grid-template-rows: 1fr 6.25rem;
+  grid-template-rows: minmax(calc(100dvh - 11rem), auto) minmax(6.25rem, auto);
   align-items: center;
-  min-height: calc(100dvh - 4.75rem);
 }
 
 /* The court decides the height, and a long record scrolls within it. */
@@ -92,6 +91,9 @@ aside {
   h1 { font-size: 1.35rem }
   .label { display: none }
   .trial { grid-template-columns: minmax(0, 1fr) 17rem }
+
+  /* The words wrap more here, so any spare height goes below the prompt, for it to grow into. */
+  .court { grid-template-rows: auto minmax(6.25rem, auto); align-content: start; min-height: calc(100dvh - 7.5rem) }
 }
 
 @media (max-width: 900px) {

@@ -13,6 +13,11 @@
   box-shadow: var(--paper-shadow);
 }
 
+/* A long prompt grows upward into the gap below the lowest names, and after that downward. */
+@media (min-width: 901px) {
+  .prompt { margin-top: -1rem }
+}
+
 .words { flex: 1 }
 p { max-width: none; margin: 0 }
 .report { font-size: 0.95rem; line-height: 1.4 }

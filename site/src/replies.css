@@ -2,6 +2,8 @@
   display: grid;
   grid-template-columns: repeat(2, 11rem);
   gap: 0.3rem;
+  align-self: start;
+  margin-top: 0.25rem;
 }
 
 button {
@@ -19,6 +21,6 @@ button {
 small { display: block; color: var(--faded-ink); font-size: 0.72rem; font-weight: 400 }
 
 @media (max-width: 640px) {
-  .replies { grid-template-columns: 1fr 1fr; width: 100% }
+  .replies { grid-template-columns: 1fr 1fr; width: 100%; margin-top: 0 }
   button { min-height: 2.75rem; gap: 0.3rem; padding-inline: 0.35rem; font-size: 0.76rem }
 }
