@@ -30,17 +30,17 @@ fn transcript(game: Game) -> Text {
   game.evidence.hearings.map(hearing => "{Int(hearing.reply)}").join("")
 }
 
-// Two positions have the same shape if they differ only in the monkeys' names. In his own games,
-// each band has at most one rival that's still in doubt, and that's of its own size.
+// Two positions have the same shape if they differ only in the monkeys' names. The bands stay in
+// their order, since that's how he breaks a tie.
 fn shape(game: Game) -> Text {
   doubtful = bands.bands(game.evidence).filter(band => game.mark(band.leader()) == :unknown)
-  sizes = doubtful.map(band => {
-    has_rival =
-      doubtful.any(other => other != band and bands.have_quarreled(game.evidence, band, other))
-    "{band.size()}{if has_rival { "x" } else { "" }}"
+  rows = doubtful.map(band => {
+    rivals =
+      doubtful.map(other => other != band and bands.have_quarreled(game.evidence, band, other))
+    "{band.size()}{rivals.map(is_rival => if is_rival { "x" } else { "." }).join("")}"
   })
 
-  "{game.marked(:trustworthy).size} {game.marked(:exposed).size} {sizes.sorted().join(" ")}"
+  "{game.marked(:trustworthy).size} {game.marked(:exposed).size} {rows.join(" ")}"
 }
 
 // Tries every reply at every turn, but only once for positions that have the same key.
