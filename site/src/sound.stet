@@ -22,6 +22,9 @@ pub table Tune | notes: List<Int>     | gap: F64 | ring: F64 {
 var audio: AudioContext? = none
 
 pub fn play(tune: Tune, after_seconds: F64 = 0.0) {
+  // Nothing is heard while the sound is off.
+  claim if old @is_muted { strike never called }
+
   if @is_muted { return }
   if @audio is none and window.supports("AudioContext") { @audio = AudioContext() }
   context = @audio else return
