@@ -160,9 +160,18 @@ test "a trial outlasts a reload, with its witness and its lost peach" {
   propose(tab, "Iris")
   propose(tab, "Fig")
   tab.reload()
-  tab.click("9 monkeys")
   expect tab.count(css(".record li")) == 4 and not tab.is_visible("costs a peach")
   expect marked(tab, "trustworthy") == ["Elm", "Fig"] and called(tab) == ["Fig"]
+}
+
+test "a reload forgets neither advice nor a fresh start" {
+  tab = open_trial(9)
+  tab.click("Ask the Old Gibbon")
+  tab.reload()
+  expect tab.is_visible("The Dragon’s Palace") and not tab.is_visible("costs a peach")
+  tab.click("Start over")
+  tab.reload()
+  expect tab.is_visible("The Dragon’s Palace") and tab.is_visible("costs a peach")
 }
 
 fn record(tab: BrowserTab) -> List<Text> { tab.texts(css(".record li")) }
