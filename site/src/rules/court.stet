@@ -52,7 +52,7 @@ pub spec fn Court.is_untouched(self) -> Bool {
   @game.is_untouched() and @called is none and @on_stage is none
 }
 
-// Whether a trial could have gone this way, with the player in this role.
+// The transcript is possible, and has no slip or blunder that this trial and role rule out.
 pub spec fn could_give(role: Role, trial: Trial, transcript: Transcript) -> Bool {
   transcript.is_possible(trial.size)
     and (every hearing in transcript.hearings { may_be_said(role, trial, hearing.reply) })

@@ -37,7 +37,7 @@ pub spec fn Game.is_untouched(self) -> Bool {
   @evidence.hearings.is_empty() and @witness is none and @blunders == 0 and not @was_advised
 }
 
-// Returns none unless the rules could have led to this transcript.
+// Returns none if the transcript would break any of a Game's claims.
 pub fn Game.replay(size: TroopSize, transcript: Transcript) -> Game? {
   claim never panics
   claim (result is not none) == transcript.is_possible(size)

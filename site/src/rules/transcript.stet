@@ -8,7 +8,8 @@ import ./troop { Assignment, Monkey, TroopSize }
 pub data Transcript { hearings: List<Hearing>, witness: Monkey?, blunders: Size, was_advised: Bool }
 Transcript is Json
 
-// Whether a game with a troop of this size could have gone this way.
+// Its pairs are of the troop and all different, some assignment fits its verdicts, and its witness
+// is real in all that do.
 pub spec fn Transcript.is_possible(self, size: TroopSize) -> Bool {
   (every later, hearing in @hearings {
     max(hearing.pair.first, hearing.pair.second) < size
