@@ -237,3 +237,20 @@ test "a saved witness who isn't proved gets no halo, and costs no other game" {
   tab.click("15 monkeys")
   expect record(tab).size == 1
 }
+
+test "a witness is refused as usual when the saved count of blunders is the largest there can be" {
+  tab = open_trial(15)
+  hear(tab, "Almond", "Bamboo")
+  propose(tab, "Almond")
+  text = tab.stored(:local, "trials") else ""
+  expect text.contains(`"blunders":1,`)
+  tab.store(:local, "trials", text.replace(`"blunders":1,`, `"blunders":72057594037927936,`))
+  tab.reload()
+  propose(tab, "Almond")
+  expect report(tab).starts_with("You can’t trust Almond yet.")
+
+  // What's saved after that can still be read, and the peach is still lost.
+  hear(tab, "Cassia", "Date")
+  tab.reload()
+  expect record(tab).size == 2 and not tab.is_visible("costs a peach")
+}
