@@ -107,6 +107,7 @@ pub spec fn Court.follows(self, transcript: Transcript) -> Bool {
 
 // The witness judges everyone else, so it steps forward without being asked.
 pub fn Court.call_witness(edit self) {
+  claim never panics
   claim identical(self, Court { ..old self, called: @called })
   claim @called is none or @called == @game.witness
 
@@ -182,6 +183,7 @@ fn Court.begin_hearing(edit self, pair: Pair, seed: Int) -> Call {
 
 // The pair whom the Old Gibbon has called, when the player is the King.
 pub fn Court.summoned(self) -> Pair? {
+  claim never panics
   claim (result is not none) == (@role == :king and not @game.is_solved())
   claim if result is some(pair) { @game.may_call(pair) }
 
@@ -232,6 +234,7 @@ pub fn Court.end_hearing(edit self) -> Hearing? {
 
 // The judge names the monkey who has been called. Returns none if it isn't the time for that.
 pub fn Court.name_witness(edit self) -> Naming? {
+  claim never panics
   claim @role == old @role and @trial == old @trial and @on_stage == old @on_stage
   claim identical(@game.evidence, old @game.evidence) and @game.was_advised == old @game.was_advised
   claim (result is none) == (old @called is none or not old @game.seeks_witness())

@@ -37,6 +37,7 @@ Best is Json
 
 // Only the judge scores, and only once the troop is sorted.
 pub fn score(court: Court) -> Best? {
+  claim never panics
   claim (result is not none) == (court.role == :judge and court.game.is_solved())
   claim if result is some(scored) {
     scored.peaches == earned(court.game, court.trial)
@@ -56,6 +57,7 @@ pub fn Basket.best(self, trial: Trial) -> Best? { @trials.get(trial.name) }
 pub fn Basket.peaches(self, trial: Trial) -> Peaches { @best(trial)?.peaches else 0 }
 
 pub fn Basket.add(edit self, trial: Trial, score: Best) {
+  claim never panics
   claim @peaches(trial) == max(old @peaches(trial), score.peaches)
   claim @best(trial)?.hearings
     == min(old @best(trial)?.hearings else score.hearings, score.hearings)
