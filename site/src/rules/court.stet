@@ -242,7 +242,7 @@ pub fn Court.name_witness(edit self) -> Naming? {
     none => identical(self, old self)
     some(:accepted) => @game.witness == old @called and @game.blunders == old @game.blunders
     some(:refused(assignment)) => @game.witness is none
-      and @game.blunders == old @game.blunders + 1
+      and @game.blunders == min(old @game.blunders + 1, Size.largest())
       and @game.evidence.remaining.has(assignment)
       and old @called is some(monkey)
       and assignment.kind_of(monkey) == :double

@@ -9,7 +9,8 @@ pub type Mark = unknown | trustworthy | exposed
 pub type Game {
   pub readonly evidence: Evidence,
   pub readonly witness: Monkey? = none,
-  // The number of times that the player has named a witness who might have been a double.
+  // The number of times that the player has named a witness who might have been a double. A
+  // save may start it at any Size, so it stops at the largest.
   pub readonly blunders: Size = 0,
   pub readonly was_advised: Bool = false,
 }
@@ -151,12 +152,12 @@ pub fn Game.name_witness(edit self, monkey: Monkey) -> Naming {
     :refused(assignment) => explains(assignment, @evidence.size, @evidence.hearings)
       and assignment.kind_of(monkey) == :double
       and @witness == old @witness
-      and @blunders == old @blunders + 1
+      and @blunders == min(old @blunders + 1, Size.largest())
   }
 
   doubt = @evidence.remaining.first_where(assignment => assignment.kind_of(monkey) == :double)
   if doubt is some(assignment) {
-    @blunders += 1
+    @blunders.increment_capped()
     return :refused(assignment)
   }
 
