@@ -1,6 +1,6 @@
 // The page's layout in a window that's at most 640 pixels wide.
 import test_tabs { BoundingBox, BrowserTab, css, wait }
-import ./playing { open_trial }
+import ./playing { follow_advice, open_trial }
 
 with test_tabs
 
@@ -53,4 +53,68 @@ test "the outcome card covers none of nine monkeys on a small phone" {
   expect tab.is_visible("Sorted in 11 hearings")
   expect covered_by(tab, ".outcome") == []
   expect covered_by(tab, ".prompt") == []
+}
+
+// In pixels, as the makers of phones advise.
+const smallest_target = 44.0
+
+fn expect_room_for_everyone(tab: BrowserTab) {
+  (monkeys, names) = (tab.bounding_boxes(css(".member")), tab.bounding_boxes(css(".member .name")))
+  for place, monkey in monkeys {
+    expect min(monkey.width, monkey.height) >= smallest_target
+    for other in 0..monkeys.size {
+      if other == place { continue }
+      expect not monkey.overlaps(monkeys[other]) and not monkey.overlaps(names[other])
+      expect not names[place].overlaps(names[other])
+    }
+  }
+}
+
+test "every fresh trial fits every phone, with room to tap each monkey and read its name" {
+  set_time_limit(120s)
+  tab = open_trial(each(3, 5, 7, 9, 11, 13, 15))
+  for part in ["Be the judge", "Be the King"] {
+    tab.click(part)
+    for width in [360, 375, 412, 480, 560, 640] {
+      for height in [640, 700, 1000] {
+        tab.resize(width, height)
+        expect_all_in_view(tab, width, height)
+        expect_room_for_everyone(tab)
+        expect not tab.overflows_horizontally(css("html"))
+      }
+    }
+  }
+}
+
+// These include windows that are too small for the page, which then scrolls.
+fn expect_nobody_covered(tab: BrowserTab) {
+  for (width, height) in [(320, 480), (568, 320), (640, 640), (412, 915), (360, 640)] {
+    tab.resize(width, height)
+    expect covered_by(tab, ".prompt, .outcome") == []
+  }
+}
+
+test "neither the prompt nor the card covers a monkey, as the judge sorts any troop" {
+  set_time_limit(120s)
+  tab = open_trial(each(3, 5, 7, 9, 11, 13, 15))
+  tab.click("Ask the Old Gibbon")
+  expect_nobody_covered(tab)
+  follow_advice(tab)
+  expect tab.is_visible("Play again")
+  expect_nobody_covered(tab)
+}
+
+test "nor do they after any of the King's replies, and no speaker covers a name" {
+  set_time_limit(120s)
+  tab = open_trial(each(3, 5, 7, 9, 11, 13, 15))
+  tab.click("Be the King")
+  tab.resize(360, 640)
+  while not tab.is_visible("Play again") {
+    tab.click(if tab.is_disabled("Both vouch") { "Both accuse" } else { "Both vouch" })
+    wait(2s)
+    expect covered_by(tab, ".prompt, .outcome") == []
+    expect_room_for_everyone(tab)
+  }
+
+  expect_nobody_covered(tab)
 }
