@@ -105,12 +105,14 @@ aside {
 }
 
 @media (max-width: 640px) {
-  header { gap: 0.35rem 0; margin-bottom: 0.5rem }
+  .page { padding-top: 0.25rem }
+  header { gap: 0.15rem 0; margin-bottom: 0.25rem }
   h1 { font-size: 1.15rem }
   .tools { gap: 0 }
   .tools button { padding-inline: 0.55rem }
   .trials { order: 1; width: 100% }
   .roles, .sticks { order: 2 }
   .roles button { padding-inline: 0.5rem; font-size: 0.8rem }
-  .trials :global([role=tab]) { flex: 1; min-width: 0 }
+  .sticks { font-size: 0.75rem }
+  .trials :global([role=tab]) { flex: 1; min-width: 0; height: 2.3rem }
 }

@@ -75,7 +75,7 @@ test "the largest troop fits a phone, with the incense in view" {
   tab.resize(360, 740)
   hear(tab, "Almond", "Olive")
   expect tab.texts(css(".sticks")) == ["19 of 20 incense sticks left"]
-  expect tab.count(css(".clearing.tall")) == 1 and not tab.overflows_horizontally(css("html"))
+  expect tab.count(css(".clearing.square")) == 1 and not tab.overflows_horizontally(css("html"))
 }
 
 test "no sequence of presses breaks the page" {

@@ -8,6 +8,9 @@
 /* The clearing is as large as it can be with the header and the prompt still in view. */
 .clearing.wide { width: min(100%, max(36rem, (100dvh - 11rem) * 1000 / 680)) }
 
+/* This leaves room for the King's replies. It's in svh, so that scrolling moves no monkey. */
+.clearing.square { width: min(100%, max(21.25rem, 100svh - 18.75rem)) }
+
 svg {
   display: block;
   width: 100%;
@@ -32,5 +35,5 @@ svg {
   translate: -50% -50%;
 }
 
-.tall .inscription { top: 47%; width: 44% }
+.square .inscription { top: 49%; width: 50% }
 .inscription strong { display: block; margin-bottom: 0.3em; font-size: 1.4em; font-style: normal; line-height: 1.1 }

@@ -9,7 +9,7 @@ import ./threads { Thread }
 var shape = shape_for_window()
 
 fn shape_for_window() -> Shape {
-  if Window.matches_media("(max-width: 640px)") { :tall } else { :wide }
+  if Window.matches_media("(max-width: 640px)") { :square } else { :wide }
 }
 
 task follow_window {

@@ -61,6 +61,11 @@ svg {
 .suspect { --fur: #7950b8; --skin: #e6d8fa; --hand: #c9b2ee }
 .member[aria-disabled=true] { opacity: 1; cursor: default }
 
+/* In the narrowest windows a name shrinks with the clearing, so that it stays inside it. */
+@media (max-width: 640px) {
+  .name { padding-inline: 0.4em; font-size: min(0.7rem, 3.4cqw) }
+}
+
 @media (hover: hover) {
   .member:hover .body { translate: 0 -4px }
 }

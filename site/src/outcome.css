@@ -43,11 +43,15 @@ li {
 .missed { color: var(--faded-ink); text-decoration: line-through }
 .buttons { display: flex; flex-wrap: wrap; justify-content: center; gap: 0.6rem }
 
+/* On a phone all of it scales with the clearing, so that it always fits inside the ring. */
 @media (max-width: 640px) {
-  .outcome { width: 58cqw }
-  ul { grid-template-columns: 1fr }
-  li { flex-direction: row; text-align: left }
-  button { padding-inline: 0.6rem; font-size: 0.85rem }
+  .outcome { --peach-width: 6cqw; gap: 1.8cqw; width: 56cqw; padding: 2.4cqw }
+  h2 { font-size: 4.8cqw }
+  ul { grid-template-columns: 1fr; gap: 0.8cqw }
+  li { flex-direction: row; gap: 1.2cqw; font-size: 3.6cqw; text-align: left }
+  .havoc { font-size: 4cqw; line-height: 1.3 }
+  .buttons { flex-wrap: nowrap; gap: 1.8cqw }
+  button { height: 11cqw; min-height: 0; padding: 0 2.4cqw; font-size: 3.8cqw }
 }
 
 @keyframes arrive {

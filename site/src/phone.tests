@@ -88,7 +88,7 @@ test "every fresh trial fits every phone, with room to tap each monkey and read 
 
 // These include windows that are too small for the page, which then scrolls.
 fn expect_nobody_covered(tab: BrowserTab) {
-  for (width, height) in [(320, 480), (568, 320), (640, 640), (412, 915), (360, 640)] {
+  for (width, height) in [(280, 650), (320, 480), (568, 320), (640, 640), (412, 915), (360, 640)] {
     tab.resize(width, height)
     expect covered_by(tab, ".prompt, .outcome") == []
   }
@@ -111,7 +111,9 @@ test "nor do they after any of the King's replies, and no speaker covers a name"
   tab.resize(360, 640)
   while not tab.is_visible("Play again") {
     tab.click(if tab.is_disabled("Both vouch") { "Both accuse" } else { "Both vouch" })
-    wait(2s)
+    wait(1s)
+    expect covered_by(tab, ".speech") == []
+    wait(1s)
     expect covered_by(tab, ".prompt, .outcome") == []
     expect_room_for_everyone(tab)
   }

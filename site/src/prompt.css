@@ -41,10 +41,10 @@ p { max-width: none; margin: 0 }
 
 small { display: block; color: var(--faded-ink); font-size: 0.72rem; font-weight: 400 }
 
-/* On a phone, it stays in view while the clearing scrolls behind it. */
+/* On a phone it's under the clearing, and a long report makes the page scroll. */
 @media (max-width: 640px) {
-  .prompt { position: sticky; bottom: 0.4rem; flex-wrap: wrap; gap: 0.5rem; padding: 0.6rem 0.8rem }
-  .report { font-size: 0.85rem }
+  .prompt { flex-wrap: wrap; gap: 0.35rem 0.5rem; padding: 0.4rem 0.6rem }
+  .report { font-size: 0.85rem; line-height: 1.3 }
   .instruction { font-size: 1rem }
   .actions { grid-template-columns: 1fr 1fr; width: 100% }
   .actions button { padding-inline: 0.3rem; font-size: 0.82rem; white-space: normal }

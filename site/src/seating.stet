@@ -1,4 +1,4 @@
-// Where everything goes in the clearing. The troop sits in an oval, and is heard in the middle.
+// Where everything goes in the clearing. The troop sits in a ring, and is heard in the middle.
 import math { tau }
 import ./rules/troop { TroopSize }
 
@@ -18,10 +18,16 @@ fn Point.distance_to(self, other: Point) -> F64 {
   (across * across + down * down).sqrt()
 }
 
-// The clearing's size, and that of the oval, in the units of its drawing.
-pub table Shape | width: F64 | height: F64 | radius_x: F64 | radius_y: F64 {
-  wide          | 1000.0     | 680.0       | 405.0         | 245.0
-  tall          | 620.0      | 830.0       | 246.0         | 326.0
+// The clearing's size, and that of the ring, in the units of its drawing. A squareness of 2 makes
+// an oval. A phone needs its corners too, to seat fifteen above the prompt.
+pub table Shape | width: F64 | height: F64 | radius_x: F64 | radius_y: F64 | squareness: F64 {
+  wide          | 1000.0     | 680.0       | 405.0         | 245.0         | 2.0
+  square        | 620.0      | 620.0       | 268.0         | 255.0         | 5.0
+}
+
+// How many times further out the ring is than an oval, at this angle.
+pub fn Shape.bulge(self, angle: F64) -> F64 {
+  (angle.sin().abs().pow(@squareness) + angle.cos().abs().pow(@squareness)).pow(-1.0 / @squareness)
 }
 
 pub fn Shape.center(self) -> Point { Point { x: @width / 2.0, y: @height / 2.0 - 14.0 } }
@@ -36,27 +42,36 @@ pub fn Shape.stage(self, is_first: Bool) -> Point {
 
 // A small troop has room for larger monkeys, who sit further in.
 pub fn Shape.monkey_width(self, size: TroopSize) -> F64 {
-  (if self == :wide { 100.0 } else { 90.0 }) + 6.0 * empty_seats(size)
+  if self == :wide { 100.0 + 6.0 * empty_seats(size) } else { 81.0 + 3.0 * empty_seats(size) }
 }
 
 fn empty_seats(size: TroopSize) -> F64 { F64(troop.largest_troop - size) }
 
 // Goes clockwise from the top, as `turn` goes from 0 to 1.
-fn Shape.on_oval(self, size: TroopSize, turn: F64) -> Point {
-  inset = 3.5 * empty_seats(size)
+fn Shape.on_ring(self, size: TroopSize, turn: F64) -> Point {
+  inset = (if self == :wide { 3.5 } else { 1.5 }) * empty_seats(size)
+  angle = turn * tau
   Point {
-    x: @center().x + (@radius_x - inset) * (turn * tau).sin(),
-    y: @center().y - (@radius_y - inset) * (turn * tau).cos(),
+    x: @center().x + (@radius_x - inset) * @bulge(angle) * angle.sin(),
+    y: @center().y - (@radius_y - inset) * @bulge(angle) * angle.cos(),
   }
 }
 
-// Equal angles would crowd the ends of the oval, so this measures along its edge.
+// On a phone there's none to spare, so it counts that a monkey and its name make an upright box.
+fn Shape.room_between(self, one: Point, other: Point) -> F64 {
+  match self {
+    :wide => one.distance_to(other)
+    :square => max((other.x - one.x).abs(), (other.y - one.y).abs() / 1.4)
+  }
+}
+
+// Equal angles would crowd parts of the ring, so this measures along its edge.
 pub fn Shape.seats(self, size: TroopSize) -> List<Point> {
   steps = 720
-  edge = List.filled_by(steps + 1, step => @on_oval(size, F64(step) / F64(steps)))
+  edge = List.filled_by(steps + 1, step => @on_ring(size, F64(step) / F64(steps)))
   var walked: List<F64> = [0.0]
   for step in 0..steps {
-    walked.push(walked[step] + edge[step].distance_to(edge[step + 1]))
+    walked.push(walked[step] + @room_between(edge[step], edge[step + 1]))
   }
 
   gap = walked[steps] / F64(size)

@@ -55,7 +55,7 @@ pub view Cloud(x: F64, y: F64, scale: F64) {
   </g>
 }
 
-// This is drawn as a circle of radius 100, and stretched to fit the clearing.
+// This is drawn with a radius of 100, and stretched to fit the clearing.
 pub view Crag(shape: Shape) {
   live across = (shape.radius_x + 68.0) / 100.0
   live down = (shape.radius_y + 52.0) / 100.0
@@ -74,18 +74,25 @@ pub view Crag(shape: Shape) {
       fill="url(#rock)"
       d="M-84 40l3 50 7 18 2 72h16l-4-60 2-50zM-26 90l4 40-3 50H-4l3-46-5-44zM42 80l-3 44 3 56h14l6-58-1-52zM82 40l-4 60-6 80h6l7-44 1-30 8-22v-30z"
     />
-    <circle class="turf" cy="4" r="100"/>
-    <circle class="grass" r="100"/>
-    <circle class="earth" r="74"/>
-    <circle class="ring" r="69"/>
+    <Patch class="turf" shape={shape} radius={100.0} transform="translate(0 4)"/>
+    <Patch class="grass" shape={shape} radius={100.0}/>
+    <Patch class="earth" shape={shape} radius={74.0}/>
+    <Patch class="ring" shape={shape} radius={69.0}/>
     for tuft in 0..23 {
       angle = F64(tuft) * 2.4
-      distance = 81.0 + F64(tuft * 7 % 15)
+      distance = (81.0 + F64(tuft * 7 % 15)) * shape.bulge(angle)
       <g transform="translate({distance * angle.cos()} {distance * angle.sin()}) scale({1.0 / @across} {1.0 / @down})">
         if tuft % 3 == 0 { <Blossom/> } else { <path class="tuft" d="M0 0l-6-9M0 0v-12M0 0l6-9"/> }
       </g>
     }
   </g>
+}
+
+// A circle, or a square whose corners are about as round as the ring's.
+view Patch(shape: Shape, radius: F64, ...rect) {
+  live side = 2.0 * radius
+
+  <rect x={-radius} y={-radius} width={@side} height={@side} rx={@side / shape.squareness} .../>
 }
 
 view Blossom() {
