@@ -86,6 +86,9 @@ aside {
 .tools { display: flex; gap: 0.25rem; margin-left: auto }
 .tools button { color: var(--ink) }
 
+.page :global(dialog.confirm) { border: 2px solid var(--gold); background: var(--paper); color: var(--ink) }
+.page :global(dialog.confirm h2) { font: 700 1.3rem var(--font-heading) }
+
 @media (max-width: 1260px) {
   header { column-gap: 0.75rem }
   h1 { font-size: 1.35rem }

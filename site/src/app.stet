@@ -1,4 +1,5 @@
 import icons { Icon }
+import widgets/dialog
 import widgets/shortcuts { Command }
 import widgets/tabs
 import ./art/peach { Peach }
@@ -12,12 +13,21 @@ import ./narration
 import ./play
 import ./prompt { Prompt }
 import ./rules/court { Court }
+import ./rules/game { Game }
+import ./rules/paused { Paused }
 import ./rules/trials { Trial }
 import ./rules/troop { Monkey }
 import ./sound
 
 // The King's luck comes from a number that was drawn for that very press.
 claim before Court.call(seed: seed) { Random.below(_) returned seed }
+
+// A game with much to lose is only discarded once the player has said so, in that very press.
+claim before play.discard_game() {
+  Game.has_much_to_lose returned false or dialog.confirm returned true
+}
+
+claim never uses Court.new except [play.discard_game, Paused.resume]
 
 type Key = call(Monkey) | name_witness | show_help
 
@@ -72,6 +82,7 @@ view Page() {
       </tabs.Panel>
     </main>
     if @is_help_open { <Help on.close={@is_help_open = false}/> }
+    <dialog.ConfirmDialog/>
   </div>
 }
 

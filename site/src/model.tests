@@ -42,6 +42,8 @@ fn Notes.always_double(self) -> List<Text> {
   @monkeys().filter(monkey => ways.all(doubles => doubles.has(monkey)))
 }
 
+fn Notes.is_solved(self) -> Bool { @has_witness and @ways().size == 1 }
+
 fn Notes.write_down(edit self, said: [Verdict]) {
   for verdict in said {
     expect not @verdicts.any(it => it.speaker == verdict.speaker and it.about == verdict.about)
@@ -77,7 +79,7 @@ fn compare(tab: BrowserTab, notes: Notes) {
   suspects = marked(tab, "suspect")
   if not suspects.is_empty() and bubbles(tab).is_empty() { expect ways.has(suspects) }
 
-  is_solved = trusted.size + exposed.size == notes.size
+  is_solved = notes.is_solved()
   expect tab.is_visible("costs a peach") == not (is_solved or notes.is_king or notes.is_aided)
   expect tab.count(css(".outcome")) == Int(is_solved)
   if is_solved and not notes.is_king {
@@ -92,7 +94,7 @@ type Step =
   | ask
   | reply(Int)
   | pause
-  | start_over
+  | start_over(is_sure: Bool)
   | swap_role
   | open(Int)
   | reload
@@ -100,7 +102,7 @@ type Step =
 // Most steps carry the trial on, so that many trials are finished.
 fn choose_step(notes: Notes, edit dice: Rng) -> Step {
   match dice.below(40) {
-    0 => :start_over
+    0 => :start_over(dice.below(2) == 0)
     1 | 2 => :swap_role
     3 | 4 => :open(3 + 2 * dice.below(3))
     5 => :ask
@@ -122,7 +124,7 @@ fn take_step(tab: BrowserTab, notes: Notes, step: Step) {
       if tab.count(button) == 1 { tab.press_in(button, "enter") }
     }
     :pause => wait(3s)
-    :start_over => tab.click("Start over")
+    :start_over(_) => tab.click("Start over")
     :swap_role => tab.click(if notes.is_king { "Be the judge" } else { "Be the King" })
     :open(size) => tab.click("{size} monkeys")
     :reload => {
@@ -131,6 +133,17 @@ fn take_step(tab: BrowserTab, notes: Notes, step: Step) {
       tab.click("{notes.size} monkeys")
     }
   }
+}
+
+// Start over has just been pressed. This answers its question, if there should be one.
+fn is_discarded(tab: BrowserTab, notes: Notes, is_sure: Bool) -> Bool {
+  hearings = notes.verdicts.size / 2
+  should_ask = hearings >= 3 and not notes.is_solved()
+  expect tab.is_visible("Start this trial over?") == should_ask
+  if not should_ask { return true }
+  expect tab.is_visible("{hearings} hearings would be lost.")
+  tab.click(if is_sure { "Discard the game" } else { "Keep playing" })
+  is_sure
 }
 
 // A session goes on until it has had a refused witness, advice, and the end of a trial in each
@@ -147,14 +160,16 @@ test "the page agrees with a plain model, whatever is pressed and whenever" {
     if count >= 200 and parts_seen.size == parts_to_reach.size { break }
     (step, on_stage, candidate) = (choose_step(notes, edit dice), bubbles(tab), called(tab).first())
     take_step(tab, notes, step)
-    if step != :start_over and bubbles(tab) != on_stage { notes.write_down(on_stage) }
+    if bubbles(tab) != on_stage { notes.write_down(on_stage) }
 
     left[(notes.is_king, notes.size)] = notes
     (is_king, size) = (notes.is_king, notes.size)
     match step {
       :name_witness => if candidate is some(monkey) { notes.name_witness(monkey) }
       :ask => if tab.count(css(".advised")) > 0 { notes.is_aided = true }
-      :start_over => notes = Notes { is_king, size }
+      :start_over(is_sure) => if is_discarded(tab, notes, is_sure) {
+        notes = Notes { is_king, size }
+      }
       :swap_role => notes = left.get((not is_king, size)) else Notes { is_king: not is_king, size }
       :open(next) => notes = left.get((is_king, next)) else Notes { is_king, size: next }
       else => {}

@@ -1,6 +1,6 @@
 // The page's layout in a window that's at most 640 pixels wide.
 import test_tabs { BoundingBox, BrowserTab, css, wait }
-import ./playing { follow_advice, open_trial }
+import ./playing { follow_advice, open_trial, type_keys }
 
 with test_tabs
 
@@ -47,8 +47,7 @@ test "a phone shows the whole of each fresh trial, in either role" {
 test "the outcome card covers none of nine monkeys on a small phone" {
   tab = open_trial(9)
   tab.resize(360, 640)
-  for letter in "abcdefghewabcdghi".chars { tab.press("{letter}") }
-
+  type_keys(tab, "abcdefghewabcdghi")
   wait(5s)
   expect tab.is_visible("Sorted in 11 hearings")
   expect covered_by(tab, ".outcome") == []

@@ -1,5 +1,6 @@
 // The page's state, and everything that the player can do to it.
 import storage
+import widgets/dialog
 import ./narration { News }
 import ./rules/court { Court }
 import ./rules/hearing { Hearing, Reply }
@@ -46,6 +47,30 @@ pub fn open(next_role: Role, next_trial: Trial) {
 pub fn start_over() {
   // The hearing on stage may be the one that wins the peaches.
   end_hearing()
+
+  // A tab that was asleep may have missed another tab's hearings, and those count too.
+  @paused.read_again()
+  discard_if_sure()
+}
+
+action discard_if_sure() {
+  skip if running
+
+  if @game.has_much_to_lose() {
+    is_sure = await dialog.confirm(
+      "Start this trial over?",
+      detail: "{@game.evidence.hearings.size} hearings would be lost.",
+      accept: "Discard the game",
+      decline: "Keep playing",
+      is_destructive: true,
+    )
+    if not is_sure { return }
+  }
+
+  discard_game()
+}
+
+fn discard_game() {
   take_up(Court(@role, @trial))
   save_game()
 }
@@ -53,7 +78,11 @@ pub fn start_over() {
 // Without this, a move here would be saved over all that another tab has added to the same game.
 fn follow_other_tab() {
   latest = @paused.value.resume(@role, @trial)
-  if latest.transcript() != @court.transcript() { take_up(latest) }
+  if latest.transcript() == @court.transcript() { return }
+
+  // Any question was about the game as it stood, so a yes to it mustn't discard this one.
+  discard_if_sure.stop()
+  take_up(latest)
 }
 
 fn take_up(next: Court) {

@@ -1,6 +1,7 @@
 import test_tabs { BrowserTab, css, open_tab, wait }
 import ./playing {
-  ask_witness, called, hear, instruction, marked, propose, open_trial, pair_everyone, report,
+  ask_witness, called, hear, instruction, marked, propose, open_trial, pair_everyone, record,
+  report,
 }
 
 with test_tabs
@@ -118,6 +119,7 @@ test "a trial is taken up with its witness and its lost peach, but not after sta
   expect tab.count(css(".record li")) == 4 and not tab.is_visible("costs a peach")
 
   tab.click("Start over")
+  tab.click("Discard the game")
   tab.click("5 monkeys")
   tab.click("9 monkeys")
   expect marked(tab, "unknown").size == 9 and tab.count(css(".record li")) == 0
@@ -173,8 +175,6 @@ test "a reload forgets neither advice nor a fresh start" {
   tab.reload()
   expect tab.is_visible("The Dragon’s Palace") and tab.is_visible("costs a peach")
 }
-
-fn record(tab: BrowserTab) -> List<Text> { tab.texts(css(".record li")) }
 
 test "the page reopens at the game that was under way, with the hearing on stage written down" {
   tab = open_trial(3)

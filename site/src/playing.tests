@@ -21,6 +21,12 @@ pub fn report(tab: BrowserTab) -> Text { tab.texts(css(".report")).join("") }
 
 pub fn instruction(tab: BrowserTab) -> Text { tab.texts(css(".instruction")).join("") }
 
+pub fn record(tab: BrowserTab) -> List<Text> { tab.texts(css(".record li")) }
+
+pub fn type_keys(tab: BrowserTab, letters: Str) {
+  for letter in letters.chars { tab.press("{letter}") }
+}
+
 pub fn called(tab: BrowserTab) -> List<Text> { tab.texts(css(".member[aria-pressed=true] .name")) }
 
 pub fn propose(tab: BrowserTab, name: Str) {
