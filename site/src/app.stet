@@ -17,7 +17,9 @@ import ./rules/game { Game }
 import ./rules/paused { Paused }
 import ./rules/trials { Trial }
 import ./rules/troop { Monkey }
-import ./sound
+import ./sound { BrowserSpeaker, Speaker }
+
+with Speaker = BrowserSpeaker {}
 
 // The King's luck comes from a number that was drawn for that very press.
 claim before Court.call(seed: seed) { Random.below(_) returned seed }
@@ -28,6 +30,9 @@ claim before play.discard_game() {
 }
 
 claim never uses Court.new except [play.discard_game, Paused.resume]
+
+// No tune gets past the switch for sound.
+claim never uses Speaker except [sound.play]
 
 type Key = call(Monkey) | name_witness | show_help
 

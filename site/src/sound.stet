@@ -18,14 +18,29 @@ pub table Tune | notes: List<Int>     | gap: F64 | ring: F64 {
   victory      | [0, 4, 7, 9, 12, 16] | 0.11     | 1.0
 }
 
+pub fn play(tune: Tune, after_seconds: F64 = 0.0) {
+  // Nothing is heard while the sound is off.
+  claim if old @is_muted { Speaker.ring never called }
+  claim never uses strike except [Speaker.ring]
+
+  if not @is_muted { Speaker.ring(tune, after_seconds) }
+}
+
+// It's a port so that a test can listen.
+pub port Speaker {
+  ring(tune: Tune, after_seconds: F64)
+}
+
+pub data BrowserSpeaker {}
+
+pub BrowserSpeaker is Speaker {
+  fn ring(self, tune: Tune, after_seconds: F64) { strike_notes(tune, after_seconds) }
+}
+
 // A browser allows sound only after a click or a key press, so this is made for the first note.
 var audio: AudioContext? = none
 
-pub fn play(tune: Tune, after_seconds: F64 = 0.0) {
-  // Nothing is heard while the sound is off.
-  claim if old @is_muted { strike never called }
-
-  if @is_muted { return }
+fn strike_notes(tune: Tune, after_seconds: F64) {
   if @audio is none and window.supports("AudioContext") { @audio = AudioContext() }
   context = @audio else return
   for place, note in tune.notes {
