@@ -13,10 +13,11 @@ import ./narration
 import ./play
 import ./prompt { Prompt }
 import ./rules/court { Court }
+import ./rules/evidence { Evidence }
 import ./rules/game { Game }
 import ./rules/paused { Paused }
 import ./rules/trials { Trial }
-import ./rules/troop { Monkey }
+import ./rules/troop { Assignment, Monkey }
 import ./sound { BrowserSpeaker, Speaker }
 
 with Speaker = BrowserSpeaker {}
@@ -30,6 +31,13 @@ claim before play.discard_game() {
 }
 
 claim never uses Court.new except [play.discard_game, Paused.resume]
+
+// Finding the witness is the player's job. So apart from making moves, the page only asks who's
+// real for the marks, for the King's count of ways, and to show why a witness was refused.
+claim never uses Assignment.kind_of except [
+  Game.mark, Evidence.left_after, narration.is_suspect, Court.new, Court.call, Court.summoned,
+  Court.dictate, Court.end_hearing, Court.name_witness, Court.ask_advice, Paused.resume,
+]
 
 // No tune gets past the switch for sound.
 claim never uses Speaker except [sound.play]

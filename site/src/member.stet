@@ -59,7 +59,7 @@ pub view Member(monkey: Monkey, seat: Point, shape: Shape) {
   live scarf = scarf_of(play.game.evidence, @band)
 
   // While the King shows why a witness won't do, his doubles drop their disguises.
-  live is_suspect = play.news is :refused(_, assignment) and assignment.kind_of(monkey) == :double
+  live is_suspect = narration.is_suspect(play.news, monkey)
   live mood = match @part {
     some(part) => mood_for(part.verdict)
     none if @is_suspect => :sly

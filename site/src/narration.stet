@@ -30,6 +30,11 @@ fn newly_marked(before: Game, after: Game, mark: Mark) -> List<Monkey> {
   after.marked(mark).filter(monkey => before.mark(monkey) != mark)
 }
 
+// Whether the King has just refused a witness, by showing how this monkey could be a double.
+pub fn is_suspect(news: News, monkey: Monkey) -> Bool {
+  news is :refused(_, assignment) and assignment.kind_of(monkey) == :double
+}
+
 pub fn report(news: News, game: Game) -> Text {
   match news {
     :opening => "Real monkeys are the majority, and tell the truth. Doubles say what they like. "
@@ -40,8 +45,8 @@ pub fn report(news: News, game: Game) -> Text {
     :named(monkey, found) => "However the doubles are hiding, {name(monkey)} is real. "
       + "You have a witness!{conclusion(found)}"
     :advised(advice) => "“{counsel(advice, game)}”"
-    :refused(monkey, assignment) => {
-      doubles = game.monkeys().filter(it => assignment.kind_of(it) == :double)
+    :refused(monkey, _) => {
+      doubles = game.monkeys().filter(it => is_suspect(news, it))
       "You can’t trust {name(monkey)} yet. Every verdict so far would fit with {listed(doubles)} "
         + (if doubles.size == 1 { "as the double." } else { "as the doubles." })
     }

@@ -224,6 +224,9 @@ pub fn Court.end_hearing(edit self) -> Hearing? {
   claim @game.blunders == old @game.blunders and @game.was_advised == old @game.was_advised
   claim if @role == :judge { @game.witness == old @game.witness }
 
+  // No monkey gives itself away by stepping forward.
+  claim result is none or @called is none or @called == @game.witness
+
   hearing = try @on_stage
   @on_stage = none
   if not @game.hear(hearing) { never }
@@ -242,6 +245,7 @@ pub fn Court.name_witness(edit self) -> Naming? {
     none => identical(self, old self)
     some(:accepted) => @game.witness == old @called and @game.blunders == old @game.blunders
     some(:refused(assignment)) => @game.witness is none
+      and @called is none
       and @game.blunders == min(old @game.blunders + 1, Size.largest())
       and @game.evidence.remaining.has(assignment)
       and old @called is some(monkey)

@@ -143,7 +143,9 @@ pub spec fn Game.has_candidate(self) -> Bool {
 // Nobody can be proved real before the first hearing, so the page doesn't offer a witness then.
 pub fn Game.seeks_witness(self) -> Bool {
   claim if @has_candidate() { result }
-  claim if result { @witness is none }
+
+  // It doesn't wait for a monkey who would do, since that would be a hint.
+  claim result == (@witness is none and not @evidence.hearings.is_empty())
 
   proof nobody_starts_out_real(@evidence)
   @witness is none and not @evidence.hearings.is_empty()
