@@ -1,8 +1,15 @@
 // The page's layout in a window that's at most 640 pixels wide.
-import test_tabs { BoundingBox, BrowserTab, css, wait }
+import test_tabs { BoundingBox, BrowserTab, css, open_blank_tab, wait }
 import ./playing { follow_advice, open_trial, type_keys }
 
 with test_tabs
+
+// The look makes its controls taller on a touch screen, so that has less room than a narrow window.
+fn open_on_touch_screen(size: Int) -> BrowserTab {
+  blank = open_blank_tab()
+  blank.add_touch_screen()
+  open_trial(size)
+}
 
 fn is_inside(box: BoundingBox, width: Int, height: Int) -> Bool {
   0.0 <= box.x <= F64(width) - box.width and 0.0 <= box.y <= F64(height) - box.height
@@ -32,7 +39,7 @@ fn expect_all_in_view(tab: BrowserTab, width: Int, height: Int) {
 test "a phone shows the whole of each fresh trial, in either role" {
   set_time_limit(120s)
   (width, height) = each((390, 664), (360, 640))
-  tab = open_trial(3)
+  tab = if each(true, false) { open_on_touch_screen(3) } else { open_trial(3) }
   tab.resize(width, height)
   for part in ["Be the judge", "Be the King"] {
     tab.click(part)
@@ -71,11 +78,11 @@ fn expect_room_for_everyone(tab: BrowserTab) {
 
 test "every fresh trial fits every phone, with room to tap each monkey and read its name" {
   set_time_limit(120s)
-  tab = open_trial(each(3, 5, 7, 9, 11, 13, 15))
+  tab = open_on_touch_screen(each(3, 5, 7, 9, 11, 13, 15))
   for part in ["Be the judge", "Be the King"] {
     tab.click(part)
     for width in [360, 375, 412, 480, 560, 640] {
-      for height in [640, 700, 1000] {
+      for height in [640, 700, 741, 1000] {
         tab.resize(width, height)
         expect_all_in_view(tab, width, height)
         expect_room_for_everyone(tab)
@@ -95,7 +102,7 @@ fn expect_nobody_covered(tab: BrowserTab) {
 
 test "neither the prompt nor the card covers a monkey, as the judge sorts any troop" {
   set_time_limit(120s)
-  tab = open_trial(each(3, 5, 7, 9, 11, 13, 15))
+  tab = open_on_touch_screen(each(3, 5, 7, 9, 11, 13, 15))
   tab.click("Ask the Old Gibbon")
   expect_nobody_covered(tab)
   follow_advice(tab)
@@ -105,7 +112,7 @@ test "neither the prompt nor the card covers a monkey, as the judge sorts any tr
 
 test "nor do they after any of the King's replies, and no speaker covers a name" {
   set_time_limit(120s)
-  tab = open_trial(each(3, 5, 7, 9, 11, 13, 15))
+  tab = open_on_touch_screen(each(3, 5, 7, 9, 11, 13, 15))
   tab.click("Be the King")
   tab.resize(360, 640)
   while not tab.is_visible("Play again") {
