@@ -119,3 +119,11 @@ aside {
   .sticks { font-size: 0.75rem }
   .trials :global([role=tab]) { flex: 1; min-width: 0; height: 2.3rem }
 }
+
+/* The look makes these taller on a touch screen, and a short phone can't spare that. */
+@media (max-width: 640px) and (max-height: 740px) {
+  .tools button { height: 2.1rem; min-height: 0 }
+  .roles { height: 2.1rem; min-height: 0 }
+  .roles button { height: 100%; min-height: 0 }
+  .trials :global([role=tab]) { min-height: 0 }
+}

@@ -8,8 +8,8 @@
 /* The clearing is as large as it can be with the header and the prompt still in view. */
 .clearing.wide { width: min(100%, max(36rem, (100dvh - 11rem) * 1000 / 680)) }
 
-/* This leaves room for the King's replies. It's in svh, so that scrolling moves no monkey. */
-.clearing.square { width: min(100%, max(21.25rem, 100svh - 18.75rem)) }
+/* This leaves room for the header and the King's replies. It's in svh, so scrolling moves no monkey. */
+.clearing.square { width: min(100%, max(21.25rem, 100svh - 21rem)) }
 
 svg {
   display: block;
