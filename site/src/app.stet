@@ -41,6 +41,7 @@ claim never uses Assignment.kind_of except [
 
 // No tune gets past the switch for sound.
 claim never uses Speaker except [sound.play]
+claim never uses sound.strike except [Speaker.ring]
 
 type Key = call(Monkey) | name_witness | show_help
 

@@ -21,7 +21,6 @@ pub table Tune | notes: List<Int>     | gap: F64 | ring: F64 {
 pub fn play(tune: Tune, after_seconds: F64 = 0.0) {
   // Nothing is heard while the sound is off.
   claim if old @is_muted { Speaker.ring never called }
-  claim never uses strike except [Speaker.ring]
 
   if not @is_muted { Speaker.ring(tune, after_seconds) }
 }
