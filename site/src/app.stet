@@ -33,9 +33,10 @@ claim before play.discard_game() {
 claim never uses Court.new except [play.discard_game, Paused.resume]
 
 // Finding the witness is the player's job. So apart from making moves, the page only asks who's
-// real for the marks, for the King's count of ways, and to show why a witness was refused.
+// real for the marks, for the King's count of ways, and to show why a witness was refused or
+// accepted.
 claim never uses Assignment.kind_of except [
-  Game.mark, Evidence.left_after, narration.is_suspect, Court.new, Court.call, Court.summoned,
+  Game.mark, Evidence.left_after, narration.is_suspect, Game.doubles_needed, Court.new, Court.call, Court.summoned,
   Court.dictate, Court.end_hearing, Court.name_witness, Court.ask_advice, Paused.resume,
 ]
 

@@ -42,7 +42,7 @@ pub fn report(news: News, game: Game) -> Text {
     :heard(hearing, found) =>
       "{verdicts(hearing)}, so {lesson(hearing)}.{gibbon_naming(found)}{conclusion(found)}"
     :repeated(hearing) => "You’ve heard those two already: {verdicts(hearing)}."
-    :named(monkey, found) => "However the doubles are hiding, {name(monkey)} is real. "
+    :named(monkey, found) => "{reason(monkey, game)} So {name(monkey)} is real. "
       + "You have a witness!{conclusion(found)}"
     :advised(advice) => "“{counsel(advice, game)}”"
     :refused(monkey, _) => {
@@ -51,6 +51,13 @@ pub fn report(news: News, game: Game) -> Text {
         + (if doubles.size == 1 { "as the double." } else { "as the doubles." })
     }
   }
+}
+
+fn reason(witness: Monkey, game: Game) -> Text {
+  size = game.evidence.size
+  "If {name(witness)} were a double, the verdicts would need at least "
+    + "{game.doubles_needed(witness)} doubles, and {size} monkeys can hide only "
+    + "{troop.most_doubles(size)}."
 }
 
 fn counsel(advice: Advice, game: Game) -> Text {

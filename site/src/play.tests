@@ -1,7 +1,7 @@
 import test_tabs { BrowserTab, css, open_tab, wait }
 import ./playing {
   ask_witness, called, hear, instruction, marked, propose, open_trial, pair_everyone, record,
-  report,
+  report, type_keys,
 }
 
 with test_tabs
@@ -92,6 +92,14 @@ test "a proved witness is marked with its band, and steps forward to judge the r
   ask_witness(tab, "Almond")
   expect report(tab).ends_with("That exposes Almond.") and marked(tab, "exposed") == ["Almond"]
   expect called(tab) == ["Fig"] and tab.is_disabled("Almond")
+}
+
+test "an accepted witness comes with the reason that it's real" {
+  tab = open_trial(9)
+  type_keys(tab, "abcdefghew")
+  expect report(tab)
+    == "If Elm were a double, the verdicts would need at least 5 doubles, and 9 monkeys can hide "
+      + "only 4. So Elm is real. You have a witness! That clears Fig."
 }
 
 test "no hearing is wasted on two trusted monkeys, or by a double click" {

@@ -175,6 +175,45 @@ pub fn Game.name_witness(edit self, monkey: Monkey) -> Naming {
   :accepted
 }
 
+// Whether these doubles, the monkey among them, would fit every verdict if there were no limit.
+fn Game.would_hide(self, monkey: Monkey, assignment: Assignment) -> Bool {
+  Int(assignment.doubles) < (1 << @evidence.size)
+    and assignment.kind_of(monkey) == :double
+    and @evidence.hearings.all(hearing => hearing.fits(assignment))
+}
+
+// The fewest doubles that it would take for the witness to be one. Asked of another monkey, this
+// would tell whether it would do as the witness.
+pub fn Game.doubles_needed(self, witness: Monkey) -> Int {
+  require @witness == witness
+  claim any assignment: Assignment {
+    @would_hide(witness, assignment) and assignment.count(:double, @evidence.size) == result
+  }
+
+  claim every assignment: Assignment {
+    if @would_hide(witness, assignment) { assignment.count(:double, @evidence.size) >= result }
+  }
+
+  // So the reason that's given is a good one.
+  claim result > troop.most_doubles(@evidence.size)
+
+  // If all of them were doubles, they could have said anything.
+  size = @evidence.size
+  var fewest = troop.all_doubles(size)
+  for doubles in 0..(1 << size) {
+    invariant @would_hide(witness, fewest)
+
+    other = Assignment { doubles: u16(doubles) }
+    if @would_hide(witness, other) and other.count(:double, size) < fewest.count(:double, size) {
+      fewest = other
+    }
+  }
+
+  proof troop.doubles_are_few(fewest, size)
+  prove not explains(fewest, size, @evidence.hearings)
+  fewest.count(:double, size)
+}
+
 pub fn Game.note_advice(edit self) {
   claim identical(self, Game { ..old self, was_advised: true })
 

@@ -37,3 +37,20 @@ test "a repeat, a stranger and an impossible reply are all refused" {
   expect not game.hear(quarrel(0, 2))
   expect game.evidence.hearings.size == 2
 }
+
+fn needed(size: TroopSize, hearings: [Hearing], witness: Monkey) -> Int {
+  var game = played(size, hearings)
+  expect game.name_witness(witness) == :accepted
+  game.doubles_needed(witness)
+}
+
+test "the doubles that a witness would need are counted past the limit, up to the whole troop" {
+  expect needed(3, [quarrel(0, 1)], 2) == 2
+  expect needed(3, [vouch(0, 1), heard(0, 2, :first_accuses)], 0) == 3
+
+  // That's its band of four, and one of the quarrel.
+  expect needed(7, [vouch(0, 1), vouch(1, 2), vouch(2, 3), quarrel(4, 5)], 3) == 5
+
+  // If the band were doubles, the one who quarreled with it needn't be.
+  expect needed(7, [vouch(0, 1), vouch(1, 2), vouch(2, 3), quarrel(3, 4)], 0) == 4
+}

@@ -48,6 +48,14 @@ pub proof fn doubles_are_few(assignment: Assignment, size: TroopSize) {
   claim assignment.is_allowed(size) == (1 <= assignment.count(:double, size) <= most_doubles(size))
 }
 
+// This one is never allowed.
+pub fn all_doubles(size: TroopSize) -> Assignment {
+  claim Int(result.doubles) < (1 << size)
+  claim every monkey in 0..size { result.kind_of(monkey) == :double }
+
+  Assignment { doubles: (u16(1) << size) - 1 }
+}
+
 pub fn monkeys(size: TroopSize) -> List<Monkey> {
   claim result.size == size
   claim every place, monkey in result { monkey == place }
