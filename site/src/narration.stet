@@ -15,11 +15,18 @@ pub type News =
   | refused(Monkey, Assignment)
   | advised(Advice)
 
-// The witness who has just been named, and the other monkeys whose marks have just changed.
-pub data Findings { witness: Monkey?, cleared: List<Monkey>, exposed: List<Monkey> }
+// Those who were trusted already, the witness who has just been named, and the other monkeys whose
+// marks have just changed.
+pub data Findings {
+  trusted: List<Monkey>,
+  witness: Monkey?,
+  cleared: List<Monkey>,
+  exposed: List<Monkey>,
+}
 
 pub fn findings(before: Game, after: Game) -> Findings {
   Findings {
+    trusted: before.marked(:trustworthy),
     witness: if before.witness is none { after.witness } else { none },
     cleared: newly_marked(before, after, :trustworthy).filter(monkey => after.witness != monkey),
     exposed: newly_marked(before, after, :exposed),
@@ -39,8 +46,7 @@ pub fn report(news: News, game: Game) -> Text {
   match news {
     :opening => "Real monkeys are the majority, and tell the truth. Doubles say what they like. "
       + "Among these {game.evidence.size}, {doubles_hidden(game)}."
-    :heard(hearing, found) =>
-      "{verdicts(hearing)}, so {lesson(hearing)}.{gibbon_naming(found)}{conclusion(found)}"
+    :heard(hearing, found) => "{verdicts(hearing)}, so {lesson(hearing, found.trusted)}.{gibbon_naming(found)}{conclusion(found)}"
     :repeated(hearing) => "You’ve heard those two already: {verdicts(hearing)}."
     :named(monkey, found) => "{reason(monkey, game)} So {name(monkey)} is real. "
       + "You have a witness!{conclusion(found)}"
@@ -117,21 +123,26 @@ pub fn verdicts(hearing: Hearing) -> Text {
 }
 
 // These follow `hearing.what_a_reply_shows`.
-fn lesson(hearing: Hearing) -> Text {
+fn lesson(hearing: Hearing, trusted: [Monkey]) -> Text {
+  (first, second) = (hearing.pair.first, hearing.pair.second)
   match hearing.reply {
+    :both_vouch | :both_accuse if trusted.has(first) => finding(second, hearing.reply.first_says)
+    :both_vouch | :both_accuse if trusted.has(second) => finding(first, hearing.reply.second_says)
     :both_vouch => "they’re both real or both doubles"
     :both_accuse => "at least one of them is a double"
-    :first_accuses => "{name(hearing.pair.second)} is a double either way"
-    :second_accuses => "{name(hearing.pair.first)} is a double either way"
+    :first_accuses => "{name(second)} is a double either way"
+    :second_accuses => "{name(first)} is a double either way"
   }
 }
 
-pub fn speech(about: Monkey, verdict: Kind) -> Text {
-  match verdict {
-    :real => "{name(about)} is real!"
-    :double => "{name(about)} is a double!"
+fn finding(about: Monkey, kind: Kind) -> Text {
+  match kind {
+    :real => "{name(about)} is real"
+    :double => "{name(about)} is a double"
   }
 }
+
+pub fn speech(about: Monkey, verdict: Kind) -> Text { "{finding(about, verdict)}!" }
 
 pub fn instruction(game: Game, called: Monkey?) -> Text {
   if game.is_solved() { return "The whole troop is sorted." }

@@ -22,6 +22,8 @@ fn is_true(words: Str, hearing: Hearing, truth: Assignment) -> Bool {
   if words == "at least one of them is a double" { return doubles >= 1 }
   for monkey in [first, second] {
     if words == "{name(monkey)} is a double either way" { return truth.kind_of(monkey) == :double }
+    if words == "{name(monkey)} is a double" { return truth.kind_of(monkey) == :double }
+    if words == "{name(monkey)} is real" { return truth.kind_of(monkey) == :real }
   }
 
   panic("the test doesn't know what “{words}” means")
@@ -31,6 +33,19 @@ test "the lesson of a hearing is true of just the assignments that fit it" (hear
   (first, second) = (u16(1) << hearing.pair.first, u16(1) << hearing.pair.second)
   for doubles in [0, first, second, first | second] {
     truth = Assignment { doubles }
-    expect is_true(lesson(hearing), hearing, truth) == hearing.fits(truth)
+    expect is_true(lesson(hearing, []), hearing, truth) == hearing.fits(truth)
+  }
+}
+
+test "a hearing with a trusted monkey says truly what the other one is" (hearing: Hearing) {
+  (first, second) = (hearing.pair.first, hearing.pair.second)
+  for (trusted, other) in [(first, second), (second, first)] {
+    words = lesson(hearing, [trusted])
+    for doubles in [0, u16(1) << other] {
+      truth = Assignment { doubles }
+      if hearing.fits(truth) {
+        expect words.starts_with("{name(other)} is ") and is_true(words, hearing, truth)
+      }
+    }
   }
 }

@@ -102,6 +102,24 @@ test "an accepted witness comes with the reason that it's real" {
       + "only 4. So Elm is real. You have a witness! That clears Fig."
 }
 
+test "a hearing with a trusted monkey says what the other one is, but not before it's marked" {
+  tab = open_trial(9)
+  pair_everyone(tab)
+  hear(tab, "Elm", "Cassia")
+  expect report(tab).starts_with("Elm and Cassia accuse each other, so at least one of them is")
+
+  propose(tab, "Elm")
+  ask_witness(tab, "Almond")
+  expect report(tab).starts_with("Elm and Almond accuse each other, so Almond is a double.")
+  ask_witness(tab, "Bamboo")
+  expect report(tab).starts_with("Elm and Bamboo vouch for each other, so Bamboo is real.")
+
+  // The trusted one needn't be the witness, or be called first.
+  tab.click("Elm")
+  hear(tab, "Date", "Fig")
+  expect report(tab).starts_with("Date and Fig vouch for each other, so Date is real.")
+}
+
 test "no hearing is wasted on two trusted monkeys, or by a double click" {
   tab = open_trial(9)
   pair_everyone(tab)

@@ -210,7 +210,7 @@ pub fn Game.doubles_needed(self, witness: Monkey) -> Int {
   }
 
   proof troop.doubles_are_few(fewest, size)
-  prove not explains(fewest, size, @evidence.hearings)
+  prove range_list(0, size)[witness] == witness
   fewest.count(:double, size)
 }
 
