@@ -36,8 +36,18 @@ claim never uses Court.new except [play.discard_game, Paused.resume]
 // real for the marks, for the King's count of ways, and to show why a witness was refused or
 // accepted.
 claim never uses Assignment.kind_of except [
-  Game.mark, Evidence.left_after, narration.is_suspect, Game.doubles_needed, Court.new, Court.call, Court.summoned,
-  Court.dictate, Court.end_hearing, Court.name_witness, Court.ask_advice, Paused.resume,
+  Game.mark,
+  Evidence.left_after,
+  narration.is_suspect,
+  Game.doubles_needed,
+  Court.new,
+  Court.call,
+  Court.summoned,
+  Court.dictate,
+  Court.end_hearing,
+  Court.name_witness,
+  Court.ask_advice,
+  Paused.resume,
 ]
 
 // No tune gets past the switch for sound.
