@@ -69,6 +69,9 @@ fn reason(witness: Monkey, game: Game) -> Text {
 fn counsel(advice: Advice, game: Game) -> Text {
   match advice {
     :match_bands(pair) => "Call {name(pair.first)} and {name(pair.second)}. {why_match(pair, game)}"
+    :keep_sure(pair) => "Call {name(pair.first)} and {name(pair.second)}. "
+      + "Whatever they say, you can find a witness before the incense is gone."
+    :too_late(pair) => "It’s too late for the incense. {counsel(:match_bands(pair), game)}"
     :name(monkey) =>
       "Name {name(monkey)}. If that one were a double, the real monkeys couldn’t be the majority."
     :ask_witness(pair) =>

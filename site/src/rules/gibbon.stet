@@ -1,4 +1,4 @@
-// The Old Gibbon's method, which is the source of all advice.
+// The Old Gibbon's method for trials, and his advice in a riddle.
 //
 // He matches bands of the same size. If they vouch, they become one band of twice the size. If they
 // quarrel, at least half of their members are doubles, so he sets both aside, and real monkeys are
@@ -6,17 +6,24 @@
 // others.
 import ./bands { Band }
 import ./evidence { Evidence }
+import ./foresight
 import ./game { Game }
 import ./hearing { Pair }
 import ./troop { Assignment, Monkey, TroopSize }
 
 part proofs/gibbon
 
-pub type Advice = match_bands(Pair) | name(Monkey) | ask_witness(Pair)
+// The last two are only for riddles.
+pub type Advice =
+  | match_bands(Pair)
+  | name(Monkey)
+  | ask_witness(Pair)
+  | keep_sure(Pair)
+  | too_late(Pair)
 
 pub fn Advice.is_about(self, monkey: Monkey) -> Bool {
   match self {
-    :match_bands(pair) => pair.has(monkey)
+    :match_bands(pair) | :keep_sure(pair) | :too_late(pair) => pair.has(monkey)
     :name(witness) => witness == monkey
     :ask_witness(pair) => pair.second == monkey
   }
@@ -42,6 +49,7 @@ pub fn advise(game: Game) -> Advice? {
     some(:ask_witness(pair)) => game.witness == pair.first and is_worth_hearing(game, pair)
     some(:name(monkey)) =>
       game.witness is none and monkey < game.evidence.size and game.evidence.proves(monkey, :real)
+    some(:keep_sure(_) | :too_late(_)) => false
     none => true
   }
 
@@ -58,6 +66,17 @@ pub fn advise(game: Game) -> Advice? {
 
   proof two_bands_have_not_quarreled(game, doubtful)
   :match_bands(try best_match(game, doubtful))
+}
+
+// In a riddle he looks ahead, and only falls back on his method once the win isn't sure.
+pub fn advise_in_riddle(game: Game, sticks: Int) -> Advice? {
+  advice = try advise(game)
+  :match_bands(usual) = advice else return advice
+  if foresight.best_pair(game.evidence, sticks) is some(pair) {
+    :keep_sure(pair)
+  } else {
+    :too_late(usual)
+  }
 }
 
 fn doubtful_bands(game: Game) -> List<Band> {
@@ -88,7 +107,7 @@ pub fn next_pair(game: Game) -> Pair? {
 
   match try advise(game) {
     :match_bands(pair) | :ask_witness(pair) => pair
-    :name(_) => none
+    else => none
   }
 }
 

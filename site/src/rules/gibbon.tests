@@ -1,6 +1,8 @@
 import ./hearing { Hearing }
 import ./helpers { pair, played, quarrel, vouch }
 import ./king
+import ./plain { callable_pairs, with_hearing }
+import ./riddles { Riddle }
 
 test "he pairs up single monkeys before he matches bands" {
   expect advise(played(9, [vouch(0, 1), vouch(2, 3)])) == :match_bands(pair(4, 5))
@@ -98,4 +100,36 @@ test "he can finish any trial that a player has begun" (
   }
 
   expect game.is_solved()
+}
+
+// Follows him through every reply, and returns the most hearings that it takes.
+fn longest_riddle(game: Game, sticks: Int) -> Int {
+  match advise_in_riddle(game, sticks) {
+    some(:name(monkey)) => {
+      expect game.evidence.proves(monkey, :real)
+      0
+    }
+    some(:keep_sure(called)) => {
+      expect callable_pairs(game).has(called)
+      replies = game.evidence.possible_replies(called)
+      lengths = replies.map(it => longest_riddle(with_hearing(game, called, it), sticks - 1))
+      1 + (lengths.max() else panic("no reply is possible"))
+    }
+    else => panic("he has lost the riddle")
+  }
+}
+
+test "following him wins every riddle within its sticks, whatever is said" {
+  riddle = each(Riddle.all)
+  expect longest_riddle(played(riddle.size, riddle.given()), riddle.sticks) == riddle.sticks
+}
+
+test "once a riddle's win isn't sure, he says so and goes back to his method" {
+  game = played(10, Riddle.two_bands_and_a_quarrel.given() + [vouch(0, 6)])
+  expect advise(game) == :match_bands(pair(7, 8))
+  expect advise_in_riddle(game, each(1, 0, -1)) == :too_late(pair(7, 8))
+}
+
+test "he names a monkey who's proved real, even past a riddle's last stick" {
+  expect advise_in_riddle(played(5, Riddle.odd_one_out.given() + [vouch(0, 2)]), -1) == :name(0)
 }

@@ -2,6 +2,7 @@
 // and may choose any reply that some assignment still fits.
 import random
 import ./evidence { Evidence }
+import ./foresight
 import ./hearing { Hearing, Pair, Reply }
 
 pub type Temper = careless | playful | cunning
@@ -25,6 +26,17 @@ pub fn reply(evidence: Evidence, pair: Pair, temper: Temper, seed: Int) -> Reply
     :playful => by_chance(evidence, pair, without_slips(choices), seed)
     :cunning => least_telling(evidence, pair, without_slips(choices))
   }
+}
+
+// In a riddle he punishes a mistake, by a reply that leaves the judge unsure of winning within the
+// sticks that are left. Beyond that he's cunning.
+pub fn riddle_reply(evidence: Evidence, pair: Pair, sticks: Int) -> Reply {
+  choices = without_slips(evidence.possible_replies(pair))
+  harsh = choices.filter(choice => {
+    not foresight.is_sure_after(evidence, Hearing { pair, reply: choice }, sticks)
+  })
+
+  least_telling(evidence, pair, if harsh.is_empty() { choices } else { harsh })
 }
 
 fn ways(evidence: Evidence, pair: Pair, choice: Reply) -> Int {

@@ -1,4 +1,6 @@
-import ./helpers { after, pair, quarrel, vouch }
+import ./helpers { after, pair, played, quarrel, vouch }
+import ./plain { callable_pairs, is_winnable, with_hearing }
+import ./riddles { Riddle }
 import ./troop { Monkey, TroopSize }
 
 fn replies_given(evidence: Evidence, called: Pair, temper: Temper) -> List<Reply> {
@@ -53,5 +55,25 @@ test "he always has a reply" (size: TroopSize, temper: Temper, calls: List<(Monk
     hearing = Hearing { pair: called, reply: reply(evidence, called, temper, seed) }
     expect evidence.left_after(hearing) > 0
     evidence.record(hearing)
+  }
+}
+
+test "in a riddle he gives up a way to keep the judge from winning, but not once it's too late" {
+  evidence = after(11, Riddle.two_tangles.given())
+  expect evidence.left_after(vouch(1, 8)) == 11 and evidence.left_after(quarrel(1, 8)) == 10
+  expect riddle_reply(evidence, pair(1, 8), 1) == :both_accuse
+  expect riddle_reply(evidence, pair(1, 8), 0) == :both_vouch
+}
+
+test "he answers every first pair of every riddle as the plain model does" {
+  set_time_limit(120s)
+  riddle = each(Riddle.all)
+  game = played(riddle.size, riddle.given())
+  for called in callable_pairs(game) {
+    all = game.evidence.possible_replies(called)
+    harsh = all.filter(it => not is_winnable(with_hearing(game, called, it), riddle.sticks - 1))
+    among = if harsh.is_empty() { all } else { harsh }
+    expect riddle_reply(game.evidence, called, riddle.sticks)
+      == among.max_by(it => with_hearing(game, called, it).evidence.remaining.size)
   }
 }
