@@ -27,7 +27,7 @@ claim before Court.call(seed: seed) { Random.below(_) returned seed }
 
 // A game with much to lose is only discarded once the player has said so, in that very press.
 claim before play.discard_game() {
-  Game.has_much_to_lose returned false or dialog.confirm returned true
+  Court.has_much_to_lose returned false or dialog.confirm returned true
 }
 
 claim never uses Court.new except [play.discard_game, Paused.resume]
@@ -89,9 +89,7 @@ view Page() {
       <h1>"Monkeys Judging Monkeys"</h1>
       <TrialTabs/>
       <Roles/>
-      <p class="sticks">
-        {narration.incense_left(play.trial.incense(), play.game.evidence.hearings.size)}
-      </p>
+      <p class="sticks">{narration.incense_left(play.puzzle.sticks(), play.burned)}</p>
       <Tools/>
     </header>
     <main>
@@ -113,10 +111,10 @@ view Page() {
 
 view Roles() {
   <div class="segmented roles" role="group" aria-label="Your part">
-    <button aria-pressed={play.role == :judge} on.click={play.open(:judge, play.trial)}>
+    <button aria-pressed={play.role == :judge} on.click={play.open(:trial(:judge, play.trial))}>
       "Be the judge"
     </button>
-    <button aria-pressed={play.role == :king} on.click={play.open(:king, play.trial)}>
+    <button aria-pressed={play.role == :king} on.click={play.open(:trial(:king, play.trial))}>
       "Be the King"
     </button>
   </div>
@@ -150,12 +148,14 @@ view TrialTabs() {
     aria-label="Trials"
     items={Trial.all}
     selected={play.trial}
-    on.select={play.open(play.role, value)}
+    on.select={play.open(:trial(play.role, value))}
   >
     view label(trial) {
       <span class="size">"{trial.size}"<span class="sr-only">" monkeys"</span></span>
       <span class="peaches" aria-hidden="true">
-        for peach in 0..3 { <Peach is_won={peach < play.basket.peaches(trial)}/> }
+        for peach in 0..3 {
+          <Peach is_won={peach < play.basket.peaches(:trial(play.role, trial))}/>
+        }
       </span>
     }
   </tabs.Tabs>

@@ -20,7 +20,7 @@ task follow_window {
 }
 
 pub view Clearing() {
-  live seats = @shape.seats(play.trial.size)
+  live seats = @shape.seats(play.puzzle.size())
 
   <div class="clearing {@shape.name}" role="group" aria-label="The troop">
     <svg viewBox="0 0 {@shape.width} {@shape.height}" aria-hidden="true">
@@ -38,7 +38,7 @@ pub view Clearing() {
     for monkey in play.game.monkeys() {
       <Member monkey={monkey} seat={@seats[monkey]} shape={@shape}/>
     }
-    if play.game.is_solved() { <Outcome/> }
+    if play.is_solved { <Outcome/> }
   </div>
 }
 

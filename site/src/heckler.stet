@@ -12,7 +12,7 @@ data Remark { mood: Mood, words: Text }
 
 pub view Heckler() {
   live said = if play.role == :king {
-    coaching(play.game, play.trial.incense())
+    coaching(play.game, play.puzzle.sticks())
   } else {
     remark(play.news, play.game, play.trial.temper)
   }

@@ -13,14 +13,14 @@ pub view Ledger() {
         if play.role == :king { "You are the King" } else { "The King is {play.trial.temper.name}" }
       </p>
       <h2>{play.trial.title}</h2>
-      if play.role == :judge and play.basket.best(play.trial) is some(best) {
+      if play.role == :judge and play.basket.best(play.puzzle) is some(best) {
         <p class="best">
           "Your best: {best.peaches.with_noun("peach", "peaches")}, "
           {best.hearings.with_noun("hearing", "hearings")}
         </p>
       }
     </hgroup>
-    <Incense sticks={play.trial.incense()} burned={@evidence.hearings.size}/>
+    <Incense sticks={play.puzzle.sticks()} burned={play.burned}/>
     <p class="ways">
       <strong key={@evidence.remaining.size}>{@evidence.remaining.size.with_commas()}</strong>
       if @evidence.remaining.size == 1 { " way" } else { " ways" }

@@ -49,7 +49,7 @@ pub view Member(monkey: Monkey, seat: Point, shape: Shape) {
   live part = part_of(monkey)
   live place = if @part is some(part) { shape.stage(part.is_first) } else { seat }
   live width = if @part is none {
-    shape.monkey_width(play.trial.size)
+    shape.monkey_width(play.puzzle.size())
   } else {
     seating.speaker_width
   }
@@ -63,7 +63,7 @@ pub view Member(monkey: Monkey, seat: Point, shape: Shape) {
   live mood = match @part {
     some(part) => mood_for(part.verdict)
     none if @is_suspect => :sly
-    none => if play.game.is_solved() { :friendly } else { :calm }
+    none => if play.is_solved { :friendly } else { :calm }
   }
 
   <button

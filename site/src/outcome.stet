@@ -4,18 +4,16 @@ import ./play
 import ./rules/peaches { Feat }
 
 pub view Outcome() {
-  live hearings = play.game.evidence.hearings.size
-
   // Someone who's only passing through the tabs keeps the focus there.
   live is_fresh = play.news != :opening
 
   <section class="outcome" aria-label="The outcome">
-    <h2>"Sorted in {@hearings.with_noun("hearing", "hearings")}"</h2>
-    if play.role == :judge { <Feats/> } else { <Havoc spare={play.trial.incense() - @hearings}/> }
+    <h2>"Sorted in {play.burned.with_noun("hearing", "hearings")}"</h2>
+    if play.role == :judge { <Feats/> } else { <Havoc spare={play.puzzle.sticks_left(play.game)}/> }
     <div class="buttons">
       <button on.click={play.start_over()}>"Play again"</button>
-      if play.trial.next() is some(next) {
-        <button class="primary" autofocus={@is_fresh} on.click={play.open(play.role, next)}>
+      if play.puzzle.next() is some(next) {
+        <button class="primary" autofocus={@is_fresh} on.click={play.open(next)}>
           "Next trial"
         </button>
       }
@@ -26,14 +24,14 @@ pub view Outcome() {
 view Feats() {
   <ul>
     for feat in Feat.all {
-      is_won = feat.is_earned(play.game, play.trial)
+      is_won = feat.is_earned(play.game, play.puzzle)
       <li class.missed={not is_won} style.--order="{Int(feat)}">
         <Peach is_won={is_won}/>
         <span>
           <span class="sr-only">
             if is_won { "Won: " } else { "Missed: " }
           </span>
-          {feat.title}
+          {feat.title(play.puzzle)}
         </span>
       </li>
     }

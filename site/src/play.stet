@@ -6,7 +6,8 @@ import ./rules/court { Court }
 import ./rules/hearing { Hearing, Reply }
 import ./rules/paused { Paused }
 import ./rules/peaches { Basket }
-import ./rules/trials { Role, Trial }
+import ./rules/puzzle { Puzzle }
+import ./rules/trials { Role }
 import ./rules/troop { Monkey }
 import ./sound
 
@@ -24,24 +25,26 @@ live paused = storage.slot("trials", Paused {}, on.outside_change: follow_other_
 var court = first_court()
 pub var news = News.opening
 
-pub live role = @court.role
-pub live trial = @court.trial
+pub live puzzle = @court.puzzle
+pub live role = @court.role()
+pub live trial = if @puzzle is :trial(_, current) { current } else { panic("no riddle is offered") }
 pub live game = @court.game
+pub live burned = @puzzle.burned(@game)
+pub live is_solved = @court.is_solved()
 pub live called = @court.called
 pub live on_stage = @court.on_stage
 pub live summoned = @court.summoned()
 
 fn first_court() -> Court {
-  (first_role, first_trial) = @paused.value.unfinished else (Role.judge, @basket.first_unsolved())
-  @paused.value.resume(first_role, first_trial)
+  @paused.value.resume(@paused.value.under_way() else :trial(:judge, @basket.first_unsolved()))
 }
 
 // The first court needs its witness called and its peaches collected, like any other.
 task begin { take_up(@court) }
 
-pub fn open(next_role: Role, next_trial: Trial) {
+pub fn open(next: Puzzle) {
   end_hearing()
-  take_up(@paused.value.resume(next_role, next_trial))
+  take_up(@paused.value.resume(next))
 }
 
 pub fn start_over() {
@@ -56,10 +59,10 @@ pub fn start_over() {
 action discard_if_sure() {
   skip if running
 
-  if @game.has_much_to_lose() {
+  if @court.has_much_to_lose() {
     is_sure = await dialog.confirm(
       "Start this trial over?",
-      detail: "{@game.evidence.hearings.size} hearings would be lost.",
+      detail: "{@burned} hearings would be lost.",
       accept: "Discard the game",
       decline: "Keep playing",
       is_destructive: true,
@@ -71,13 +74,13 @@ action discard_if_sure() {
 }
 
 fn discard_game() {
-  take_up(Court(@role, @trial))
+  take_up(Court(@puzzle))
   save_game()
 }
 
 // Without this, a move here would be saved over all that another tab has added to the same game.
 fn follow_other_tab() {
-  latest = @paused.value.resume(@role, @trial)
+  latest = @paused.value.resume(@puzzle)
   if latest.transcript() == @court.transcript() { return }
 
   // Any question was about the game as it stood, so a yes to it mustn't discard this one.
@@ -132,12 +135,12 @@ pub fn name_witness() {
 fn announce(latest: News) {
   @news = latest
   if tune_for(latest) is some(tune) { sound.play(tune) }
-  if @game.is_solved() { @paused.change(it => it.unfinished = none) }
+  if @is_solved { @paused.change(it => it.finish()) }
   collect_peaches()
 }
 
 fn tune_for(latest: News) -> sound.Tune? {
-  if @game.is_solved() { return :victory }
+  if @is_solved { return :victory }
   match latest {
     :named(_, _) => :witness
     :refused(_, _) => :blunder
@@ -148,7 +151,7 @@ fn tune_for(latest: News) -> sound.Tune? {
 
 fn collect_peaches() {
   score = peaches.score(@court) else return
-  solved = @trial
+  solved = @puzzle
   @saved.change(it => it.add(solved, score))
 }
 

@@ -30,7 +30,7 @@ pub view Prompt() {
     </div>
     if play.summoned is some(pair) {
       <Replies pair={pair}/>
-    } else if not play.game.is_solved() {
+    } else if not play.is_solved {
       <Actions/>
     }
   </section>

@@ -1,15 +1,15 @@
-// One trial as the player takes part in it: the game, who has been called, and what's on stage.
+// A trial or a riddle as it's played: the game, who has been called, and what's on stage.
 import ./game { Game, Naming }
 import ./gibbon { Advice }
 import ./hearing { Hearing, Pair, Reply, are_same_two }
 import ./king
+import ./puzzle { Puzzle }
 import ./transcript { Transcript }
-import ./trials { Role, Trial }
+import ./trials { Role }
 import ./troop { Monkey }
 
 pub type Court {
-  pub readonly role: Role,
-  pub readonly trial: Trial,
+  pub readonly puzzle: Puzzle,
   pub readonly game: Game,
   // The monkey who has been called, and is waiting for a partner.
   pub readonly called: Monkey? = none,
@@ -17,59 +17,83 @@ pub type Court {
   // the page gives the verdicts away early.
   pub readonly on_stage: Hearing? = none,
 }
-  claim @game.evidence.size == @trial.size
-  claim if @called is some(monkey) { may_press(@role, @game, monkey) and @on_stage is none }
+  claim @game.evidence.size == @puzzle.size()
+  claim if @called is some(monkey) { may_press(@puzzle, @game, monkey) and @on_stage is none }
   claim if @on_stage is some(hearing) {
     @game.may_call(hearing.pair)
       and @game.evidence.allows(hearing)
-      and may_be_said(@role, @trial, hearing.reply)
+      and may_be_said(@puzzle, hearing.reply)
+      and not @puzzle.is_solved(@game)
   }
-  claim every hearing in @game.evidence.hearings { may_be_said(@role, @trial, hearing.reply) }
+  claim may_be_heard(@puzzle, @game.evidence.hearings)
   // The Old Gibbon never keeps the King waiting, and never blunders.
-  claim if @role == :king { not @game.has_candidate() and @game.blunders == 0 }
+  claim if @puzzle.role() == :king { not @game.has_candidate() and @game.blunders == 0 }
 
-spec fn may_press(role: Role, game: Game, monkey: Monkey) -> Bool {
-  role == :judge
+spec fn may_press(puzzle: Puzzle, game: Game, monkey: Monkey) -> Bool {
+  puzzle.role() == :judge
     and monkey < game.evidence.size
     and game.mark(monkey) != :exposed
-    and not game.is_solved()
+    and not puzzle.is_solved(game)
 }
 
 // The judge only ever hears a slip from a careless King.
-spec fn may_be_said(role: Role, trial: Trial, reply: Reply) -> Bool {
-  role == :king or trial.temper == :careless or not reply.is_slip()
+spec fn may_be_said(puzzle: Puzzle, reply: Reply) -> Bool {
+  puzzle.role() == :king or puzzle.temper() == :careless or not reply.is_slip()
 }
 
-pub fn Court.new(role: Role, trial: Trial) -> Court {
-  claim result.role == role and result.trial == trial and result.is_untouched()
+// The given hearings come first, and they may have slips.
+spec fn may_be_heard(puzzle: Puzzle, hearings: [Hearing]) -> Bool {
+  hearings.starts_with(puzzle.given()) and every place in puzzle.given().size..hearings.size {
+    may_be_said(puzzle, hearings[place].reply)
+  }
+}
 
-  game = Game(trial.size)
-  prove not game.seeks_witness()
-  Court { role, trial, game }
+pub fn Court.new(puzzle: Puzzle) -> Court {
+  claim result.puzzle == puzzle and result.is_untouched()
+
+  game = puzzle.start()
+  prove if puzzle.role() == :king { not game.seeks_witness() }
+  Court { puzzle, game }
 }
 
 pub spec fn Court.is_untouched(self) -> Bool {
-  @game.is_untouched() and @called is none and @on_stage is none
+  @puzzle.is_start(@game) and @called is none and @on_stage is none
 }
 
-// The transcript is possible, and has no slip or blunder that this trial and role rule out.
-pub spec fn could_give(role: Role, trial: Trial, transcript: Transcript) -> Bool {
-  transcript.is_possible(trial.size)
-    and (every hearing in transcript.hearings { may_be_said(role, trial, hearing.reply) })
-    and (role == :judge or transcript.blunders == 0)
+pub fn Court.role(self) -> Role { @puzzle.role() }
+
+pub fn Court.is_solved(self) -> Bool { @puzzle.is_solved(@game) }
+
+// Such a game isn't discarded unless the player says so.
+pub fn Court.has_much_to_lose(self) -> Bool {
+  claim result == match @puzzle {
+    :trial(_, _) => @game.evidence.hearings.size >= 3
+      and any monkey in 0..@game.evidence.size { @game.mark(monkey) == :unknown }
+    :riddle(riddle) =>
+      @game.evidence.hearings.size >= riddle.given().size + 3 and @game.witness is none
+  }
+
+  not @is_solved() and @puzzle.burned(@game) >= 3
+}
+
+// The transcript is possible, and has no slip or blunder that this puzzle rules out.
+pub spec fn could_give(puzzle: Puzzle, transcript: Transcript) -> Bool {
+  transcript.is_possible(puzzle.size())
+    and may_be_heard(puzzle, transcript.hearings)
+    and (puzzle.role() == :judge or transcript.blunders == 0)
 }
 
 // The hearing on stage counts as heard, so that leaving can neither lose it nor undo it.
 pub fn Court.transcript(self) -> Transcript {
   claim never panics
-  claim could_give(@role, @trial, result)
+  claim could_give(@puzzle, result)
   claim result.hearings == match @on_stage {
     none => @game.evidence.hearings
     some(hearing) => @game.evidence.hearings + [hearing]
   }
 
   claim result.blunders == @game.blunders and result.was_advised == @game.was_advised
-  claim if @role == :judge { result.witness == @game.witness }
+  claim if @role() == :judge { result.witness == @game.witness }
 
   var settled = copy self
   _ = settled.end_hearing()
@@ -77,28 +101,28 @@ pub fn Court.transcript(self) -> Transcript {
 }
 
 // This is the court that gave the transcript, with nobody called or on stage.
-pub fn Court.resume(role: Role, trial: Trial, transcript: Transcript) -> Court? {
+pub fn Court.resume(puzzle: Puzzle, transcript: Transcript) -> Court? {
   claim never panics
-  claim (result is not none) == could_give(role, trial, transcript)
-  claim if result is some(court) {
-    court.role == role and court.trial == trial and court.follows(transcript)
-  }
+  claim (result is not none) == could_give(puzzle, transcript)
+  claim if result is some(court) { court.puzzle == puzzle and court.follows(transcript) }
 
-  var game = try Game.replay(trial.size, transcript)
-  if role == :king {
+  if not transcript.hearings.starts_with(puzzle.given()) { return none }
+  own = transcript.hearings[puzzle.given().size..]
+  var game = try Game.replay(puzzle.size(), transcript)
+  if puzzle.role() == :king {
     if game.blunders > 0 { return none }
     gibbon.name_any_witness(edit game)
-  } else if trial.temper != :careless and transcript.hearings.any(it => it.reply.is_slip()) {
+  } else if puzzle.temper() != :careless and own.any(it => it.reply.is_slip()) {
     return none
   }
 
-  Court { role, trial, game }
+  Court { puzzle, game }
 }
 
 // It has just what the transcript says, except that the Old Gibbon may have named a witness.
 pub spec fn Court.follows(self, transcript: Transcript) -> Bool {
   @game.evidence.hearings == transcript.hearings
-    and (@game.witness == transcript.witness or (@role == :king and transcript.witness is none))
+    and (@game.witness == transcript.witness or (@role() == :king and transcript.witness is none))
     and @game.blunders == transcript.blunders
     and @game.was_advised == transcript.was_advised
     and @called is none
@@ -111,17 +135,17 @@ pub fn Court.call_witness(edit self) {
   claim identical(self, Court { ..old self, called: @called })
   claim @called is none or @called == @game.witness
 
-  is_needed = @role == :judge and @on_stage is none and not @game.is_solved()
+  is_needed = @role() == :judge and @on_stage is none and not @is_solved()
   @called = if is_needed { @game.witness } else { none }
 }
 
 pub fn Court.is_callable(self, monkey: Monkey) -> Bool {
-  claim result == may_press(@role, @game, monkey)
+  claim result == may_press(@puzzle, @game, monkey)
 
-  @role == :judge
-    and monkey < @trial.size
+  @role() == :judge
+    and monkey < @puzzle.size()
     and @game.mark(monkey) != :exposed
-    and not @game.is_solved()
+    and not @is_solved()
 }
 
 fn Court.are_trusted(self, pair: Pair) -> Bool {
@@ -147,7 +171,10 @@ pub fn Court.call(edit self, monkey: Monkey, seed: Int) -> Call {
     :staged(hearing) => @on_stage == hearing
       and old @called == hearing.pair.first
       and monkey == hearing.pair.second
-      and hearing.reply == king.reply(@game.evidence, hearing.pair, @trial.temper, seed)
+      and hearing.reply == match @puzzle {
+        :trial(_, trial) => king.reply(@game.evidence, hearing.pair, trial.temper, seed)
+        :riddle(_) => king.riddle_reply(@game.evidence, hearing.pair, @puzzle.sticks_left(@game))
+      }
   }
 
   // A second monkey is always heard with the first, unless they're both trusted.
@@ -175,7 +202,12 @@ fn Court.begin_hearing(edit self, pair: Pair, seed: Int) -> Call {
     return :repeated(earlier)
   }
 
-  hearing = Hearing { pair, reply: king.reply(@game.evidence, pair, @trial.temper, seed) }
+  reply = match @puzzle {
+    :trial(_, trial) => king.reply(@game.evidence, pair, trial.temper, seed)
+    :riddle(_) => king.riddle_reply(@game.evidence, pair, @puzzle.sticks_left(@game))
+  }
+
+  hearing = Hearing { pair, reply }
   @called = none
   @on_stage = hearing
   :staged(hearing)
@@ -184,10 +216,10 @@ fn Court.begin_hearing(edit self, pair: Pair, seed: Int) -> Call {
 // The pair whom the Old Gibbon has called, when the player is the King.
 pub fn Court.summoned(self) -> Pair? {
   claim never panics
-  claim (result is not none) == (@role == :king and not @game.is_solved())
+  claim (result is not none) == (@role() == :king and not @game.is_solved())
   claim if result is some(pair) { @game.may_call(pair) }
 
-  if @role == :king { gibbon.next_pair(@game) } else { none }
+  if @role() == :king { gibbon.next_pair(@game) } else { none }
 }
 
 // The player, as the King, has chosen a reply. Returns the hearing, if it could be true.
@@ -199,7 +231,7 @@ pub fn Court.dictate(edit self, reply: Reply) -> Hearing? {
       and @game.evidence.allows(Hearing { pair, reply }))
   claim match result {
     none => identical(self, old self)
-    some(hearing) => @role == :king
+    some(hearing) => @role() == :king
       and hearing.reply == reply
       and old @summoned() == hearing.pair
       and identical(self, Court { ..old self, on_stage: hearing })
@@ -215,14 +247,14 @@ pub fn Court.dictate(edit self, reply: Reply) -> Hearing? {
 pub fn Court.end_hearing(edit self) -> Hearing? {
   claim never panics
   claim result == old @on_stage and @on_stage is none
-  claim @role == old @role and @trial == old @trial
+  claim @puzzle == old @puzzle
   claim match result {
     none => identical(self, old self)
     some(hearing) => @game.evidence.hearings == old @game.evidence.hearings + [hearing]
   }
 
   claim @game.blunders == old @game.blunders and @game.was_advised == old @game.was_advised
-  claim if @role == :judge { @game.witness == old @game.witness }
+  claim if @role() == :judge { @game.witness == old @game.witness }
 
   // No monkey gives itself away by stepping forward.
   claim result is none or @called is none or @called == @game.witness
@@ -230,7 +262,7 @@ pub fn Court.end_hearing(edit self) -> Hearing? {
   hearing = try @on_stage
   @on_stage = none
   if not @game.hear(hearing) { never }
-  if @role == :king { gibbon.name_any_witness(edit @game) }
+  if @role() == :king { gibbon.name_any_witness(edit @game) }
   @call_witness()
   hearing
 }
@@ -238,7 +270,7 @@ pub fn Court.end_hearing(edit self) -> Hearing? {
 // The judge names the monkey who has been called. Returns none if it isn't the time for that.
 pub fn Court.name_witness(edit self) -> Naming? {
   claim never panics
-  claim @role == old @role and @trial == old @trial and @on_stage == old @on_stage
+  claim @puzzle == old @puzzle and @on_stage == old @on_stage
   claim identical(@game.evidence, old @game.evidence) and @game.was_advised == old @game.was_advised
   claim (result is none) == (old @called is none or not old @game.seeks_witness())
   claim match result {
@@ -263,19 +295,26 @@ pub fn Court.name_witness(edit self) -> Naming? {
 // Advice always costs the judge its peach. The monkey whom it names, or the witness, steps forward.
 pub fn Court.ask_advice(edit self) -> Advice? {
   claim never panics
-  claim @role == old @role and @trial == old @trial and @on_stage == old @on_stage
+  claim @puzzle == old @puzzle and @on_stage == old @on_stage
   claim identical(@game.evidence, old @game.evidence)
   claim @game.witness == old @game.witness and @game.blunders == old @game.blunders
-  claim (result is none) == (@role == :king or @on_stage is not none or @game.is_solved())
+  claim (result is none) == (@role() == :king or @on_stage is not none or @is_solved())
   claim if result is none {
     identical(self, old self)
   } else {
-    @game.was_advised and result == gibbon.advise(old @game)
+    @game.was_advised and result == old @advice()
   }
 
-  if @role == :king or @on_stage is not none { return none }
-  advice = try gibbon.advise(@game)
+  if @role() == :king or @on_stage is not none or @is_solved() { return none }
+  advice = try @advice()
   @game.note_advice()
   @called = if advice is :name(monkey) { monkey } else { @game.witness }
   advice
+}
+
+fn Court.advice(self) -> Advice? {
+  match @puzzle {
+    :trial(_, _) => gibbon.advise(@game)
+    :riddle(_) => gibbon.advise_in_riddle(@game, @puzzle.sticks_left(@game))
+  }
 }

@@ -1,4 +1,5 @@
 import ./helpers { heard, pair, quarrel, vouch }
+import ./trials { Trial }
 
 // At the palace the King is cunning, so the seed makes no difference.
 fn call_both(edit court: Court, first: Monkey, second: Monkey) -> Call {
@@ -7,7 +8,7 @@ fn call_both(edit court: Court, first: Monkey, second: Monkey) -> Call {
 }
 
 test "a hearing enters the game only when it ends, and is then repeated for free" {
-  var court = Court(:judge, :palace)
+  var court = Court(:trial(:judge, :palace))
   expect call_both(edit court, 0, 1) == :staged(quarrel(0, 1))
   expect court.game.evidence.hearings == []
   expect court.call(2, 0) == :ignored and court.ask_advice() is none
@@ -17,29 +18,29 @@ test "a hearing enters the game only when it ends, and is then repeated for free
 }
 
 test "a monkey from a larger troop can't be called" {
-  var court = Court(:judge, :palace)
+  var court = Court(:trial(:judge, :palace))
   expect court.call(9, 0) == :ignored and court.call(8, 0) == :moved
 }
 
 test "neither part can make the other's moves" {
-  var judged = Court(:judge, :orchard), lied = Court(:king, :orchard)
+  var judged = Court(:trial(:judge, :orchard)), lied = Court(:trial(:king, :orchard))
   expect judged.summoned() is none and judged.dictate(:both_accuse) is none
   expect lied.call(0, 0) == :ignored and lied.name_witness() is none and lied.ask_advice() is none
   expect lied.summoned() == pair(0, 1) and lied.dictate(:both_accuse) == quarrel(0, 1)
 }
 
 test "a court is resumed from its transcript as it is once the hearing on stage has ended" {
-  var court = Court(each(Role.judge, Role.king), :waterfall)
+  var court = Court(:trial(each(Role.judge, Role.king), :waterfall))
   _ = court.dictate(:both_accuse)
   _ = court.call(0, 0)
   _ = court.call(1, 0)
-  resumed = Court.resume(court.role, :waterfall, court.transcript())
+  resumed = Court.resume(court.puzzle, court.transcript())
   expect court.end_hearing() is not none and resumed == court
 }
 
 fn resumes(trial: Trial, hearings: [Hearing], witness: Monkey? = none) -> Bool {
   transcript = Transcript { hearings, witness, blunders: 0, was_advised: false }
-  Court.resume(:judge, trial, transcript) is not none
+  Court.resume(:trial(:judge, trial), transcript) is not none
 }
 
 test "a transcript that no trial could have given is refused" {
@@ -53,4 +54,48 @@ test "a transcript that no trial could have given is refused" {
   // Only the King of the orchard is careless.
   expect resumes(:orchard, [heard(0, 1, :first_accuses)])
   expect not resumes(:bridge, [heard(0, 1, :first_accuses)])
+}
+
+fn hear(edit court: Court, first: Monkey, second: Monkey) {
+  expect call_both(edit court, first, second) is :staged(_) and court.end_hearing() is not none
+}
+
+fn propose(edit court: Court, monkey: Monkey) -> Naming? {
+  expect court.call(monkey, 0) == :moved
+  court.name_witness()
+}
+
+test "a riddle goes on after a refusal and past its sticks, and ends with a witness" {
+  var court = Court(:riddle(:nothing_left_to_ask))
+  expect call_both(edit court, 1, 0) == :repeated(quarrel(0, 1))
+  expect propose(edit court, 4) is some(:refused(_)) and not court.is_solved()
+  hear(edit court, 0, 4)
+  expect court.puzzle.sticks_left(court.game) == -1 and not court.is_solved()
+  expect propose(edit court, 8) == :accepted and court.is_solved() and not court.game.is_solved()
+  expect court.called is none and court.call(8, 0) == :ignored and court.ask_advice() is none
+}
+
+test "a riddle has much to lose from the judge's own third hearing, until it's solved" {
+  var court = Court(:riddle(:two_bands_and_a_quarrel))
+  hear(edit court, 6, 7)
+  hear(edit court, 8, 9)
+  expect not court.has_much_to_lose()
+  hear(edit court, 0, 2)
+  expect court.has_much_to_lose()
+  expect propose(edit court, 0) == :accepted and not court.has_much_to_lose()
+}
+
+test "a riddle's transcript has to begin with its given hearings, and only they may have a slip" {
+  puzzle = Puzzle.riddle(:nothing_left_to_ask)
+  given = puzzle.given()
+  (hearings, is_sound): (List<Hearing>, Bool) = each(
+    (given, true),
+    (given + [quarrel(0, 8)], true),
+    (given + [heard(8, 0, :first_accuses)], false),
+    (given[..4], false),
+    (given.reversed(), false),
+  )
+
+  transcript = Transcript { hearings, witness: none, blunders: 0, was_advised: false }
+  expect (Court.resume(puzzle, transcript) is not none) == is_sound
 }

@@ -98,14 +98,6 @@ pub fn Game.is_solved(self) -> Bool {
   @monkeys().all(monkey => @mark(monkey) != :unknown)
 }
 
-// Such a game isn't discarded unless the player says so.
-pub fn Game.has_much_to_lose(self) -> Bool {
-  spec is_unsorted = any monkey in 0..@evidence.size { @mark(monkey) == :unknown }
-  claim result == (is_unsorted and @evidence.hearings.size >= 3)
-
-  not @is_solved() and @evidence.hearings.size >= 3
-}
-
 // Two monkeys of the troop may be heard together once, while there's still something to learn.
 pub fn Game.may_call(self, pair: Pair) -> Bool {
   spec are_in_troop = max(pair.first, pair.second) < @evidence.size

@@ -1,52 +1,86 @@
 // Each game as the player left it, so that it can be taken up there, even after a reload.
 import json { Json }
 import ./court { Court, could_give }
+import ./puzzle { Puzzle }
+import ./riddles { Riddle }
 import ./transcript { Transcript }
 import ./trials { Role, Trial }
 
 pub data Paused {
   games: Map<(Role, Trial), Transcript> = Map(),
-  // The game of the latest move, unless it has been seen to its end.
+  riddles: Map<Riddle, Transcript> = Map(),
+  // One of these is the game of the latest move, unless that has been seen to its end.
   unfinished: (Role, Trial)? = none,
+  unfinished_riddle: Riddle? = none,
 }
 
 Paused is Json
 
-pub fn Paused.keep(edit self, court: Court) {
-  spec place = (court.role, court.trial)
-  claim never panics
-  claim @games.get(place) == court.transcript()
-  claim every key: (Role, Trial) { key == place or @games.get(key) == (old @games).get(key) }
-  claim @unfinished == place
-
-  @games[(court.role, court.trial)] = court.transcript()
-  @unfinished = (court.role, court.trial)
+pub fn Paused.left_at(self, puzzle: Puzzle) -> Transcript? {
+  match puzzle {
+    :trial(role, trial) => @games.get((role, trial))
+    :riddle(riddle) => @riddles.get(riddle)
+  }
 }
 
-// Returns the court that was left in this role at this trial. If there's none, or its transcript
-// has been damaged, it's a new one.
-pub fn Paused.resume(self, role: Role, trial: Trial) -> Court {
+pub fn Paused.under_way(self) -> Puzzle? {
+  if @unfinished is some((role, trial)) { return :trial(role, trial) }
+  :riddle(try @unfinished_riddle)
+}
+
+pub fn Paused.finish(edit self) {
+  claim @under_way() is none and @games == old @games and @riddles == old @riddles
+
+  @unfinished = none
+  @unfinished_riddle = none
+}
+
+pub fn Paused.keep(edit self, court: Court) {
   claim never panics
-  claim if @games.get((role, trial)) is some(left) and could_give(role, trial, left) {
+  claim @left_at(court.puzzle) == court.transcript()
+  claim every other: Puzzle {
+    other == court.puzzle or @left_at(other) == old @left_at(other)
+  }
+
+  claim @under_way() == court.puzzle
+
+  @finish()
+  match court.puzzle {
+    :trial(role, trial) => {
+      @games[(role, trial)] = court.transcript()
+      @unfinished = (role, trial)
+    }
+    :riddle(riddle) => {
+      @riddles[riddle] = court.transcript()
+      @unfinished_riddle = riddle
+    }
+  }
+}
+
+// Returns the court that was left at this puzzle. If there's none, or its transcript has been
+// damaged, it's a new one.
+pub fn Paused.resume(self, puzzle: Puzzle) -> Court {
+  claim never panics
+  claim if @left_at(puzzle) is some(left) and could_give(puzzle, left) {
     result.follows(left)
   } else {
     result.is_untouched()
   }
 
   // A court never changes its role, so the judge can't take over lies that the player chose.
-  claim result.role == role and result.trial == trial
+  claim result.puzzle == puzzle
 
-  left = @games.get((role, trial)) else return Court(role, trial)
-  Court.resume(role, trial, left) else Court(role, trial)
+  left = @left_at(puzzle) else return Court(puzzle)
+  Court.resume(puzzle, left) else Court(puzzle)
 }
 
 // However far a game has got, no hearing of it is lost, and no blunder or advice is forgotten.
 pub proof fn nothing_is_lost(paused: Paused, court: Court) {
-  require paused.games.get((court.role, court.trial)) == court.transcript()
+  require paused.left_at(court.puzzle) == court.transcript()
 
-  spec resumed = paused.resume(court.role, court.trial).game
+  spec resumed = paused.resume(court.puzzle).game
   claim resumed.evidence.hearings.starts_with(court.game.evidence.hearings)
   claim if court.on_stage is some(hearing) { resumed.evidence.hearings.last() == hearing }
   claim resumed.blunders == court.game.blunders and resumed.was_advised == court.game.was_advised
-  claim if court.role == :judge { resumed.witness == court.game.witness }
+  claim if court.role() == :judge { resumed.witness == court.game.witness }
 }

@@ -1,0 +1,73 @@
+// What the player has chosen to play, and all that differs between a trial and a riddle.
+import ./game { Game }
+import ./hearing { Hearing }
+import ./king { Temper }
+import ./riddles { Riddle }
+import ./transcript { Transcript }
+import ./trials { Role, Trial }
+import ./troop { TroopSize }
+
+pub type Puzzle = trial(Role, Trial) | riddle(Riddle)
+
+pub fn Puzzle.role(self) -> Role {
+  if self is :trial(role, _) { role } else { :judge }
+}
+
+pub fn Puzzle.size(self) -> TroopSize {
+  match self {
+    :trial(_, trial) => trial.size
+    :riddle(riddle) => riddle.size
+  }
+}
+
+pub fn Puzzle.sticks(self) -> Int {
+  match self {
+    :trial(_, trial) => trial.incense()
+    :riddle(riddle) => riddle.sticks
+  }
+}
+
+pub fn Puzzle.temper(self) -> Temper {
+  if self is :trial(_, trial) { trial.temper } else { :cunning }
+}
+
+pub fn Puzzle.given(self) -> List<Hearing> {
+  if self is :riddle(riddle) { riddle.given() } else { [] }
+}
+
+// The game before the player's first move.
+pub fn Puzzle.start(self) -> Game {
+  claim never panics
+  claim result.evidence.size == @size() and @is_start(result)
+
+  opening = Transcript { hearings: @given(), witness: none, blunders: 0, was_advised: false }
+  Game.replay(@size(), opening) else panic("the given hearings aren't possible")
+}
+
+pub spec fn Puzzle.is_start(self, game: Game) -> Bool {
+  game.evidence.hearings == @given()
+    and game.witness is none
+    and game.blunders == 0
+    and not game.was_advised
+}
+
+// The sticks that the game has burned, or would have if there were enough. The given hearings burn
+// none.
+pub fn Puzzle.burned(self, game: Game) -> Int { game.evidence.hearings.size - @given().size }
+
+// It's negative once the judge has gone past the last stick.
+pub fn Puzzle.sticks_left(self, game: Game) -> Int { @sticks() - @burned(game) }
+
+// A trial goes on until the troop is sorted, and a riddle only until there's a witness.
+pub fn Puzzle.is_solved(self, game: Game) -> Bool {
+  claim if game.is_solved() { result }
+
+  if self is :riddle(_) { game.witness is not none } else { game.is_solved() }
+}
+
+pub fn Puzzle.next(self) -> Puzzle? {
+  match self {
+    :trial(role, trial) => :trial(role, try trial.next())
+    :riddle(riddle) => :riddle(try riddle.next())
+  }
+}
