@@ -1,4 +1,5 @@
 .page {
+  --extra-row: 0rem;
   max-width: 100rem;
   min-height: 100dvh;
   margin-inline: auto;
@@ -57,6 +58,13 @@ header {
 
 .peaches { --peach-width: 0.8rem; display: flex }
 
+/* The riddles' tabs are shorter, and take two rows where the trials' take one. */
+.riddles { --extra-row: 1.75rem }
+.riddles .trials { display: grid; grid-template-columns: repeat(7, 1fr); row-gap: 0.25rem }
+.riddles .trials :global([role=tab]) { height: 2.05rem; min-height: 0 }
+.riddles .size { font-size: 0.95rem }
+.riddles .peaches { --peach-width: 0.7rem }
+
 .trial {
   display: grid;
   grid-template-columns: minmax(0, 1fr) 20rem;
@@ -68,7 +76,7 @@ header {
 /* The first row ignores the prompt's height, so that the monkeys never move under the pointer. */
 .court {
   display: grid;
-  grid-template-rows: minmax(calc(100dvh - 11rem), auto) minmax(6.25rem, auto);
+  grid-template-rows: minmax(calc(100dvh - 11rem - var(--extra-row)), auto) minmax(6.25rem, auto);
   align-items: center;
 }
 
@@ -89,14 +97,22 @@ aside {
 .page :global(dialog.confirm) { border: 2px solid var(--gold); background: var(--paper); color: var(--ink) }
 .page :global(dialog.confirm h2) { font: 700 1.3rem var(--font-heading) }
 
-@media (max-width: 1260px) {
+@media (max-width: 1340px) {
   header { column-gap: 0.75rem }
   h1 { font-size: 1.35rem }
+}
+
+@media (max-width: 1260px) {
   .label { display: none }
   .trial { grid-template-columns: minmax(0, 1fr) 17rem }
 
   /* The words wrap more here, so any spare height goes below the prompt, for it to grow into. */
-  .court { grid-template-rows: auto minmax(6.25rem, auto); align-content: start; min-height: calc(100dvh - 7.5rem) }
+  .court { grid-template-rows: auto minmax(6.25rem, auto); align-content: start; min-height: calc(100dvh - 7.5rem - var(--extra-row)) }
+}
+
+@media (max-width: 1100px) {
+  .trials :global([role=tab]) { width: 2.6rem }
+  .roles button { padding-inline: 0.5rem; font-size: 0.8rem }
 }
 
 @media (max-width: 900px) {
@@ -115,9 +131,9 @@ aside {
   .tools button { padding-inline: 0.55rem }
   .trials { order: 1; width: 100% }
   .roles, .sticks { order: 2 }
-  .roles button { padding-inline: 0.5rem; font-size: 0.8rem }
-  .sticks { font-size: 0.75rem }
-  .trials :global([role=tab]) { flex: 1; min-width: 0; height: 2.3rem }
+  .roles button { padding-inline: 0.35rem }
+  .sticks { flex: 1 1 5.5rem; font-size: 0.75rem; line-height: 1.15; text-align: right }
+  .trials :global([role=tab]) { flex: 1; width: auto; min-width: 0; height: 2.3rem }
 }
 
 /* The look makes these taller on a touch screen, and a short phone can't spare that. */
@@ -126,4 +142,5 @@ aside {
   .roles { height: 2.1rem; min-height: 0 }
   .roles button { height: 100%; min-height: 0 }
   .trials :global([role=tab]) { min-height: 0 }
+  .riddles .trials :global([role=tab]) { height: 1.85rem }
 }

@@ -16,7 +16,6 @@ import ./rules/court { Court }
 import ./rules/evidence { Evidence }
 import ./rules/game { Game }
 import ./rules/paused { Paused }
-import ./rules/trials { Trial }
 import ./rules/troop { Assignment, Monkey }
 import ./sound { BrowserSpeaker, Speaker }
 
@@ -83,11 +82,11 @@ fn press(event: KeyEvent) {
 }
 
 view Page() {
-  <div class="page light" on.keydown={press(event)}>
+  <div class="page light" class.riddles={play.is_riddle} on.keydown={press(event)}>
     <Landscape/>
     <header>
       <h1>"Monkeys Judging Monkeys"</h1>
-      <TrialTabs/>
+      <PuzzleTabs/>
       <Roles/>
       <p class="sticks">{narration.incense_left(play.puzzle.sticks(), play.burned)}</p>
       <Tools/>
@@ -95,7 +94,7 @@ view Page() {
     <main>
       <tabs.Panel id="trials" class="trial">
         <div class="court">
-          <Clearing key={play.trial}/>
+          <Clearing key={play.puzzle.title()}/>
           <Prompt/>
         </div>
         <aside>
@@ -111,12 +110,13 @@ view Page() {
 
 view Roles() {
   <div class="segmented roles" role="group" aria-label="Your part">
-    <button aria-pressed={play.role == :judge} on.click={play.open(:trial(:judge, play.trial))}>
+    <button aria-pressed={play.puzzle is :trial(:judge, _)} on.click={play.open_trials(:judge)}>
       "Be the judge"
     </button>
-    <button aria-pressed={play.role == :king} on.click={play.open(:trial(:king, play.trial))}>
+    <button aria-pressed={play.role == :king} on.click={play.open_trials(:king)}>
       "Be the King"
     </button>
+    <button aria-pressed={play.is_riddle} on.click={play.open_riddles()}>"Riddles"</button>
   </div>
 }
 
@@ -141,21 +141,28 @@ view Tool(icon: icons.Drawing, label: Str, ...button) {
   </button>
 }
 
-view TrialTabs() {
+view PuzzleTabs() {
   <tabs.Tabs
     id="trials"
     class="trials"
-    aria-label="Trials"
-    items={Trial.all}
-    selected={play.trial}
-    on.select={play.open(:trial(play.role, value))}
+    aria-label={if play.is_riddle { "The riddles" } else { "Trials" }}
+    items={play.puzzle.series()}
+    selected={play.puzzle}
+    on.select={play.open(value)}
   >
-    view label(trial) {
-      <span class="size">"{trial.size}"<span class="sr-only">" monkeys"</span></span>
-      <span class="peaches" aria-hidden="true">
-        for peach in 0..3 {
-          <Peach is_won={peach < play.basket.peaches(:trial(play.role, trial))}/>
+    view label(puzzle) {
+      <span class="size">
+        match puzzle {
+          :trial(_, trial) => {
+            "{trial.size}"<span class="sr-only">" monkeys"</span>
+          }
+          :riddle(riddle) => {
+            "{Int(riddle) + 1}"<span class="sr-only">" {riddle.title}"</span>
+          }
         }
+      </span>
+      <span class="peaches" aria-hidden="true">
+        for peach in 0..3 { <Peach is_won={peach < play.basket.peaches(puzzle)}/> }
       </span>
     }
   </tabs.Tabs>

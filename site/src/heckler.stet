@@ -13,8 +13,10 @@ data Remark { mood: Mood, words: Text }
 pub view Heckler() {
   live said = if play.role == :king {
     coaching(play.game, play.puzzle.sticks())
+  } else if play.is_riddle {
+    riddling(play.news, play.game)
   } else {
-    remark(play.news, play.game, play.trial.temper)
+    remark(play.news, play.game, play.puzzle.temper())
   }
 
   <div class="heckler">
@@ -35,6 +37,17 @@ fn coaching(game: Game, sticks: Int) -> Remark {
     Remark { mood: :sly, words: "You do the lying. Make him burn all {sticks} sticks!" }
   } else {
     Remark { mood: :calm, words: "He has a witness. Keep him guessing about the rest." }
+  }
+}
+
+// He never lets on whether the win is still sure.
+fn riddling(news: News, game: Game) -> Remark {
+  if game.witness is not none {
+    Remark { mood: :angry, words: "Bah! I was sure that this one would stump you." }
+  } else if news == :opening {
+    Remark { mood: :sly, words: "Riddle me this. One wrong move, and I’ll make you pay for it." }
+  } else {
+    remark(news, game, :cunning)
   }
 }
 

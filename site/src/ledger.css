@@ -43,16 +43,17 @@ figcaption { margin-top: 0.2rem; color: var(--ink); font-size: 0.9rem }
 .no-record { color: var(--faded-ink); font-size: 0.9rem }
 
 .record {
-  margin: 0;
-  padding: 0;
   overflow-y: auto;
-  list-style: none;
   font-size: 0.85rem;
   line-height: 1.25;
   text-align: left;
 }
 
+.record ol { margin: 0; padding: 0; list-style: none }
 .record li { display: flex; align-items: center; gap: 0.45rem; margin: 0; padding-block: 0.2rem }
+.given { padding: 0.4rem 0.5rem; border-radius: 10px; background: #f7ebcc }
+.given:not(:first-child) { margin-top: 0.4rem }
+h3 { margin: 0 0 0.1rem; color: var(--faded-ink); font: italic 700 0.9rem var(--font-heading) }
 
 @keyframes settle {
   from { scale: 1.35; opacity: 0.2 }

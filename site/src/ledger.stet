@@ -1,6 +1,7 @@
 // The scroll beside the clearing, which keeps the score and the record.
 import ./narration
 import ./play
+import ./rules/hearing { Hearing }
 import ./threads { Sign }
 
 pub view Ledger() {
@@ -9,10 +10,13 @@ pub view Ledger() {
   <section class="ledger" aria-label="The score">
     <hgroup>
       <p>
-        "Trial {Int(play.trial) + 1} · "
-        if play.role == :king { "You are the King" } else { "The King is {play.trial.temper.name}" }
+        match play.puzzle {
+          :trial(:judge, trial) => "Trial {Int(trial) + 1} · The King is {trial.temper.name}"
+          :trial(:king, trial) => "Trial {Int(trial) + 1} · You are the King"
+          :riddle(riddle) => "Riddle {Int(riddle) + 1} · The King punishes mistakes"
+        }
       </p>
-      <h2>{play.trial.title}</h2>
+      <h2>{play.puzzle.title()}</h2>
       if play.role == :judge and play.basket.best(play.puzzle) is some(best) {
         <p class="best">
           "Your best: {best.peaches.with_noun("peach", "peaches")}, "
@@ -52,20 +56,33 @@ view Incense(sticks: Int, burned: Int) {
   </figure>
 }
 
-// The latest hearing is at the top.
+// The latest hearing is at the top, and a riddle's given ones are set apart below the player's.
 view Record() {
-  live hearings = play.game.evidence.hearings
+  live given = play.puzzle.given()
+  live own = play.game.evidence.hearings[@given.size..].list()
 
-  if @hearings.is_empty() {
+  if @given.is_empty() and @own.is_empty() {
     <p class="no-record">"Each hearing burns one stick, and is written down here."</p>
   } else {
-    <ol class="record" aria-label="Hearings" tabindex="0" reversed>
-      for place in reverse 0..@hearings.size {
-        <li>
-          <Sign reply={@hearings[place].reply}/>
-          {narration.verdicts(@hearings[place])}
-        </li>
+    <div class="record" role="group" aria-label="The record" tabindex="0">
+      if not @own.is_empty() { <Entries hearings={@own} aria-label="Hearings"/> }
+      if not @given.is_empty() {
+        <div class="given">
+          <h3>"Given with the riddle"</h3>
+          <Entries hearings={@given} aria-label="Given hearings"/>
+        </div>
       }
-    </ol>
+    </div>
   }
+}
+
+view Entries(hearings: [Hearing], ...ol) {
+  <ol reversed ...>
+    for place in reverse 0..hearings.size {
+      <li>
+        <Sign reply={hearings[place].reply}/>
+        {narration.verdicts(hearings[place])}
+      </li>
+    }
+  </ol>
 }

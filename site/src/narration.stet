@@ -1,9 +1,11 @@
-// What the page says about the trial.
+// What the page says about the trial or the riddle.
 import ./names { listed, name }
 import ./rules/bands
 import ./rules/game { Game, Mark }
 import ./rules/gibbon { Advice }
 import ./rules/hearing { Hearing, Pair }
+import ./rules/puzzle { Puzzle }
+import ./rules/riddles { Riddle }
 import ./rules/troop { Assignment, Kind, Monkey }
 
 // The latest thing that has happened.
@@ -40,6 +42,11 @@ fn newly_marked(before: Game, after: Game, mark: Mark) -> List<Monkey> {
 // Whether the King has just refused a witness, by showing how this monkey could be a double.
 pub fn is_suspect(news: News, monkey: Monkey) -> Bool {
   news is :refused(_, assignment) and assignment.kind_of(monkey) == :double
+}
+
+// A phone shows the title nowhere else without scrolling.
+pub fn posing(riddle: Riddle, game: Game) -> Text {
+  "{riddle.title}: prove one monkey real. Among these {riddle.size}, {doubles_hidden(game)}."
 }
 
 pub fn report(news: News, game: Game) -> Text {
@@ -147,7 +154,8 @@ fn finding(about: Monkey, kind: Kind) -> Text {
 
 pub fn speech(about: Monkey, verdict: Kind) -> Text { "{finding(about, verdict)}!" }
 
-pub fn instruction(game: Game, called: Monkey?) -> Text {
+pub fn instruction(puzzle: Puzzle, game: Game, called: Monkey?) -> Text {
+  if puzzle is :riddle(_) and puzzle.is_solved(game) { return "The riddle is solved." }
   if game.is_solved() { return "The whole troop is sorted." }
   if called is some(monkey) {
     if game.mark(monkey) == :trustworthy { return "Call a monkey for {name(monkey)} to judge." }
@@ -158,7 +166,9 @@ pub fn instruction(game: Game, called: Monkey?) -> Text {
     return "Now call a partner for {name(monkey)}."
   }
 
-  if game.seeks_witness() {
+  if puzzle.sticks() == 0 {
+    "Pick a monkey who must be real."
+  } else if game.seeks_witness() and puzzle.burned(game) > 0 {
     "Call another pair, or pick a monkey who must be real to be your witness."
   } else {
     "Call two monkeys forward to judge each other."
@@ -168,6 +178,7 @@ pub fn instruction(game: Game, called: Monkey?) -> Text {
 pub fn summons(pair: Pair) -> Text { "What do {name(pair.first)} and {name(pair.second)} say?" }
 
 pub fn incense_left(sticks: Int, burned: Int) -> Text {
+  if sticks == 0 and burned == 0 { return "The record is enough" }
   if burned <= sticks { return "{sticks - burned} of {sticks} incense sticks left" }
   "{(burned - sticks).with_noun("hearing", "hearings")} past the last stick"
 }

@@ -1,6 +1,7 @@
 // The page's layout in a window that's at most 640 pixels wide.
 import test_tabs { BoundingBox, BrowserTab, css, open_blank_tab, wait }
-import ./playing { follow_advice, open_trial, type_keys }
+import ./playing { follow_advice, open_trial, tab_of, type_keys }
+import ./rules/riddles { Riddle }
 
 with test_tabs
 
@@ -89,6 +90,20 @@ test "every fresh trial fits every phone, with room to tap each monkey and read 
         expect not tab.overflows_horizontally(css("html"))
       }
     }
+  }
+}
+
+test "every fresh riddle fits a phone too" {
+  set_time_limit(120s)
+  riddle = each(Riddle.all)
+  tab = open_on_touch_screen(3)
+  tab.click("Riddles")
+  tab.click(tab_of(riddle))
+  for (width, height) in [(360, 640), (360, 741), (412, 741), (640, 640)] {
+    tab.resize(width, height)
+    expect_all_in_view(tab, width, height)
+    expect_room_for_everyone(tab)
+    expect not tab.overflows_horizontally(css("html"))
   }
 }
 

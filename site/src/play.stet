@@ -7,7 +7,8 @@ import ./rules/hearing { Hearing, Reply }
 import ./rules/paused { Paused }
 import ./rules/peaches { Basket }
 import ./rules/puzzle { Puzzle }
-import ./rules/trials { Role }
+import ./rules/riddles { Riddle }
+import ./rules/trials { Role, Trial }
 import ./rules/troop { Monkey }
 import ./sound
 
@@ -25,9 +26,13 @@ live paused = storage.slot("trials", Paused {}, on.outside_change: follow_other_
 var court = first_court()
 pub var news = News.opening
 
+// Going between the trials and the riddles comes back to the one that was last on show.
+var latest_trial: Trial? = none
+var latest_riddle: Riddle? = none
+
 pub live puzzle = @court.puzzle
 pub live role = @court.role()
-pub live trial = if @puzzle is :trial(_, current) { current } else { panic("no riddle is offered") }
+pub live is_riddle = @puzzle is :riddle(_)
 pub live game = @court.game
 pub live burned = @puzzle.burned(@game)
 pub live is_solved = @court.is_solved()
@@ -47,6 +52,12 @@ pub fn open(next: Puzzle) {
   take_up(@paused.value.resume(next))
 }
 
+pub fn open_trials(next_role: Role) {
+  open(:trial(next_role, @latest_trial else @basket.first_unsolved()))
+}
+
+pub fn open_riddles() { open(:riddle(@latest_riddle else @basket.first_unsolved_riddle())) }
+
 pub fn start_over() {
   // The hearing on stage may be the one that wins the peaches.
   end_hearing()
@@ -61,7 +72,7 @@ action discard_if_sure() {
 
   if @court.has_much_to_lose() {
     is_sure = await dialog.confirm(
-      "Start this trial over?",
+      if @is_riddle { "Start this riddle over?" } else { "Start this trial over?" },
       detail: "{@burned} hearings would be lost.",
       accept: "Discard the game",
       decline: "Keep playing",
@@ -92,6 +103,10 @@ fn take_up(next: Court) {
   @court = next
   @court.call_witness()
   @news = :opening
+  match @puzzle {
+    :trial(_, trial) => @latest_trial = trial
+    :riddle(riddle) => @latest_riddle = riddle
+  }
 
   // The page may have been closed during the last hearing.
   collect_peaches()

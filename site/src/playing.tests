@@ -1,5 +1,6 @@
 // Steps that the page tests share.
 import test_tabs { BrowserTab, css, open_tab, wait }
+import ./rules/riddles { Riddle }
 
 // The King is cunning with 9 or 15 monkeys, so there the tests can work out what he'll say.
 pub fn open_trial(size: Int, browser: Str = "tab") -> BrowserTab {
@@ -10,6 +11,17 @@ pub fn open_trial(size: Int, browser: Str = "tab") -> BrowserTab {
   tab.click("{size} monkeys")
   tab
 }
+
+// The King never varies in a riddle.
+pub fn open_riddle(riddle: Riddle, browser: Str = "tab") -> BrowserTab {
+  tab = open_tab("/", browser: browser)
+  tab.store(:local, "muted", "true")
+  tab.click("Riddles")
+  tab.click(tab_of(riddle))
+  tab
+}
+
+pub fn tab_of(riddle: Riddle) -> Text { "{Int(riddle) + 1} {riddle.title}" }
 
 pub fn hear(tab: BrowserTab, first: Str, second: Str) {
   tab.click(first)
@@ -22,6 +34,10 @@ pub fn report(tab: BrowserTab) -> Text { tab.texts(css(".report")).join("") }
 pub fn instruction(tab: BrowserTab) -> Text { tab.texts(css(".instruction")).join("") }
 
 pub fn record(tab: BrowserTab) -> List<Text> { tab.texts(css(".record li")) }
+
+pub fn ways(tab: BrowserTab) -> Text { tab.texts(css(".ways strong")).join("") }
+
+pub fn sticks(tab: BrowserTab) -> Text { tab.texts(css(".incense figcaption")).join("") }
 
 pub fn type_keys(tab: BrowserTab, letters: Str) {
   for letter in letters.chars { tab.press("{letter}") }
@@ -50,7 +66,7 @@ pub fn ask_witness(tab: BrowserTab, about: Str) {
   wait(3s)
 }
 
-// Asks for advice and takes it, until the troop is sorted.
+// Asks for advice and takes it, until the puzzle is solved.
 pub fn follow_advice(tab: BrowserTab) {
   while tab.is_visible("Ask the Old Gibbon") {
     tab.click("Ask the Old Gibbon")

@@ -10,12 +10,14 @@ live report = if play.on_stage is some(hearing) {
   "{name(hearing.pair.first)} and {name(hearing.pair.second)} look each other over…"
 } else if play.role == :king and play.news == :opening {
   "The Old Gibbon calls the pairs, and you choose any reply that could still be true."
+} else if play.puzzle is :riddle(riddle) and play.news == :opening {
+  narration.posing(riddle, play.game)
 } else {
   narration.report(play.news, play.game)
 }
 
 live instruction = match (play.on_stage, play.summoned) {
-  (none, none) => narration.instruction(play.game, play.called)
+  (none, none) => narration.instruction(play.puzzle, play.game, play.called)
   (none, some(pair)) => narration.summons(pair)
   (some(_), none) => "You needn’t wait to call the next monkey."
   (some(_), some(_)) => "The Old Gibbon listens."

@@ -1,12 +1,10 @@
 // When Start over asks first, and what comes of each answer.
 import test_tabs { BrowserTab, css, wait }
-import ./playing { ask_witness, called, hear, open_trial, record, type_keys }
+import ./playing { ask_witness, called, hear, open_trial, record, sticks, type_keys }
 
 with test_tabs
 
 fn is_asking(tab: BrowserTab) -> Bool { tab.is_visible("Start this trial over?") }
-
-fn sticks(tab: BrowserTab) -> Text { tab.texts(css(".incense figcaption")).join("") }
 
 fn after_three_hearings() -> BrowserTab {
   tab = open_trial(15)

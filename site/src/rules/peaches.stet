@@ -3,6 +3,7 @@ import json { Json }
 import ./court { Court }
 import ./game { Game }
 import ./puzzle { Puzzle }
+import ./riddles { Riddle }
 import ./trials { Trial }
 
 pub type Peaches = Int where 0 <= it <= 3
@@ -98,4 +99,8 @@ pub fn Basket.add(edit self, puzzle: Puzzle, score: Best) {
 
 pub fn Basket.first_unsolved(self) -> Trial {
   Trial.all.first_where(trial => @best(:trial(:judge, trial)) is none) else :waterfall
+}
+
+pub fn Basket.first_unsolved_riddle(self) -> Riddle {
+  Riddle.all.first_where(riddle => @best(:riddle(riddle)) is none) else :odd_one_out
 }

@@ -13,6 +13,13 @@ pub fn Puzzle.role(self) -> Role {
   if self is :trial(role, _) { role } else { :judge }
 }
 
+pub fn Puzzle.title(self) -> Str {
+  match self {
+    :trial(_, trial) => trial.title
+    :riddle(riddle) => riddle.title
+  }
+}
+
 pub fn Puzzle.size(self) -> TroopSize {
   match self {
     :trial(_, trial) => trial.size
@@ -63,6 +70,14 @@ pub fn Puzzle.is_solved(self, game: Game) -> Bool {
   claim if game.is_solved() { result }
 
   if self is :riddle(_) { game.witness is not none } else { game.is_solved() }
+}
+
+// All the trials in this one's role, or else all the riddles.
+pub fn Puzzle.series(self) -> List<Puzzle> {
+  match self {
+    :trial(role, _) => Trial.all.map(trial => Puzzle.trial(role, trial))
+    :riddle(_) => Riddle.all.map(riddle => Puzzle.riddle(riddle))
+  }
 }
 
 pub fn Puzzle.next(self) -> Puzzle? {
