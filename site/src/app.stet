@@ -32,8 +32,8 @@ claim before play.discard_game() {
 claim never uses Court.new except [play.discard_game, Paused.resume]
 
 // Finding the witness is the player's job. So apart from making moves, the page only asks who's
-// real for the marks, for the King's count of ways, and to show why a witness was refused or
-// accepted.
+// real for the marks, for the King's count of ways, to show why a witness was refused or accepted,
+// and for a solved riddle's card.
 claim never uses Assignment.kind_of except [
   Game.mark,
   Evidence.left_after,
@@ -46,7 +46,7 @@ claim never uses Assignment.kind_of except [
   Court.end_hearing,
   Court.name_witness,
   Court.ask_advice,
-  Paused.resume,
+  Court.turning_point, Paused.resume,
 ]
 
 // No tune gets past the switch for sound.

@@ -40,6 +40,7 @@ li {
 }
 
 .havoc { margin: 0; font-size: 0.95rem }
+.turning-point { margin: 0; color: var(--vermilion); font-size: 0.9rem; line-height: 1.2 }
 .missed { color: var(--faded-ink); text-decoration: line-through }
 .buttons { display: flex; flex-wrap: wrap; justify-content: center; gap: 0.6rem }
 
@@ -50,8 +51,13 @@ li {
   ul { grid-template-columns: 1fr; gap: 0.8cqw }
   li { flex-direction: row; gap: 1.2cqw; font-size: 3.6cqw; text-align: left }
   .havoc { font-size: 4cqw; line-height: 1.3 }
+  .turning-point { font-size: 3.6cqw }
   .buttons { flex-wrap: nowrap; gap: 1.8cqw }
   button { height: 11cqw; min-height: 0; padding: 0 2.4cqw; font-size: 3.8cqw }
+
+  /* A riddle's card has more to say in the same room. */
+  .riddle { --peach-width: 4.8cqw; gap: 1.2cqw; padding-block: 2cqw }
+  .riddle ul { gap: 0.4cqw }
 }
 
 @keyframes arrive {

@@ -1,20 +1,40 @@
-// The card that's laid in the middle of the clearing once the troop is sorted.
+// The card that's laid in the middle of the clearing once the trial or the riddle is solved.
 import ./art/peach { Peach }
+import ./names { name }
 import ./play
 import ./rules/peaches { Feat }
+
+live hearings = play.burned.with_noun("hearing", "hearings")
+
+live heading = if not play.is_riddle {
+  "Sorted in {@hearings}"
+} else if play.burned == 0 {
+  "Solved from the record alone"
+} else {
+  "Solved in {@hearings}"
+}
 
 pub view Outcome() {
   // Someone who's only passing through the tabs keeps the focus there.
   live is_fresh = play.news != :opening
 
-  <section class="outcome" aria-label="The outcome">
-    <h2>"Sorted in {play.burned.with_noun("hearing", "hearings")}"</h2>
+  <section class="outcome" class.riddle={play.is_riddle} aria-label="The outcome">
+    <h2>{@heading}</h2>
     if play.role == :judge { <Feats/> } else { <Havoc spare={play.puzzle.sticks_left(play.game)}/> }
+    if play.turning_point?.pair is some(pair) {
+      <p class="turning-point">
+        "The win slipped away at {name(pair.first)} with {name(pair.second)}."
+      </p>
+    }
     <div class="buttons">
       <button on.click={play.start_over()}>"Play again"</button>
       if play.puzzle.next() is some(next) {
         <button class="primary" autofocus={@is_fresh} on.click={play.open(next)}>
-          "Next trial"
+          if play.is_riddle { "Next riddle" } else { "Next trial" }
+        </button>
+      } else if play.puzzle is :trial(:judge, _) {
+        <button class="primary" autofocus={@is_fresh} on.click={play.open_riddles()}>
+          "Try a riddle"
         </button>
       }
     </div>

@@ -1,7 +1,7 @@
 import test_tabs { BrowserTab, css, open_tab, wait }
 import ./playing {
-  begin_last_hearing, follow_advice, hear, marked, open_trial, pair_everyone, propose,
-  sort_the_rest,
+  begin_last_hearing, follow_advice, hear, marked, open_riddle, open_trial, pair_everyone, propose,
+  sort_the_rest, sticks, type_keys, ways,
 }
 
 with test_tabs
@@ -120,4 +120,87 @@ test "the arrow keys pass a solved trial without losing their place" {
   tab.click("5 monkeys")
   tab.press_in("5 monkeys", "left")
   expect tab.is_visible("Next trial") and tab.is_focused("3 monkeys")
+}
+
+fn card(tab: BrowserTab) -> List<Text> { tab.texts(css(".outcome h2, .outcome p")) }
+
+fn best(tab: BrowserTab) -> List<Text> { tab.texts(css(".best")) }
+
+test "a riddle that's solved from the record wins three peaches, and a blunder later takes none" {
+  tab = open_riddle(:nothing_left_to_ask)
+  propose(tab, "Iris")
+  expect card(tab) == ["Solved from the record alone"] and tab.is_focused("Next riddle")
+  expect tab.texts(css(".outcome li"))
+    == ["Won: Found a witness", "Won: Made the incense last", "Won: Had no blunder or advice"]
+
+  tab.click("Play again")
+  propose(tab, "Elm")
+  expect card(tab) == [] and marked(tab, "suspect").has("Elm")
+  propose(tab, "Ginger")
+  expect missed(tab) == ["Missed: Had no blunder or advice"]
+  expect best(tab) == ["Your best: 3 peaches, 0 hearings"]
+  tab.click("Next riddle")
+  expect tab.is_visible("Let Them Quarrel") and best(tab) == []
+}
+
+test "a riddle's card counts only the judge's own hearings" {
+  tab = open_riddle(:two_tangles)
+  hear(tab, "Cassia", "Iris")
+  propose(tab, "Date")
+  expect card(tab) == ["Solved in 1 hearing"] and tab.count(css(".outcome .won")) == 3
+}
+
+test "the King punishes a wrong first pair, and the card names it" {
+  tab = open_riddle(:two_tangles)
+  hear(tab, "Bamboo", "Iris")
+  expect ways(tab) == "10" and tab.is_visible("Bamboo and Iris accuse each other")
+  hear(tab, "Cassia", "Kumquat")
+  expect ways(tab) == "6" and sticks(tab) == "1 hearing past the last stick"
+  expect not tab.has_text(css("body"), "slipped")
+  propose(tab, "Kumquat")
+  expect card(tab) == ["Solved in 2 hearings", "The win slipped away at Bamboo with Iris."]
+  expect missed(tab) == ["Missed: Made the incense last"]
+}
+
+// Hears each pair of initials, and returns how many ways it left.
+fn ways_after(tab: BrowserTab, pairs: [Str]) -> List<Text> {
+  pairs.map(initials => {
+    type_keys(tab, initials)
+    wait(3s)
+    ways(tab)
+  })
+}
+
+test "the win may slip away after a good first pair, and the best is kept" {
+  tab = open_riddle(:two_bands_and_a_quarrel)
+  expect ways(tab) == "63" and ways_after(tab, ["gh", "ai"]) == ["37", "21"]
+  propose(tab, "Bamboo")
+  expect tab.has_text(css(".report"), "at least 5 doubles, and 10 monkeys can hide only 4.")
+  expect card(tab) == ["Solved in 2 hearings"] and missed(tab) == []
+
+  tab.click("Play again")
+  expect ways_after(tab, ["gh", "ij", "ac"]) == ["37", "21", "13"]
+  propose(tab, "Almond")
+  expect card(tab) == ["Solved in 3 hearings", "The win slipped away at Iris with Jujube."]
+  expect best(tab) == ["Your best: 3 peaches, 2 hearings"]
+}
+
+test "a needless hearing past the last stick loses a win that was in hand" {
+  tab = open_riddle(:two_tangles)
+  hear(tab, "Cassia", "Iris")
+  hear(tab, "Kumquat", "Elm")
+  propose(tab, "Date")
+  expect card(tab) == ["Solved in 2 hearings", "The win slipped away at Kumquat with Elm."]
+}
+
+test "the judge's card for the last trial leads to the riddles, and the last riddle's nowhere" {
+  set_time_limit(120s)
+  tab = open_trial(15)
+  follow_advice(tab)
+  expect tab.is_focused("Try a riddle")
+  tab.click("Try a riddle")
+  expect tab.is_visible("The Odd One Out")
+  tab.click("14 The King’s Last Hair")
+  follow_advice(tab)
+  expect tab.texts(css(".outcome button")) == ["Play again"]
 }

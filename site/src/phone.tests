@@ -1,6 +1,9 @@
 // The page's layout in a window that's at most 640 pixels wide.
 import test_tabs { BoundingBox, BrowserTab, css, open_blank_tab, wait }
+import ./names { initial }
 import ./playing { follow_advice, open_trial, tab_of, type_keys }
+import ./rules/helpers { played }
+import ./rules/plain { callable_pairs, keeps_the_win }
 import ./rules/riddles { Riddle }
 
 with test_tabs
@@ -139,5 +142,37 @@ test "nor do they after any of the King's replies, and no speaker covers a name"
     expect_room_for_everyone(tab)
   }
 
+  expect_nobody_covered(tab)
+}
+
+test "neither the card nor the prompt covers anyone as the win slips away in Two Tangles" {
+  set_time_limit(120s)
+  tab = open_on_touch_screen(3)
+  tab.resize(360, 640)
+  tab.click("Riddles")
+  tab.click(tab_of(:two_tangles))
+  for keys in ["bi", "ck", "kw"] {
+    type_keys(tab, keys)
+    wait(5s)
+    expect covered_by(tab, ".prompt, .outcome") == []
+  }
+
+  expect tab.is_visible("The win slipped away at Bamboo with Iris.")
+  expect_nobody_covered(tab)
+}
+
+test "nor does the tallest card of any riddle" {
+  set_time_limit(120s)
+  riddle = each(Riddle.all)
+  tab = open_on_touch_screen(3)
+  tab.click("Riddles")
+  tab.click(tab_of(riddle))
+  game = played(riddle.size, riddle.given())
+  losing = callable_pairs(game).first_where(pair => not keeps_the_win(game, pair, riddle.sticks))
+    else panic("no pair loses")
+  type_keys(tab, initial(losing.first) + initial(losing.second))
+  follow_advice(tab)
+  wait(5s)
+  expect tab.count(css(".turning-point")) == 1
   expect_nobody_covered(tab)
 }

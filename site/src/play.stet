@@ -39,6 +39,7 @@ pub live is_solved = @court.is_solved()
 pub live called = @court.called
 pub live on_stage = @court.on_stage
 pub live summoned = @court.summoned()
+pub live turning_point = @court.turning_point()
 
 fn first_court() -> Court {
   @paused.value.resume(@paused.value.under_way() else :trial(:judge, @basket.first_unsolved()))

@@ -1,4 +1,5 @@
 // A trial or a riddle as it's played: the game, who has been called, and what's on stage.
+import ./foresight
 import ./game { Game, Naming }
 import ./gibbon { Advice }
 import ./hearing { Hearing, Pair, Reply, are_same_two }
@@ -74,6 +75,13 @@ pub fn Court.has_much_to_lose(self) -> Bool {
   }
 
   not @is_solved() and @puzzle.burned(@game) >= 3
+}
+
+// Where the win slipped away, in a riddle whose incense didn't last. It's kept back until the end.
+pub fn Court.turning_point(self) -> Hearing? {
+  if @puzzle is not :riddle(_) or not @is_solved() or @puzzle.sticks_left(@game) >= 0 { return none }
+  own = @game.evidence.hearings[@puzzle.given().size..]
+  foresight.turning_point(@puzzle.start().evidence, own, @puzzle.sticks())
 }
 
 // The transcript is possible, and has no slip or blunder that this puzzle rules out.

@@ -39,6 +39,16 @@ pub fn best_pair(evidence: Evidence, sticks: Int) -> Pair? {
   none
 }
 
+// The first of these hearings after which the win wasn't sure, if they followed that start.
+pub fn turning_point(start: Evidence, hearings: [Hearing], sticks: Int) -> Hearing? {
+  for done, hearing in hearings {
+    ways = start.remaining.filter(way => hearings[..=done].all(it => it.fits(way)))
+    if not can_win(ways, start.size, sticks - done - 1) { return hearing }
+  }
+
+  none
+}
+
 fn can_win(ways: [Assignment], size: TroopSize, sticks: Int) -> Bool {
   if sticks < 0 { return false }
   has_witness(ways, size) or (sticks > 0 and sure_pair(ways, size, sticks) is not none)
