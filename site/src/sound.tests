@@ -132,3 +132,14 @@ test "good news rises, and no two tunes are alike" {
   expect Tune.all.filter(rises) == [:vouch, :witness, :victory]
   expect Set.of(Tune.all.map(tune => tune.notes)).size == Tune.all.size
 }
+
+test "in a riddle, the accepted witness is the victory, and a losing pair sounds like any other" {
+  tab = open_tab("/")
+  tab.click("Riddles")
+  tab.click("8 Two Tangles")
+  listen_to_hearing(tab, () => type_keys(tab, "bi"))
+  expect tunes_of(() => propose(tab, "Kumquat")) == [:call, :blunder]
+  listen_to_hearing(tab, () => type_keys(tab, "ck"))
+  expect tunes_of(() => propose(tab, "Kumquat")) == [:call, :victory]
+  expect tunes_of(() => type_keys(tab, "bew")) == []
+}

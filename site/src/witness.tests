@@ -2,10 +2,11 @@
 import json
 import test_tabs { BrowserTab, css }
 import ./names { initial, name }
-import ./playing { hear, instruction, marked, open_trial, record, report }
+import ./playing { hear, instruction, marked, open_riddle, open_trial, record, report }
 import ./rules/hearing { Hearing }
 import ./rules/helpers { heard, played, quarrel, vouch }
 import ./rules/paused { Paused }
+import ./rules/riddles { Riddle }
 import ./rules/troop { Monkey }
 
 with test_tabs
@@ -103,4 +104,30 @@ test "however a monkey was proved real, only being in a band changes how it's sh
       expect looks.get_or_insert(marked(tab, "banded").has(name(monkey)), look) == look
     }
   }
+}
+
+test "in every riddle with no sticks, those who would do as the witness are shown like the rest" {
+  set_time_limit(120s)
+  riddle = each(Riddle.all.filter(riddle => riddle.sticks == 0))
+  var looks = Map<Bool, List<Text>>()
+  tab = open_riddle(riddle)
+  for monkey in played(riddle.size, riddle.given()).marked(:unknown) {
+    look = look_when_called(tab, monkey)
+    expect looks.get_or_insert(marked(tab, "banded").has(name(monkey)), look) == look
+  }
+}
+
+// All that the page says beside the clearing after a first hearing, without the names and the ways.
+fn words_after(first: Str, second: Str) -> List<Text> {
+  tab = open_riddle(:two_bands_and_a_quarrel, browser: first + second)
+  hear(tab, first, second)
+  ways = tab.texts(css(".ways strong"))[0]
+  parts = ["header", ".prompt", ".heckler", ".incense", ".ways"]
+  lines = parts.flat_map(part => look_of(tab, part, ["class", "aria-description"]))
+  lines.map(line => line.replace("{first} and {second}", "They").replace(ways, "N"))
+}
+
+test "nothing on the page tells a pair that loses a riddle from one that keeps the win" {
+  set_time_limit(120s)
+  expect words_after("Almond", "Ginger") == words_after("Almond", "Cassia")
 }
