@@ -46,7 +46,8 @@ claim never uses Assignment.kind_of except [
   Court.end_hearing,
   Court.name_witness,
   Court.ask_advice,
-  Court.turning_point, Paused.resume,
+  Court.turning_point,
+  Paused.resume,
 ]
 
 // No tune gets past the switch for sound.

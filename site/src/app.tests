@@ -62,7 +62,7 @@ test "every key does the same as a capital" {
 test "the rules open and close, and no key reaches the troop meanwhile" {
   tab = open_tab("/")
   tab.click("How to play")
-  expect tab.is_visible("Both vouch.")
+  expect tab.is_visible("Both vouch.") and tab.is_visible("Or solve a riddle.")
   tab.press("a")
   tab.click("Back to the troop")
   expect not tab.is_visible("Both vouch.") and called(tab) == []

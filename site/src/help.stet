@@ -37,6 +37,12 @@ pub view Help(on.close) {
       <strong>"Or be the King. "</strong>
       "The Old Gibbon is the judge, and you choose the lies. Can you make him burn every stick?"
     </p>
+    <p>
+      <strong>"Or solve a riddle. "</strong>
+      "It begins with some hearings given, and ends as soon as you have a witness, which wins the "
+      "first peach. There are just enough sticks to be sure of one, or none if the record is enough, "
+      "and the King punishes a wrong pair."
+    </p>
     <p class="keys">
       "With a keyboard, type a monkey’s initial to call it, "
       <kbd>"W"</kbd>
