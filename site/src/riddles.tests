@@ -78,8 +78,8 @@ test "the judge's own hearings burn the sticks, and are kept apart in the record
 test "the Old Gibbon suggests a pair that keeps the win, until it's too late" {
   tab = open_riddle(:two_bands_and_a_quarrel)
   tab.click("Ask the Old Gibbon")
-  expect marked(tab, "advised") == ["Almond", "Cassia"]
-  expect report(tab).starts_with("“Call Almond and Cassia. Whatever they say, you can find")
+  expect marked(tab, "advised") == ["Ginger", "Hazel"]
+  expect report(tab).starts_with("“Call Ginger and Hazel. Whatever they say, you can find")
 
   hear(tab, "Almond", "Ginger")
   expect ways(tab) == "34"

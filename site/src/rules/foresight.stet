@@ -29,6 +29,11 @@ pub fn is_sure_after(evidence: Evidence, hearing: Hearing, sticks: Int) -> Bool 
   can_win_after(evidence.remaining, evidence.size, hearing, sticks)
 }
 
+// Whether the win would be sure whatever these two said.
+pub fn keeps_sure(evidence: Evidence, pair: Pair, sticks: Int) -> Bool {
+  Reply.all.all(reply => is_sure_after(evidence, Hearing { pair, reply }, sticks))
+}
+
 // A pair that begins a quickest sure win. There's none if the win isn't sure, or needs no hearing.
 pub fn best_pair(evidence: Evidence, sticks: Int) -> Pair? {
   if has_witness(evidence.remaining, evidence.size) { return none }

@@ -68,10 +68,11 @@ pub fn advise(game: Game) -> Advice? {
   :match_bands(try best_match(game, doubtful))
 }
 
-// In a riddle he looks ahead, and only falls back on his method once the win isn't sure.
+// In a riddle he looks ahead. He keeps to his method if that's sure to win, or if nothing is.
 pub fn advise_in_riddle(game: Game, sticks: Int) -> Advice? {
   advice = try advise(game)
   :match_bands(usual) = advice else return advice
+  if foresight.keeps_sure(game.evidence, usual, sticks) { return :keep_sure(usual) }
   if foresight.best_pair(game.evidence, sticks) is some(pair) {
     :keep_sure(pair)
   } else {
