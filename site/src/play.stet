@@ -57,7 +57,9 @@ pub fn open_trials(next_role: Role) {
   open(:trial(next_role, @latest_trial else @basket.first_unsolved()))
 }
 
-pub fn open_riddles() { open(:riddle(@latest_riddle else @basket.first_unsolved_riddle())) }
+pub fn open_riddles() {
+  open(:riddle(@latest_riddle else @basket.first_unsolved_riddle()))
+}
 
 pub fn start_over() {
   // The hearing on stage may be the one that wins the peaches.

@@ -27,6 +27,10 @@ pub type Court {
       and not @puzzle.is_solved(@game)
   }
   claim may_be_heard(@puzzle, @game.evidence.hearings)
+  // Nobody is heard in a riddle once it has its witness.
+  claim if @puzzle is :riddle(_) and @game.witness is not none {
+    @called is none and @on_stage is none
+  }
   // The Old Gibbon never keeps the King waiting, and never blunders.
   claim if @puzzle.role() == :king { not @game.has_candidate() and @game.blunders == 0 }
 
@@ -79,7 +83,22 @@ pub fn Court.has_much_to_lose(self) -> Bool {
 
 // Where the win slipped away, in a riddle whose incense didn't last. It's kept back until the end.
 pub fn Court.turning_point(self) -> Hearing? {
-  if @puzzle is not :riddle(_) or not @is_solved() or @puzzle.sticks_left(@game) >= 0 { return none }
+  spec is_late = @game.evidence.hearings.size > @puzzle.given().size + @puzzle.sticks()
+  claim never panics
+  claim (result is not none) == (@puzzle is :riddle(_) and @game.witness is not none and is_late)
+  claim if result is some(hearing) {
+    foresight.is_turning_point(
+      @puzzle.start().evidence,
+      @game.evidence.hearings[@puzzle.given().size..],
+      @puzzle.sticks(),
+      hearing,
+    )
+  }
+
+  if @puzzle is not :riddle(_) or not @is_solved() or @puzzle.sticks_left(@game) >= 0 {
+    return none
+  }
+
   own = @game.evidence.hearings[@puzzle.given().size..]
   foresight.turning_point(@puzzle.start().evidence, own, @puzzle.sticks())
 }
@@ -270,7 +289,7 @@ pub fn Court.end_hearing(edit self) -> Hearing? {
   hearing = try @on_stage
   @on_stage = none
   if not @game.hear(hearing) { never }
-  if @role() == :king { gibbon.name_any_witness(edit @game) }
+  if @puzzle.role() == :king { gibbon.name_any_witness(edit @game) }
   @call_witness()
   hearing
 }
@@ -310,19 +329,20 @@ pub fn Court.ask_advice(edit self) -> Advice? {
   claim if result is none {
     identical(self, old self)
   } else {
-    @game.was_advised and result == old @advice()
+    @game.was_advised
+      and result == match @puzzle {
+        :trial(_, _) => gibbon.advise(old @game)
+        :riddle(_) => gibbon.advise_in_riddle(old @game, @puzzle.sticks_left(@game))
+      }
   }
 
   if @role() == :king or @on_stage is not none or @is_solved() { return none }
-  advice = try @advice()
-  @game.note_advice()
-  @called = if advice is :name(monkey) { monkey } else { @game.witness }
-  advice
-}
-
-fn Court.advice(self) -> Advice? {
-  match @puzzle {
+  advice = try match @puzzle {
     :trial(_, _) => gibbon.advise(@game)
     :riddle(_) => gibbon.advise_in_riddle(@game, @puzzle.sticks_left(@game))
   }
+
+  @game.note_advice()
+  @called = if advice is :name(monkey) { monkey } else { @game.witness }
+  advice
 }

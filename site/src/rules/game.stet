@@ -98,6 +98,14 @@ pub fn Game.is_solved(self) -> Bool {
   @monkeys().all(monkey => @mark(monkey) != :unknown)
 }
 
+// Some monkey is real, and it stays in doubt until there's a witness.
+pub proof fn sorting_takes_a_witness(game: Game) {
+  claim if game.is_solved() { game.witness is not none }
+
+  spec way = game.evidence.remaining[0]
+  prove any monkey in 0..game.evidence.size { way.kind_of(monkey) == :real }
+}
+
 // Two monkeys of the troop may be heard together once, while there's still something to learn.
 pub fn Game.may_call(self, pair: Pair) -> Bool {
   spec are_in_troop = max(pair.first, pair.second) < @evidence.size

@@ -6,9 +6,9 @@
 // others.
 import ./bands { Band }
 import ./evidence { Evidence }
-import ./foresight
-import ./game { Game }
-import ./hearing { Pair }
+import ./foresight { Sticks, is_won_within }
+import ./game { Game, sorting_takes_a_witness }
+import ./hearing { Hearing, Pair, Reply }
 import ./troop { Assignment, Monkey, TroopSize }
 
 part proofs/gibbon
@@ -69,11 +69,25 @@ pub fn advise(game: Game) -> Advice? {
 }
 
 // In a riddle he looks ahead. He keeps to his method if that's sure to win, or if nothing is.
-pub fn advise_in_riddle(game: Game, sticks: Int) -> Advice? {
+pub fn advise_in_riddle(game: Game, sticks: Sticks) -> Advice? {
+  proved require game.witness is none
+  claim never panics
+  claim match result {
+    some(:name(monkey)) => monkey < game.evidence.size and game.evidence.proves(monkey, :real)
+    some(:keep_sure(pair)) => not game.has_candidate()
+      and is_worth_hearing(game, pair)
+      and foresight.keeps_sure(game.evidence, pair, sticks)
+    some(:too_late(pair)) => advise(game) == :match_bands(pair)
+      and not is_won_within(game.evidence.remaining, game.evidence.size, sticks)
+    else => false
+  }
+
+  proof sorting_takes_a_witness(game)
   advice = try advise(game)
   :match_bands(usual) = advice else return advice
   if foresight.keeps_sure(game.evidence, usual, sticks) { return :keep_sure(usual) }
   if foresight.best_pair(game.evidence, sticks) is some(pair) {
+    proof a_telling_pair_is_worth_hearing(game, pair)
     :keep_sure(pair)
   } else {
     :too_late(usual)

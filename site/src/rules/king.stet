@@ -2,7 +2,7 @@
 // and may choose any reply that some assignment still fits.
 import random
 import ./evidence { Evidence }
-import ./foresight
+import ./foresight { Sticks, fitting, is_won_within }
 import ./hearing { Hearing, Pair, Reply }
 
 pub type Temper = careless | playful | cunning
@@ -30,13 +30,51 @@ pub fn reply(evidence: Evidence, pair: Pair, temper: Temper, seed: Int) -> Reply
 
 // In a riddle he punishes a mistake, by a reply that leaves the judge unsure of winning within the
 // sticks that are left. Beyond that he's cunning.
-pub fn riddle_reply(evidence: Evidence, pair: Pair, sticks: Int) -> Reply {
+pub fn riddle_reply(evidence: Evidence, pair: Pair, sticks: Sticks) -> Reply {
+  claim never panics
+  claim terminates
+  claim evidence.allows(Hearing { pair, reply: result }) and not result.is_slip()
+
+  // He never lets the judge off when some reply wouldn't, and that includes the slips.
+  claim every other: Reply {
+    if is_harsh(evidence, pair, sticks, other) { is_harsh(evidence, pair, sticks, result) }
+  }
+
+  // No reply that he may choose among would keep more assignments.
+  claim every other: Reply {
+    if is_harsh(evidence, pair, sticks, other) or not is_harsh(evidence, pair, sticks, result) {
+      ways(evidence, pair, other) <= ways(evidence, pair, result)
+    }
+  }
+
+  proof a_quarrel_hides_more_than_a_slip(evidence, pair)
+  proof a_quarrel_is_as_harsh_as_a_slip(evidence, pair, sticks, :first_accuses)
+  proof a_quarrel_is_as_harsh_as_a_slip(evidence, pair, sticks, :second_accuses)
   choices = without_slips(evidence.possible_replies(pair))
   harsh = choices.filter(choice => {
     not foresight.is_sure_after(evidence, Hearing { pair, reply: choice }, sticks)
   })
 
   least_telling(evidence, pair, if harsh.is_empty() { choices } else { harsh })
+}
+
+// The reply is possible, and would leave the judge unsure of winning.
+spec fn is_harsh(evidence: Evidence, pair: Pair, sticks: Int, reply: Reply) -> Bool {
+  left = fitting(evidence.remaining, Hearing { pair, reply })
+  evidence.allows(Hearing { pair, reply }) and not is_won_within(left, evidence.size, sticks - 1)
+}
+
+proof fn a_quarrel_is_as_harsh_as_a_slip(evidence: Evidence, pair: Pair, sticks: Int, slip: Reply) {
+  require slip.is_slip()
+  claim if is_harsh(evidence, pair, sticks, slip) { is_harsh(evidence, pair, sticks, :both_accuse) }
+
+  foresight.is_won_all_the_more(
+    fitting(evidence.remaining, Hearing { pair, reply: :both_accuse }),
+    fitting(evidence.remaining, Hearing { pair, reply: slip }),
+    evidence.size,
+    sticks - 1,
+    sticks - 1,
+  )
 }
 
 fn ways(evidence: Evidence, pair: Pair, choice: Reply) -> Int {

@@ -1,9 +1,8 @@
 // What the player has chosen to play, and all that differs between a trial and a riddle.
-import ./game { Game }
+import ./game { Game, sorting_takes_a_witness }
 import ./hearing { Hearing }
 import ./king { Temper }
 import ./riddles { Riddle }
-import ./transcript { Transcript }
 import ./trials { Role, Trial }
 import ./troop { TroopSize }
 
@@ -47,8 +46,10 @@ pub fn Puzzle.start(self) -> Game {
   claim never panics
   claim result.evidence.size == @size() and @is_start(result)
 
-  opening = Transcript { hearings: @given(), witness: none, blunders: 0, was_advised: false }
-  Game.replay(@size(), opening) else panic("the given hearings aren't possible")
+  match self {
+    :trial(_, trial) => Game(trial.size)
+    :riddle(riddle) => riddle.start()
+  }
 }
 
 pub spec fn Puzzle.is_start(self, game: Game) -> Bool {
@@ -69,6 +70,7 @@ pub fn Puzzle.sticks_left(self, game: Game) -> Int { @sticks() - @burned(game) }
 pub fn Puzzle.is_solved(self, game: Game) -> Bool {
   claim if game.is_solved() { result }
 
+  proof sorting_takes_a_witness(game)
   if self is :riddle(_) { game.witness is not none } else { game.is_solved() }
 }
 
@@ -84,5 +86,24 @@ pub fn Puzzle.next(self) -> Puzzle? {
   match self {
     :trial(role, trial) => :trial(role, try trial.next())
     :riddle(riddle) => :riddle(try riddle.next())
+  }
+}
+
+// The claims about a court are worded by the functions above, and this says what those mean.
+pub proof fn a_puzzle_keeps_its_own_rules(puzzle: Puzzle, game: Game) {
+  claim match puzzle {
+    :trial(role, trial) => puzzle.role() == role
+      and puzzle.size() == trial.size
+      and puzzle.temper() == trial.temper
+      and puzzle.sticks_left(game) == trial.incense() - game.evidence.hearings.size
+      and puzzle.given().is_empty()
+      and puzzle.is_solved(game) == game.is_solved()
+    :riddle(riddle) => puzzle.role() == :judge
+      and puzzle.size() == riddle.size
+      and puzzle.temper() == :cunning
+      and puzzle.sticks_left(game)
+        == riddle.sticks + riddle.given().size - game.evidence.hearings.size
+      and puzzle.given() == riddle.given()
+      and puzzle.is_solved(game) == (game.witness is not none)
   }
 }

@@ -1,29 +1,56 @@
 // The King's riddles, from easy to hard. The comments give the answers away.
 import json { Json }
+import ./foresight { Sticks }
+import ./game { Game }
 import ./hearing { Hearing, Pair }
+import ./transcript { Transcript }
 import ./troop { Monkey, TroopSize }
 
 // The sticks are the fewest hearings that are sure to prove some monkey real.
-pub table Riddle          | size: TroopSize | sticks: Int | title: Str {
-  odd_one_out             | 5               | 0           | "The Odd One Out"
-  no_room_for_two         | 8               | 0           | "No Room for Two"
-  ring_of_five            | 9               | 0           | "A Ring of Five"
-  nothing_left_to_ask     | 9               | 0           | "Nothing Left to Ask"
-  let_them_quarrel        | 7               | 1           | "Let Them Quarrel"
-  common_enemy            | 9               | 1           | "A Common Enemy"
-  three_corners           | 10              | 1           | "Three Corners"
-  two_tangles             | 11              | 1           | "Two Tangles"
-  strangers_for_bait      | 13              | 1           | "Strangers for Bait"
-  two_bands_and_a_quarrel | 10              | 2           | "Two Bands and a Quarrel"
-  loose_ends              | 11              | 2           | "Loose Ends"
-  three_less_one          | 12              | 2           | "Three Less One"
-  a_band_must_wait        | 12              | 3           | "A Band Must Wait"
-  kings_last_hair         | 13              | 3           | "The King’s Last Hair"
+pub table Riddle          | size: TroopSize | sticks: Sticks | title: Str {
+  odd_one_out             | 5               | 0              | "The Odd One Out"
+  no_room_for_two         | 8               | 0              | "No Room for Two"
+  ring_of_five            | 9               | 0              | "A Ring of Five"
+  nothing_left_to_ask     | 9               | 0              | "Nothing Left to Ask"
+  let_them_quarrel        | 7               | 1              | "Let Them Quarrel"
+  common_enemy            | 9               | 1              | "A Common Enemy"
+  three_corners           | 10              | 1              | "Three Corners"
+  two_tangles             | 11              | 1              | "Two Tangles"
+  strangers_for_bait      | 13              | 1              | "Strangers for Bait"
+  two_bands_and_a_quarrel | 10              | 2              | "Two Bands and a Quarrel"
+  loose_ends              | 11              | 2              | "Loose Ends"
+  three_less_one          | 12              | 2              | "Three Less One"
+  a_band_must_wait        | 12              | 3              | "A Band Must Wait"
+  kings_last_hair         | 13              | 3              | "The King’s Last Hair"
 }
 
 Riddle is Json
 
 pub fn Riddle.next(self) -> Riddle? { Riddle.all.get(Int(self) + 1) }
+
+// The build replays the given hearings, and stops if they aren't possible.
+const starts: List<Game> = Riddle.all.map(riddle => {
+  opening = Transcript { hearings: riddle.given(), witness: none, blunders: 0, was_advised: false }
+  Game.replay(riddle.size, opening) else panic("a riddle's given hearings aren't possible")
+})
+
+// The game before the judge's first move.
+pub fn Riddle.start(self) -> Game {
+  claim never panics
+  claim result.evidence.size == @size and result.evidence.hearings == @given()
+  claim result.witness is none and result.blunders == 0 and not result.was_advised
+
+  starts[Int(self)]
+}
+
+// Every riddle can be won within its sticks, whatever is said, and none within fewer. The build
+// plays them all out, by a search that's proved to be exact.
+claim are_sticks_exact
+
+const are_sticks_exact: Bool = Riddle.all.all(riddle => {
+  evidence = riddle.start().evidence
+  foresight.is_sure(evidence, riddle.sticks) and not foresight.is_sure(evidence, riddle.sticks - 1)
+})
 
 // The hearings that a riddle begins with, oldest first. Almond is monkey 0.
 pub fn Riddle.given(self) -> List<Hearing> {
