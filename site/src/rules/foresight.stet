@@ -126,7 +126,6 @@ pub fn turning_point(start: Evidence, hearings: [Hearing], sticks: Sticks) -> He
   claim if result is some(hearing) { is_turning_point(start, hearings, sticks, hearing) }
 
   for done, hearing in hearings {
-    invariant done <= sticks
     invariant every earlier in 0..done { was_sure(start, hearings[..=earlier], sticks) }
 
     heard = hearings[..=done]

@@ -176,16 +176,17 @@ pub fn Game.name_witness(edit self, monkey: Monkey) -> Naming {
 }
 
 // Whether these doubles, the monkey among them, would fit every verdict if there were no limit.
-fn Game.would_hide(self, monkey: Monkey, assignment: Assignment) -> Bool {
+spec fn Game.would_hide(self, monkey: Monkey, assignment: Assignment) -> Bool {
   Int(assignment.doubles) < (1 << @evidence.size)
     and assignment.kind_of(monkey) == :double
-    and @evidence.hearings.all(hearing => hearing.fits(assignment))
+    and every hearing in @evidence.hearings { hearing.fits(assignment) }
 }
 
 // The fewest doubles that it would take for the witness to be one. Asked of another monkey, this
 // would tell whether it would do as the witness.
 pub fn Game.doubles_needed(self, witness: Monkey) -> Int {
   require @witness == witness
+  claim never panics
   claim any assignment: Assignment {
     @would_hide(witness, assignment) and assignment.count(:double, @evidence.size) == result
   }
@@ -204,12 +205,14 @@ pub fn Game.doubles_needed(self, witness: Monkey) -> Int {
     invariant @would_hide(witness, fewest)
 
     other = Assignment { doubles: u16(doubles) }
-    if @would_hide(witness, other) and other.count(:double, size) < fewest.count(:double, size) {
+    if other.kind_of(witness) == :double
+        and @evidence.hearings.all(hearing => hearing.fits(other))
+        and other.count(:double, size) < fewest.count(:double, size) {
       fewest = other
     }
   }
 
-  proof troop.doubles_are_few(fewest, size)
+  // The witness is among those counted, so it isn't for lack of a double that this is ruled out.
   prove range_list(0, size)[witness] == witness
   fewest.count(:double, size)
 }
