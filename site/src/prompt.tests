@@ -1,6 +1,6 @@
 import test_tabs { BrowserTab, css, wait }
 import ./playing {
-  called, follow_advice, hear, instruction, marked, open_trial, pair_everyone, report,
+  called, follow_advice, hear, instruction, marked, open_riddle, open_trial, pair_everyone, report,
 }
 
 with test_tabs
@@ -103,5 +103,17 @@ test "the prompt covers no monkey in any window that's wider than a phone" {
       tab.resize(width, height)
       expect not covers_a_monkey(tab)
     }
+  }
+}
+
+test "nor does it in a riddle, where the tabs take two rows" {
+  set_time_limit(120s)
+  tab = open_riddle(:kings_last_hair)
+  hear(tab, "Fig", "Mango")
+  tab.click("Ask the Old Gibbon")
+  expect report(tab).starts_with("“It’s too late")
+  for (width, height) in [(641, 500), (901, 600), (1024, 768), (1261, 600), (1920, 768)] {
+    tab.resize(width, height)
+    expect not covers_a_monkey(tab)
   }
 }
