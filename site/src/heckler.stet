@@ -45,7 +45,7 @@ fn riddling(news: News, game: Game) -> Remark {
   if game.witness is not none {
     Remark { mood: :angry, words: "Bah! I was sure that this one would stump you." }
   } else if news == :opening {
-    Remark { mood: :sly, words: "Riddle me this. One wrong move, and I’ll make you pay for it." }
+    Remark { mood: :sly, words: "Riddle me this, and choose with care!" }
   } else {
     remark(news, game, :cunning)
   }

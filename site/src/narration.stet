@@ -53,7 +53,9 @@ pub fn report(news: News, game: Game) -> Text {
   match news {
     :opening => "Real monkeys are the majority, and tell the truth. Doubles say what they like. "
       + "Among these {game.evidence.size}, {doubles_hidden(game)}."
-    :heard(hearing, found) => "{verdicts(hearing)}, so {lesson(hearing, found.trusted)}.{gibbon_naming(found)}{conclusion(found)}"
+    :heard(hearing, found) => "{verdicts(hearing)}, so {lesson(hearing, found.trusted)}."
+      + gibbon_naming(found)
+      + conclusion(found)
     :repeated(hearing) => "You’ve heard those two already: {verdicts(hearing)}."
     :named(monkey, found) => "{reason(monkey, game)} So {name(monkey)} is real. "
       + "You have a witness!{conclusion(found)}"
