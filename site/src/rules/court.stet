@@ -122,9 +122,14 @@ pub fn Court.transcript(self) -> Transcript {
   claim result.blunders == @game.blunders and result.was_advised == @game.was_advised
   claim if @role() == :judge { result.witness == @game.witness }
 
+  @settled().game.transcript()
+}
+
+// The court as it will be once any hearing on stage has ended.
+fn Court.settled(self) -> Court {
   var settled = copy self
   _ = settled.end_hearing()
-  settled.game.transcript()
+  settled
 }
 
 // This is the court that gave the transcript, with nobody called or on stage.
@@ -290,6 +295,50 @@ pub fn Court.end_hearing(edit self) -> Hearing? {
   @on_stage = none
   if not @game.hear(hearing) { never }
   if @puzzle.role() == :king { gibbon.name_any_witness(edit @game) }
+  @call_witness()
+  hearing
+}
+
+// A hearing on stage counts even if it will sort the troop, or this would give its verdicts away.
+pub fn Court.may_take_back(self) -> Bool {
+  spec has_own_hearing = @transcript().hearings.size > @puzzle.given().size
+  claim result == (has_own_hearing and not @is_solved())
+
+  not @is_solved() and (@on_stage is not none or @puzzle.burned(@game) > 0)
+}
+
+// Takes back the latest hearing, which may be on stage, and returns it. If the one on stage would
+// solve the game, it's left there to be ended as usual.
+pub fn Court.take_back(edit self) -> Hearing? {
+  claim never panics
+  claim @puzzle == old @puzzle
+  claim (result is not none) == (old @may_take_back() and not old @settled().is_solved())
+  claim match result {
+    none => identical(self, old self)
+    some(hearing) => old @transcript().hearings == @game.evidence.hearings + [hearing]
+      and @on_stage is none
+      and not @is_solved()
+      and @game.may_call(hearing.pair)
+  }
+
+  // It's a blunder for the judge, and forgives nothing.
+  claim @game.was_advised == old @game.was_advised
+  claim if result is not none and @role() == :judge {
+    @game.blunders == min(old @game.blunders + 1, Size.largest())
+      and @game.keeps_if_proved(old @game.witness)
+      and @called == @game.witness
+  }
+
+  settled = @settled()
+  if not settled.may_take_back() { return none }
+  var game = settled.game
+  hearing = game.take_back()
+  match @role() {
+    :judge => game.note_blunder()
+    :king => gibbon.name_any_witness(edit game)
+  }
+
+  self = Court { puzzle: @puzzle, game }
   @call_witness()
   hearing
 }

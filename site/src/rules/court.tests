@@ -1,4 +1,6 @@
 import ./helpers { heard, pair, quarrel, vouch }
+import ./plain { callable_pairs }
+import ./riddles { Riddle }
 import ./trials { Trial }
 
 // At the palace the King is cunning, so the seed makes no difference.
@@ -98,4 +100,53 @@ test "a riddle's transcript has to begin with its given hearings, and only they 
 
   transcript = Transcript { hearings, witness: none, blunders: 0, was_advised: false }
   expect (Court.resume(puzzle, transcript) is not none) == is_sound
+}
+
+test "a witness stays only while the hearings that are left prove it" {
+  var court = Court(:trial(:judge, :palace))
+  for first in [0, 2, 4, 6] { hear(edit court, first, first + 1) }
+
+  // Elm is named a hearing later than it could have been.
+  hear(edit court, 0, 2)
+  expect propose(edit court, 4) == :accepted
+  expect court.take_back()?.pair == pair(0, 2) and court.game.witness == 4 and court.called == 4
+  expect court.take_back() == quarrel(6, 7) and court.game.witness is none and court.called is none
+  expect court.game.marked(:trustworthy) == [] and court.game.blunders == 2
+}
+
+test "a hearing on stage is the latest, and a given one stays" {
+  var court = Court(:riddle(each(Riddle.all)))
+  start = court.game.evidence
+  expect not court.may_take_back() and court.take_back() is none and court.game.blunders == 0
+  unheard = callable_pairs(court.game)[0]
+  :staged(staged) = call_both(edit court, unheard.first, unheard.second) else panic("not heard")
+  expect court.take_back() == staged and court.take_back() is none
+  expect court.game.evidence == start and court.on_stage is none
+}
+
+test "a hearing on stage that sorts the troop isn't taken back" {
+  var court = Court(:trial(:king, :waterfall))
+  expect court.dictate(:both_vouch) is not none and court.may_take_back()
+  expect court.take_back() is none and court.end_hearing() == vouch(0, 1)
+  expect court.is_solved() and not court.may_take_back() and court.take_back() is none
+}
+
+fn expect_every_reply_undone(court: Court) {
+  for reply in Reply.all {
+    var next = copy court
+    hearing = next.dictate(reply) else continue
+    var hasty = copy next
+    _ = next.end_hearing()
+    if next.is_solved() { continue }
+    expect_every_reply_undone(next)
+    expect hasty.take_back() == hearing and hasty == court
+    expect next.take_back() == hearing and next == court and next.summoned() == hearing.pair
+  }
+}
+
+test "whatever the King has said, taking it back leaves the court just as it was" {
+  set_time_limit(120s)
+  expect_every_reply_undone(
+    Court(:trial(:king, each(Trial.waterfall, Trial.orchard, Trial.bridge)))
+  )
 }

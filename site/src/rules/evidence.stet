@@ -56,6 +56,17 @@ pub fn Evidence.record(edit self, hearing: Hearing) {
   @remaining = @remaining.filter(assignment => hearing.fits(assignment))
 }
 
+// Strikes out the latest hearing, which brings back the assignments that it alone ruled out.
+pub fn Evidence.take_back(edit self) -> Hearing {
+  proved require not @hearings.is_empty()
+  claim @size == old @size and old @hearings == @hearings + [result]
+
+  latest = @hearings.remove(@hearings.size - 1)
+  @remaining =
+    troop.assignments(@size).filter(assignment => @hearings.all(it => it.fits(assignment)))
+  latest
+}
+
 // Whether the monkey is of this kind however the doubles are hiding.
 pub fn Evidence.proves(self, monkey: Monkey, kind: Kind) -> Bool {
   claim result == every assignment: Assignment {

@@ -9,8 +9,8 @@ pub type Mark = unknown | trustworthy | exposed
 pub type Game {
   pub readonly evidence: Evidence,
   pub readonly witness: Monkey? = none,
-  // The number of times that the player has named a witness who might have been a double. A
-  // save may start it at any Size, so it stops at the largest.
+  // The number of times that the judge has named a witness who might have been a double, or taken
+  // a hearing back. A save may start it at any Size, so it stops at the largest.
   pub readonly blunders: Size = 0,
   pub readonly was_advised: Bool = false,
 }
@@ -135,6 +135,28 @@ pub fn Game.hear(edit self, hearing: Hearing) -> Bool {
   true
 }
 
+// The witness stays only if the other hearings prove it, since nobody is trusted without proof.
+pub fn Game.take_back(edit self) -> Hearing {
+  proved require not @evidence.hearings.is_empty()
+  claim @evidence.size == old @evidence.size
+  claim old @evidence.hearings == @evidence.hearings + [result]
+  claim @keeps_if_proved(old @witness)
+  claim @blunders == old @blunders and @was_advised == old @was_advised
+
+  latest = @evidence.take_back()
+  if @witness is some(witness) and not @evidence.proves(witness, :real) { @witness = none }
+  latest
+}
+
+// Its witness is the former one if that's still proved real, and otherwise it has none.
+pub spec fn Game.keeps_if_proved(self, former: Monkey?) -> Bool {
+  if former is some(monkey) and @evidence.proves(monkey, :real) {
+    @witness == monkey
+  } else {
+    @witness is none
+  }
+}
+
 // Whether a monkey who would do as the witness is still waiting to be named.
 pub spec fn Game.has_candidate(self) -> Bool {
   @witness is none and any monkey in 0..@evidence.size { @evidence.proves(monkey, :real) }
@@ -167,7 +189,7 @@ pub fn Game.name_witness(edit self, monkey: Monkey) -> Naming {
 
   doubt = @evidence.remaining.first_where(assignment => assignment.kind_of(monkey) == :double)
   if doubt is some(assignment) {
-    @blunders.increment_capped()
+    @note_blunder()
     return :refused(assignment)
   }
 
@@ -215,6 +237,13 @@ pub fn Game.doubles_needed(self, witness: Monkey) -> Int {
   // The witness is among those counted, so it isn't for lack of a double that this is ruled out.
   prove range_list(0, size)[witness] == witness
   fewest.count(:double, size)
+}
+
+pub fn Game.note_blunder(edit self) {
+  claim identical(self, Game { ..old self, blunders: @blunders })
+  claim @blunders == min(old @blunders + 1, Size.largest())
+
+  @blunders.increment_capped()
 }
 
 pub fn Game.note_advice(edit self) {
