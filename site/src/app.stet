@@ -46,6 +46,7 @@ claim never uses Assignment.kind_of except [
   Court.end_hearing,
   Court.name_witness,
   Court.ask_advice,
+  Court.take_back,
   Court.turning_point,
   Paused.resume,
 ]
@@ -54,13 +55,14 @@ claim never uses Assignment.kind_of except [
 claim never uses Speaker except [sound.play]
 claim never uses sound.strike except [Speaker.ring]
 
-type Key = call(Monkey) | name_witness | show_help
+type Key = call(Monkey) | name_witness | take_back | show_help
 
 var is_help_open = false
 var keyboard = shortcuts.Listener()
 
 live commands = play.game.monkeys().flat_map(call_commands)
   + letter_commands(:name_witness, "Name as witness", "w")
+  + letter_commands(:take_back, "Take back", "u")
   + [Command { id: Key.show_help, label: "How to play", keys: "?" }]
 
 fn call_commands(monkey: Monkey) -> List<Command<Key>> {
@@ -78,6 +80,7 @@ fn press(event: KeyEvent) {
   match key {
     :call(monkey) => play.call(monkey)
     :name_witness => play.name_witness()
+    :take_back => play.take_back()
     :show_help => @is_help_open = true
   }
 }

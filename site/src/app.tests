@@ -36,7 +36,7 @@ test "a key that's held a little too long doesn't skip the verdicts, or call its
 // Types a whole trial in two browsers, plainly in one, and compares them after each key.
 fn expect_same_as_plain_keys(strike: fn(BrowserTab, Str)) {
   (plain, other) = (open_trial(9), open_trial(9, browser: "other"))
-  for letter in "abcdefghiwfwabcdghi".chars {
+  for letter in "abcdefghiwfwabubcdghi".chars {
     plain.press("{letter}")
     strike(other, "{letter}")
     expect other.screen() == plain.screen()
@@ -63,6 +63,7 @@ test "the rules open and close, and no key reaches the troop meanwhile" {
   tab = open_tab("/")
   tab.click("How to play")
   expect tab.is_visible("Both vouch.") and tab.is_visible("Or solve a riddle.")
+  expect tab.has_text(css("dialog"), "Take back undoes the latest hearing")
   tab.press("a")
   tab.click("Back to the troop")
   expect not tab.is_visible("Both vouch.") and called(tab) == []

@@ -61,6 +61,7 @@ fn remark(news: News, game: Game, temper: Temper) -> Remark {
     :opening => Remark { mood: :sly, words: greeting(temper) }
     :advised(_) => Remark { mood: :angry, words: "Who asked that old fossil?" }
     :repeated(_) => Remark { mood: :friendly, words: "Again? They’ll only say the same." }
+    :taken_back(_, _) => Remark { mood: :sly, words: "Second thoughts? I have those too." }
     :named(monkey, _) => Remark {
       mood: :angry,
       words: "Bah! Even I can’t make a double of {name(monkey)}.",

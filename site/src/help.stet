@@ -34,6 +34,10 @@ pub view Help(on.close) {
       "right pairs there are always enough."
     </p>
     <p>
+      <strong>"Take back"</strong>
+      " undoes the latest hearing and returns its stick, but costs the judge that third peach."
+    </p>
+    <p>
       <strong>"Or be the King. "</strong>
       "The Old Gibbon is the judge, and you choose the lies. Can you make him burn every stick?"
     </p>
@@ -46,7 +50,9 @@ pub view Help(on.close) {
     <p class="keys">
       "With a keyboard, type a monkey’s initial to call it, "
       <kbd>"W"</kbd>
-      " to name it as witness, and "
+      " to name it as witness, "
+      <kbd>"U"</kbd>
+      " to take a hearing back, and "
       <kbd>"?"</kbd> " to see this."
     </p>
     <button class="primary" on.click={on.close()}>"Back to the troop"</button>

@@ -16,6 +16,7 @@ pub type News =
   | named(Monkey, Findings)
   | refused(Monkey, Assignment)
   | advised(Advice)
+  | taken_back(Pair, lost_witness: Monkey?)
 
 // Those who were trusted already, the witness who has just been named, and the other monkeys whose
 // marks have just changed.
@@ -60,12 +61,19 @@ pub fn report(news: News, game: Game) -> Text {
     :named(monkey, found) => "{reason(monkey, game)} So {name(monkey)} is real. "
       + "You have a witness!{conclusion(found)}"
     :advised(advice) => "“{counsel(advice, game)}”"
+    :taken_back(pair, lost_witness) =>
+      "The hearing of {name(pair.first)} and {name(pair.second)} is taken back."
+        + witness_lost(lost_witness)
     :refused(monkey, _) => {
       doubles = game.monkeys().filter(it => is_suspect(news, it))
       "You can’t trust {name(monkey)} yet. Every verdict so far would fit with {listed(doubles)} "
         + (if doubles.size == 1 { "as the double." } else { "as the doubles." })
     }
   }
+}
+
+fn witness_lost(witness: Monkey?) -> Text {
+  if witness is some(monkey) { " Without it, {name(monkey)} is no longer the witness." } else { "" }
 }
 
 fn reason(witness: Monkey, game: Game) -> Text {

@@ -35,6 +35,7 @@ fn covered_by(tab: BrowserTab, selector: Str) -> List<Text> {
 
 fn expect_all_in_view(tab: BrowserTab, width: Int, height: Int) {
   expect covered_by(tab, ".prompt") == []
+  expect is_inside(tab.bounding_box("Take back"), width, height)
   for part in [".member", ".member .name", ".sticks", ".prompt button"] {
     expect tab.bounding_boxes(css(part)).filter(box => not is_inside(box, width, height)) == []
   }
@@ -53,6 +54,21 @@ test "a phone shows the whole of each fresh trial, in either role" {
       expect_all_in_view(tab, width, height)
     }
   }
+}
+
+test "Take back stays where it is on a small phone, whatever the report" {
+  set_time_limit(120s)
+  tab = open_on_touch_screen(9)
+  tab.resize(360, 640)
+  place = tab.bounding_box("Take back")
+  for keys in ["abcdefgh", "iw", "ew", "u", "u"] {
+    type_keys(tab, keys)
+    wait(3s)
+    expect tab.bounding_box("Take back") == place
+  }
+
+  tab.tap("Take back")
+  expect tab.is_visible("The hearing of Cassia and Date is taken back.")
 }
 
 test "the outcome card covers none of nine monkeys on a small phone" {

@@ -39,6 +39,7 @@ pub live is_solved = @court.is_solved()
 pub live called = @court.called
 pub live on_stage = @court.on_stage
 pub live summoned = @court.summoned()
+pub live may_take_back = @court.may_take_back()
 pub live turning_point = @court.turning_point()
 
 fn first_court() -> Court {
@@ -178,6 +179,20 @@ pub fn ask_advice() {
   advice = @court.ask_advice() else return
   @news = :advised(advice)
   save_game()
+}
+
+pub fn take_back() {
+  // One press takes back one hearing at most.
+  claim Court.take_back.calls.size <= 1
+
+  former = @game.witness
+  if @court.take_back() is some(hearing) {
+    save_game()
+    announce(:taken_back(hearing.pair, if @game.witness is none { former } else { none }))
+  } else {
+    // Any hearing that's still on stage is the one that sorts the troop.
+    end_hearing()
+  }
 }
 
 fn begin_hearing(hearing: Hearing) {

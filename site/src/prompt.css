@@ -29,9 +29,15 @@ p { max-width: none; margin: 0 }
 }
 
 .actions { display: grid; gap: 0.3rem; width: 12.5rem }
-.actions button { height: auto; min-height: 2.4rem; padding-block: 0.2rem; line-height: 1.15 }
+.actions button, .take-back { height: auto; min-height: 2.4rem; padding-block: 0.2rem; line-height: 1.15 }
 
-.actions [aria-disabled=true] {
+/* It's at the top, so that no report can push it off a phone or out from under a thumb. */
+.take-back { float: right; width: 5.75rem; margin-left: 0.5rem; padding-inline: 0.2rem; white-space: normal }
+
+/* The King's has no price to show, and his replies leave the words little room. */
+.take-back.free { width: 2.9rem }
+
+.actions [aria-disabled=true], .take-back[aria-disabled=true] {
   border: 1px dashed var(--paper-edge);
   background: none;
   box-shadow: none;
@@ -41,6 +47,12 @@ p { max-width: none; margin: 0 }
 
 small { display: block; color: var(--faded-ink); font-size: 0.72rem; font-weight: 400 }
 
+@media (min-width: 1101px) {
+  .words { display: flex; flex-direction: row-reverse; align-items: center }
+  .words > div { flex: 1 }
+  .take-back { margin-right: -0.75rem }
+}
+
 /* On a phone it's under the clearing, and a long report makes the page scroll. */
 @media (max-width: 640px) {
   .prompt { flex-wrap: wrap; gap: 0.35rem 0.5rem; padding: 0.4rem 0.6rem }
@@ -48,4 +60,5 @@ small { display: block; color: var(--faded-ink); font-size: 0.72rem; font-weight
   .instruction { font-size: 1rem }
   .actions { grid-template-columns: 1fr 1fr; width: 100% }
   .actions button { padding-inline: 0.3rem; font-size: 0.82rem; white-space: normal }
+  .take-back { width: 5.25rem; height: 2.2rem; min-height: 0; margin-left: 0.3rem; padding: 0; font-size: 0.82rem }
 }

@@ -23,12 +23,22 @@ live instruction = match (play.on_stage, play.summoned) {
   (some(_), some(_)) => "The Old Gibbon listens."
 }
 
+// Advice and taking back cost the judge the same peach, which can only be lost once.
+live price: Text? = if play.role == :judge and peaches.is_unaided(play.game) {
+  "costs a peach"
+} else {
+  none
+}
+
 pub view Prompt() {
   <section class="prompt" aria-label="What to do" tabindex="-1">
     if play.news is :advised(_) and play.on_stage is none { <OldGibbon/> }
-    <div class="words" role="status">
-      <p class="report">{@report}</p>
-      <p class="instruction">{@instruction}</p>
+    <div class="words">
+      <TakeBack/>
+      <div role="status">
+        <p class="report">{@report}</p>
+        <p class="instruction">{@instruction}</p>
+      </div>
     </div>
     if play.summoned is some(pair) {
       <Replies pair={pair}/>
@@ -38,10 +48,26 @@ pub view Prompt() {
   </section>
 }
 
+view TakeBack() {
+  live shown_price = if play.may_take_back { @price } else { none }
+
+  <button
+    class="take-back"
+    class.free={play.role == :king}
+    aria-label="Take back"
+    aria-description={@shown_price}
+    aria-disabled={not play.may_take_back}
+    on.click={play.take_back()}
+  >
+    <span>
+      "Take back" if @shown_price is some(price) { <small>{price}</small> }
+    </span>
+  </button>
+}
+
 // Both buttons are always there, or a double click on the first would land on the second.
 view Actions() {
   live candidate = if play.game.seeks_witness() { play.called } else { none }
-  live price: Text? = if peaches.is_unaided(play.game) { "costs a peach" } else { none }
 
   <div class="actions">
     <button class="primary" aria-disabled={@candidate is none} on.click={play.name_witness()}>

@@ -143,3 +143,11 @@ test "in a riddle, the accepted witness is the victory, and a losing pair sounds
   expect tunes_of(() => propose(tab, "Kumquat")) == [:call, :victory]
   expect tunes_of(() => type_keys(tab, "bew")) == []
 }
+
+test "taking back has no tune, even for a hearing on stage that would have exposed a double" {
+  tab = open_aloud(9)
+  type_keys(tab, "abcdefghewa")
+  expect tunes_of(() => type_keys(tab, "uu")) == [] and tunes_of(() => wait(3s)) == []
+  type_keys(tab, "ghewabcdghi")
+  expect tunes_of(() => type_keys(tab, "u")) == [:victory]
+}
