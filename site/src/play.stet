@@ -65,11 +65,12 @@ pub fn open_riddles() {
 pub fn start_over() {
   // The hearing on stage may be the one that wins the peaches.
   end_hearing()
-
-  // A tab that was asleep may have missed another tab's hearings, and those count too.
-  @paused.read_again()
+  catch_up()
   discard_if_sure()
 }
+
+// A tab that was asleep may have missed another tab's hearings and blunders, and those count too.
+fn catch_up() { @paused.read_again() }
 
 action discard_if_sure() {
   skip if running
@@ -125,6 +126,7 @@ fn save_game() {
 
 // The player has pressed a monkey. That cuts a hearing short, so nobody has to wait for one.
 pub fn call(monkey: Monkey) {
+  catch_up()
   was_on_stage = @on_stage is some(hearing) and hearing.pair.has(monkey)
   end_hearing()
   if was_on_stage { return }
@@ -140,6 +142,7 @@ pub fn call(monkey: Monkey) {
 pub fn is_callable(monkey: Monkey) -> Bool { @court.is_callable(monkey) }
 
 pub fn name_witness() {
+  catch_up()
   monkey = @called else return
   before = copy @game
   naming = @court.name_witness() else return
@@ -185,6 +188,7 @@ pub fn take_back() {
   // One press takes back one hearing at most.
   claim Court.take_back.calls.size <= 1
 
+  catch_up()
   former = @game.witness
   if @court.take_back() is some(hearing) {
     save_game()

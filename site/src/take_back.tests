@@ -187,3 +187,41 @@ test "it waits for Start over's question, and reaches another tab" {
   tab.click("Start over")
   expect not tab.is_visible("Keep playing") and record(tab) == []
 }
+
+// Plays in another browser, and slips what that saves past this tab, as if it had been asleep.
+fn sleep_through(tab: BrowserTab, keys: Str) {
+  awake = open_trial(9, browser: "awake")
+  type_keys(awake, keys)
+  tab.hide()
+  tab.store(:local, "trials", awake.stored(:local, "trials"), is_heard: false)
+  tab.show()
+}
+
+test "a tab that slept through some hearings takes back only the latest of them" {
+  tab = open_trial(9)
+  type_keys(tab, "ab")
+  wait(each(0s, 3s))
+  sleep_through(tab, "abcdefgh")
+  type_keys(tab, "u")
+  expect report(tab) == "The hearing of Ginger and Hazel is taken back." and record(tab).size == 3
+}
+
+test "nor does it take anything from a game that was solved meanwhile" {
+  tab = open_trial(9)
+  play_out(tab, "ab")
+  sleep_through(tab, "abcdefghewabcdghi")
+  type_keys(tab, "u")
+  expect tab.is_visible("Sorted in 11 hearings") and peaches_won(tab) == 3
+  expect record(open_trial(9)).size == 11
+}
+
+test "a tab that slept through a taking back doesn't win the peach that it cost" {
+  (before, missed, after) =
+    each(("abcd", "abcdegu", "efghewabcdghi"), ("abcdefghe", "abcdefghacu", "wewabcdghi"))
+
+  tab = open_trial(9)
+  play_out(tab, before)
+  sleep_through(tab, missed)
+  play_out(tab, after)
+  expect tab.is_visible("Sorted in 11 hearings") and peaches_won(tab) == 2
+}
