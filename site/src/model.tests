@@ -25,6 +25,8 @@ data Notes {
   given: Int = 0,
   verdicts: List<Verdict> = [],
   has_witness: Bool = false,
+  // The witness whom the judge named last.
+  named: Text = "",
   is_aided: Bool = false,
   // The first pair after whom a riddle's win wasn't sure.
   lost_at: List<Text> = [],
@@ -131,6 +133,7 @@ fn Notes.name_witness(edit self, monkey: Text, answer: Str) {
   if @has_witness or @verdicts.is_empty() { return }
   if @always_real().has(monkey) {
     @has_witness = true
+    @named = monkey
     fewest =
       @fitting().filter(it => it.has(monkey)).map(it => it.size).min() else panic("none fits")
     expect answer.contains(
@@ -139,6 +142,21 @@ fn Notes.name_witness(edit self, monkey: Text, answer: Str) {
   } else {
     @is_aided = true
   }
+}
+
+fn Notes.take_back(edit self, answer: Str) {
+  if @is_solved() or @own_hearings() == 0 { return }
+  pair = @verdicts[@verdicts.size - 2..].map(verdict => copy verdict.speaker)
+  expect answer.contains(" is taken back.") and pair.all(monkey => answer.contains(monkey))
+  @verdicts.truncate(@verdicts.size - 2)
+  if @is_king() {
+    @has_witness = not @always_real().is_empty()
+  } else {
+    @has_witness = @has_witness and @always_real().has(@named)
+    @is_aided = true
+  }
+
+  if @part == :riddles and @is_sure() { @lost_at = [] }
 }
 
 fn bubbles(tab: BrowserTab) -> List<Verdict> {
@@ -165,6 +183,8 @@ fn compare(tab: BrowserTab, notes: Notes) {
   is_solved = notes.is_solved()
   expect tab.is_visible("costs a peach") == not (is_solved or notes.is_king() or notes.is_aided)
   expect tab.count(css(".outcome")) == Int(is_solved)
+  has_own_hearing = notes.own_hearings() > 0 or tab.count(css(".speech")) > 0
+  expect tab.is_enabled("Take back") == (has_own_hearing and not is_solved)
   is_in_time = notes.own_hearings() <= notes.sticks
   if is_solved and not notes.is_king() {
     expect tab.count(css(".outcome .won")) == 1 + Int(is_in_time) + Int(not notes.is_aided)
@@ -182,6 +202,7 @@ type Step =
   | ask
   | reply(Int)
   | pause
+  | take_back
   | start_over(is_sure: Bool)
   | swap_role
   | open(Int)
@@ -189,7 +210,7 @@ type Step =
 
 // Most steps carry the trial on, so that many trials are finished.
 fn choose_step(notes: Notes, edit dice: Rng) -> Step {
-  match dice.below(40) {
+  match dice.below(42) {
     0 => :start_over(dice.below(2) == 0)
     1..=4 if notes.part == :riddles => :open(5 + 2 * dice.below(2))
     1 | 2 => :swap_role
@@ -199,6 +220,7 @@ fn choose_step(notes: Notes, edit dice: Rng) -> Step {
     11 => :reload
     12..=15 => :pause
     16..=31 if notes.is_king() => :reply(dice.below(4))
+    40 | 41 => :take_back
     else => :press(troop_names[dice.below(notes.size)])
   }
 }
@@ -213,6 +235,7 @@ fn take_step(tab: BrowserTab, notes: Notes, step: Step) {
       if tab.count(button) == 1 { tab.press_in(button, "enter") }
     }
     :pause => wait(3s)
+    :take_back => tab.press("u")
     :start_over(_) => tab.click("Start over")
     :swap_role => tab.click(if notes.is_king() { "Be the judge" } else { "Be the King" })
     :open(size) => tab.click(fresh(notes.part, size).tab_name())
@@ -255,6 +278,7 @@ fn play_at_random(first: Part, seed: Int, parts_to_reach: List<Text>) {
     match step {
       :name_witness => if candidate is some(monkey) { notes.name_witness(monkey, report(tab)) }
       :ask => if tab.count(css(".advised")) > 0 { notes.is_aided = true }
+      :take_back => notes.take_back(report(tab))
       :start_over(is_sure) => if is_discarded(tab, notes, is_sure) { notes = fresh(here, size) }
       :swap_role => notes = left.get((opposite, size)) else fresh(opposite, size)
       :open(next) => notes = left.get((here, next)) else fresh(here, next)

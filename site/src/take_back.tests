@@ -188,6 +188,14 @@ test "it waits for Start over's question, and reaches another tab" {
   expect not tab.is_visible("Keep playing") and record(tab) == []
 }
 
+test "it still costs the peach when nothing can be saved" {
+  tab = open_trial(9)
+  play_out(tab, "ac")
+  tab.set_storage_full(true)
+  play_out(tab, "uabcdefghewabcdghi")
+  expect tab.is_visible("Sorted in 11 hearings") and peaches_won(tab) == 2
+}
+
 // Plays in another browser, and slips what that saves past this tab, as if it had been asleep.
 fn sleep_through(tab: BrowserTab, keys: Str) {
   awake = open_trial(9, browser: "awake")
