@@ -1,4 +1,4 @@
-// The page's layout in a window that's at most 640 pixels wide.
+// The page's layout on a phone, and where the card lies in any window.
 import test_tabs { BoundingBox, BrowserTab, css, open_blank_tab, wait }
 import ./names { initial }
 import ./playing { follow_advice, open_trial, tab_of, type_keys }
@@ -126,10 +126,22 @@ test "every fresh riddle fits a phone too" {
   }
 }
 
+// The clearing is at its narrowest beside the ledger at 901 by 600.
+const wide_windows: List<(Int, Int)> = [
+  (700, 600), (901, 600), (1366, 650), (1280, 800), (2560, 1440),
+]
+
 // These include windows that are too small for the page, which then scrolls.
+const phones: List<(Int, Int)> = [
+  (280, 650), (320, 480), (568, 320), (640, 640), (412, 915), (360, 600), (360, 640),
+]
+
 fn expect_nobody_covered(tab: BrowserTab) {
-  for (width, height) in [(280, 650), (320, 480), (568, 320), (640, 640), (412, 915), (360, 640)] {
+  for (width, height) in wide_windows + phones {
     tab.resize(width, height)
+
+    // The monkeys glide to their new seats.
+    wait(1s)
     expect covered_by(tab, ".prompt, .outcome") == []
   }
 }
@@ -163,8 +175,9 @@ test "nor do they after any of the King's replies, and no speaker covers a name"
 
 test "neither the card nor the prompt covers anyone as the win slips away in Two Tangles" {
   set_time_limit(120s)
+  (width, height) = each((360, 640), (700, 600), (1366, 650))
   tab = open_on_touch_screen(3)
-  tab.resize(360, 640)
+  tab.resize(width, height)
   tab.click("Riddles")
   tab.click(tab_of(:two_tangles))
   for keys in ["bi", "ck", "kw"] {

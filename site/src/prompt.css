@@ -50,7 +50,6 @@ small { display: block; color: var(--faded-ink); font-size: 0.72rem; font-weight
 @media (min-width: 1101px) {
   .words { display: flex; flex-direction: row-reverse; align-items: center }
   .words > div { flex: 1 }
-  .take-back { margin-right: -0.75rem }
 }
 
 /* On a phone it's under the clearing, and a long report makes the page scroll. */
