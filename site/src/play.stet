@@ -185,9 +185,6 @@ pub fn ask_advice() {
 }
 
 pub fn take_back() {
-  // One press takes back one hearing at most.
-  claim Court.take_back.calls.size <= 1
-
   catch_up()
   former = @game.witness
   if @court.take_back() is some(hearing) {

@@ -1,6 +1,6 @@
 // A trial or a riddle as it's played: the game, who has been called, and what's on stage.
 import ./foresight
-import ./game { Game, Naming }
+import ./game { Game, Naming, less_evidence_sorts_no_more }
 import ./gibbon { Advice }
 import ./hearing { Hearing, Pair, Reply, are_same_two }
 import ./king
@@ -321,6 +321,11 @@ pub fn Court.take_back(edit self) -> Hearing? {
       and @game.may_call(hearing.pair)
   }
 
+  // Whatever it does, at most one hearing goes, and never a given one.
+  claim (old @transcript().hearings).starts_with(@transcript().hearings)
+  claim @transcript().hearings.size
+    >= max(old @transcript().hearings.size - 1, @puzzle.given().size)
+
   // It's a blunder for the judge, and forgives nothing.
   claim @game.was_advised == old @game.was_advised
   claim if result is not none and @role() == :judge {
@@ -331,6 +336,7 @@ pub fn Court.take_back(edit self) -> Hearing? {
 
   settled = @settled()
   if not settled.may_take_back() { return none }
+  spec before = settled.game
   var game = settled.game
   hearing = game.take_back()
   match @role() {
@@ -338,6 +344,7 @@ pub fn Court.take_back(edit self) -> Hearing? {
     :king => gibbon.name_any_witness(edit game)
   }
 
+  proof less_evidence_sorts_no_more(game, before)
   self = Court { puzzle: @puzzle, game }
   @call_witness()
   hearing

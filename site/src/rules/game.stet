@@ -106,6 +106,15 @@ pub proof fn sorting_takes_a_witness(game: Game) {
   prove any monkey in 0..game.evidence.size { way.kind_of(monkey) == :real }
 }
 
+// If the first few hearings sort the troop, so do all of them, once there's a witness.
+pub proof fn less_evidence_sorts_no_more(fewer: Game, more: Game) {
+  require fewer.evidence.size == more.evidence.size
+  require more.evidence.hearings.starts_with(fewer.evidence.hearings)
+  claim if fewer.is_solved() { more.is_solved() or more.has_candidate() }
+
+  sorting_takes_a_witness(fewer)
+}
+
 // Two monkeys of the troop may be heard together once, while there's still something to learn.
 pub fn Game.may_call(self, pair: Pair) -> Bool {
   spec are_in_troop = max(pair.first, pair.second) < @evidence.size

@@ -2,9 +2,13 @@
 import json { Json }
 import ./court { Court }
 import ./game { Game }
+import ./hearing { Reply }
 import ./puzzle { Puzzle }
 import ./riddles { Riddle }
 import ./trials { Trial }
+import ./troop { Monkey }
+
+part proofs/peaches
 
 pub type Peaches = Int where 0 <= it <= 3
 
