@@ -111,8 +111,6 @@ pub proof fn less_evidence_sorts_no_more(fewer: Game, more: Game) {
   require fewer.evidence.size == more.evidence.size
   require more.evidence.hearings.starts_with(fewer.evidence.hearings)
   claim if fewer.is_solved() { more.is_solved() or more.has_candidate() }
-
-  sorting_takes_a_witness(fewer)
 }
 
 // Two monkeys of the troop may be heard together once, while there's still something to learn.

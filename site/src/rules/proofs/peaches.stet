@@ -34,6 +34,7 @@ pub fn score_after_taking_back(take court: Court, later: [Move]) -> Best? {
 
   _ = try court.take_back()
   for move in later {
+    // The blunder is never forgiven, and the King has no score.
     invariant court.role() == :king or court.game.blunders > 0
 
     make_move(edit court, move)
