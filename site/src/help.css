@@ -1,5 +1,5 @@
 .help {
-  width: min(36rem, 100vw - 1.5rem);
+  width: min(42rem, 100vw - 1.5rem);
   max-width: none;
   border: 2px solid var(--gold);
   background: var(--paper);
