@@ -1,5 +1,5 @@
 // What a press does as the card arrives.
-import test_tabs { BoundingBox, BrowserTab, css, open_blank_tab, wait }
+import test_tabs { BoundingBox, BrowserTab, becomes_true, css, open_blank_tab, wait }
 import ./playing { open_trial, record, type_keys }
 
 with test_tabs
@@ -70,4 +70,85 @@ test "and Play again works at the first click" {
   (x, y) = middle(tab.bounding_box("Play again"))
   click_at(tab, x, y)
   expect record(tab) == [] and tab.is_visible("The Dragon’s Palace")
+}
+
+// Each way that the card can come to be on the page.
+type Arrival = waited | cut_short | as_king | riddle | other_tab | revisited
+
+// Returns the tab at the moment that its card is drawn.
+fn arrive(arrival: Arrival, is_motion_reduced: Bool, browser: Str) -> BrowserTab {
+  tab = open_trial(9, browser: browser)
+  tab.set_reduced_motion(is_motion_reduced)
+  match arrival {
+    :waited => {
+      type_keys(tab, "abcdefghewabcdghi")
+      wait(judge_hearing_time)
+    }
+    :cut_short => type_keys(tab, "abcdefghewabcdghia")
+    :as_king => {
+      for control in ["Be the King", "3 monkeys", "Both vouch"] { tab.click(control) }
+    }
+    :riddle => {
+      tab.click("Riddles")
+      type_keys(tab, "cw")
+    }
+    :other_tab => type_keys(open_trial(9, browser: browser), "abcdefghewabcdghi")
+    :revisited => {
+      type_keys(tab, "abcdefghewabcdghi")
+      for control in ["3 monkeys", "9 monkeys"] { tab.click(control) }
+    }
+  }
+
+  expect becomes_true(2s, () => has_card(tab))
+  tab
+}
+
+fn has_card(tab: BrowserTab) -> Bool { tab.count(css(".outcome")) == 1 }
+
+type Press = click(button: Int) | tap(button: Int) | key(Text)
+
+fn try_press(tab: BrowserTab, press: Press) {
+  middles = tab.bounding_boxes(css(".outcome button")).map(middle)
+  match press {
+    :click(button) => click_at(tab, middles[button].0, middles[button].1)
+    :tap(button) => tap_at(tab, middles[button].0, middles[button].1)
+    :key(key) => tab.press(key)
+  }
+}
+
+// Presses every tenth of a second until that works. The card grows as it fades in, so it's in full
+// view once it's as large as one that has been left alone.
+fn expect_to_work_only_in_view(arrival: Arrival, press: Press, is_motion_reduced: Bool = false) {
+  left_alone = arrive(arrival, is_motion_reduced, "left alone")
+  wait(2s)
+  full_width = left_alone.bounding_box(css(".outcome")).width
+
+  tab = arrive(arrival, is_motion_reduced, "pressed")
+  for tenths in 0..=20 {
+    width = tab.bounding_box(css(".outcome")).width
+    try_press(tab, press)
+    if not has_card(tab) {
+      expect tenths >= 5 and width >= 0.99 * full_width
+      return
+    }
+
+    wait(100ms)
+  }
+
+  expect not has_card(tab)
+}
+
+test "however the card arrives, a button works only in full view, and not for half a second" {
+  set_time_limit(120s)
+  expect_to_work_only_in_view(each(Arrival.all), each(Press.click(0), :tap(1)))
+}
+
+test "so does a key, for the button that gets the focus" {
+  set_time_limit(120s)
+  expect_to_work_only_in_view(each(Arrival.waited, :as_king, :riddle), :key(each("enter", "space")))
+}
+
+test "the half second holds with reduced motion too, when the card is in view at once" {
+  set_time_limit(120s)
+  expect_to_work_only_in_view(:waited, each(Press.click(0), :key("enter")), is_motion_reduced: true)
 }
