@@ -79,6 +79,7 @@ type Arrival = waited | cut_short | as_king | riddle | other_tab | revisited
 fn arrive(arrival: Arrival, is_motion_reduced: Bool, browser: Str) -> BrowserTab {
   tab = open_trial(9, browser: browser)
   tab.set_reduced_motion(is_motion_reduced)
+  tab.set_frame_rate(10)
   match arrival {
     :waited => {
       type_keys(tab, "abcdefghewabcdghi")
@@ -122,6 +123,7 @@ fn expect_to_work_only_in_view(arrival: Arrival, press: Press, is_motion_reduced
   left_alone = arrive(arrival, is_motion_reduced, "left alone")
   wait(2s)
   full_width = left_alone.bounding_box(css(".outcome")).width
+  left_alone.close()
 
   tab = arrive(arrival, is_motion_reduced, "pressed")
   for tenths in 0..=20 {
@@ -151,4 +153,33 @@ test "so does a key, for the button that gets the focus" {
 test "the half second holds with reduced motion too, when the card is in view at once" {
   set_time_limit(120s)
   expect_to_work_only_in_view(:waited, each(Press.click(0), :key("enter")), is_motion_reduced: true)
+}
+
+test "a press that begins before the card is in view does nothing, however long it's held" {
+  tab = arrive(:waited, false, "tab")
+  wait(200ms)
+  if each(true, false) {
+    (x, y) = middle(tab.bounding_box("Play again"))
+    tab.point_at(css("html"), x, y)
+    tab.pointer_down()
+    wait(2s)
+    tab.pointer_up()
+  } else {
+    key = each("space", "enter")
+    tab.key_down(key)
+    wait(2s)
+    tab.key_repeat(key)
+    tab.key_up(key)
+  }
+
+  expect_flawless_card(tab)
+}
+
+test "a game that ends in a hidden tab has its half second once the tab is shown" {
+  tab = on_last_hearing(1280, 800)
+  tab.hide()
+  wait(1m)
+  tab.show()
+  tab.press("enter")
+  expect_flawless_card(tab)
 }

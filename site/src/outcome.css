@@ -29,6 +29,9 @@ li {
 .missed { color: var(--faded-ink); text-decoration: line-through }
 .buttons { display: flex; justify-content: center }
 
+/* A press that began before the card had come mustn't end as a click. */
+button[aria-disabled=true] { pointer-events: none }
+
 /* Every troop leaves a space of 40 by 18cqw inside its ring, and the card scales to stay in that. */
 @media (width > 640px) {
   .outcome {

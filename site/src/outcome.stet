@@ -4,6 +4,9 @@ import ./names { name }
 import ./play
 import ./rules/peaches { Feat }
 
+// By this time the card has faded in, as outcome.css has it do.
+const arrival_time = 1s
+
 live hearings = play.burned.with_noun("hearing", "hearings")
 
 live heading = if not play.is_riddle {
@@ -27,18 +30,41 @@ pub view Outcome() {
       </p>
     }
     <div class="buttons">
-      <button on.click={play.start_over()}>"Play again"</button>
+      <Choice on.choose={play.start_over()}>"Play again"</Choice>
       if play.puzzle.next() is some(next) {
-        <button class="primary" autofocus={@is_fresh} on.click={play.open(next)}>
+        <Choice class="primary" autofocus={@is_fresh} on.choose={play.open(next)}>
           if play.is_riddle { "Next riddle" } else { "Next trial" }
-        </button>
+        </Choice>
       } else if play.puzzle is :trial(:judge, _) {
-        <button class="primary" autofocus={@is_fresh} on.click={play.open_riddles()}>
+        <Choice class="primary" autofocus={@is_fresh} on.choose={play.open_riddles()}>
           "Try a riddle"
-        </button>
+        </Choice>
       }
     </div>
   </section>
+}
+
+// A button on the card. It lies where the last pair stood, so until the card is in view, a press
+// was meant for something else.
+view Choice(children: view(), on.choose, ...button) {
+  var is_in_view = false
+
+  task arrive {
+    // A hidden tab has no frames, and its card only begins to fade in once it's shown.
+    _ = await Window.next_frame()
+    await sleep(arrival_time)
+    @is_in_view = true
+  }
+
+  <button
+    aria-disabled={not @is_in_view}
+    on.click={if @is_in_view { on.choose() }}
+    // Space clicks when it's let go, which may be after the card has come.
+    on.keydown.space={if event.repeat or not @is_in_view { event.prevent_default() }}
+    ...
+  >
+    children()
+  </button>
 }
 
 view Feats() {

@@ -1,7 +1,7 @@
 import test_tabs { BrowserTab, css, open_tab, wait }
 import ./playing {
-  begin_last_hearing, follow_advice, hear, marked, open_riddle, open_trial, pair_everyone, propose,
-  sort_the_rest, sticks, type_keys, ways,
+  begin_last_hearing, choose_on_card, follow_advice, hear, marked, open_riddle, open_trial,
+  pair_everyone, propose, sort_the_rest, sticks, type_keys, ways,
 }
 
 with test_tabs
@@ -41,7 +41,7 @@ test "a wasted hearing and a blunder each cost a peach, until the trial is playe
   expect missed(tab) == ["Missed: Made the incense last", "Missed: Had no blunder or advice"]
   expect peaches_on_tabs(tab)[3] == 1
 
-  tab.click("Play again")
+  choose_on_card(tab, "Play again")
   expect tab.count(css(".outcome")) == 0 and marked(tab, "unknown").size == 9
   pair_everyone(tab)
   sort_the_rest(tab)
@@ -94,7 +94,7 @@ test "the next trial is a press away, and the page reopens at the first that's u
   tab = open_tab("/")
   follow_advice(tab)
   expect missed(tab) == ["Missed: Had no blunder or advice"] and tab.is_focused("Next trial")
-  tab.click("Next trial")
+  choose_on_card(tab, "Next trial")
   expect tab.is_visible("Mischief in the Orchard")
   tab.reload()
   expect tab.is_visible("Mischief in the Orchard") and peaches_on_tabs(tab)[0] == 2
@@ -133,13 +133,13 @@ test "a riddle that's solved from the record wins three peaches, and a blunder l
   expect tab.texts(css(".outcome li"))
     == ["Won: Found a witness", "Won: Made the incense last", "Won: Had no blunder or advice"]
 
-  tab.click("Play again")
+  choose_on_card(tab, "Play again")
   propose(tab, "Elm")
   expect card(tab) == [] and marked(tab, "suspect").has("Elm")
   propose(tab, "Ginger")
   expect missed(tab) == ["Missed: Had no blunder or advice"]
   expect best(tab) == ["Your best: 3 peaches, 0 hearings"]
-  tab.click("Next riddle")
+  choose_on_card(tab, "Next riddle")
   expect tab.is_visible("Let Them Quarrel") and best(tab) == []
 }
 
@@ -178,7 +178,7 @@ test "the win may slip away after a good first pair, and the best is kept" {
   expect tab.has_text(css(".report"), "at least 5 doubles, and 10 monkeys can hide only 4.")
   expect card(tab) == ["Solved in 2 hearings"] and missed(tab) == []
 
-  tab.click("Play again")
+  choose_on_card(tab, "Play again")
   expect ways_after(tab, ["gh", "ij", "ac"]) == ["37", "21", "13"]
   propose(tab, "Almond")
   expect card(tab) == ["Solved in 3 hearings", "The win slipped away at Iris with Jujube."]
@@ -198,7 +198,7 @@ test "the judge's card for the last trial leads to the riddles, and the last rid
   tab = open_trial(15)
   follow_advice(tab)
   expect tab.is_focused("Try a riddle")
-  tab.click("Try a riddle")
+  choose_on_card(tab, "Try a riddle")
   expect tab.is_visible("The Odd One Out")
   tab.click("14 The King’s Last Hair")
   follow_advice(tab)

@@ -66,6 +66,12 @@ pub fn ask_witness(tab: BrowserTab, about: Str) {
   wait(3s)
 }
 
+// The card's buttons take no press until it has faded in.
+pub fn choose_on_card(tab: BrowserTab, button: Str) {
+  wait(2s)
+  tab.click(button)
+}
+
 // Asks for advice and takes it, until the puzzle is solved.
 pub fn follow_advice(tab: BrowserTab) {
   while tab.is_visible("Ask the Old Gibbon") {

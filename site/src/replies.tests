@@ -1,5 +1,5 @@
 import test_tabs { BrowserTab, css, wait }
-import ./playing { called, hear, instruction, marked, open_trial, report }
+import ./playing { called, choose_on_card, hear, instruction, marked, open_trial, report }
 
 with test_tabs
 
@@ -57,11 +57,11 @@ test "the best lies burn every stick, and win no peaches" {
   expect tab.is_visible("You made him burn every stick. No King could do better.")
   expect tab.count(css(".peach.won")) == 0 and tab.has_text(css(".heckler"), "Magnificent!")
 
-  tab.click("Play again")
+  choose_on_card(tab, "Play again")
   say(tab, "Both vouch")
   expect tab.has_text(css(".havoc"), "He had 1 stick to spare.")
   expect tab.has_text(css(".heckler"), "Call that lying?")
-  tab.click("Next trial")
+  choose_on_card(tab, "Next trial")
   expect tab.is_visible("Trial 2 · You are the King")
 }
 

@@ -147,6 +147,7 @@ test "it asks from the third hearing until the troop is sorted, and Play again n
   }
 
   ask_witness(tab, "Iris")
+  wait(2s)
   tab.click(each("Start over", "Play again"))
   expect not is_asking(tab) and record(tab) == []
 }
