@@ -43,6 +43,35 @@ pub fn type_keys(tab: BrowserTab, letters: Str) {
   for letter in letters.chars { tab.press("{letter}") }
 }
 
+pub fn play_out(tab: BrowserTab, keys: Str) {
+  type_keys(tab, keys)
+  wait(3s)
+}
+
+// The King chooses a reply, and waits for it to be heard.
+pub fn say(tab: BrowserTab, reply: Str) {
+  tab.click(reply)
+  wait(2s)
+}
+
+pub fn expect_score(tab: BrowserTab, ways_left: Str, sticks_left: Str) {
+  expect ways(tab) == ways_left and sticks(tab) == "{sticks_left} incense sticks left"
+}
+
+// Slips the games that another browser has saved past this tab, as if it had been asleep.
+pub fn miss_moves(tab: BrowserTab, awake: BrowserTab) {
+  tab.hide()
+  tab.store(:local, "trials", awake.stored(:local, "trials"), is_heard: false)
+  tab.show()
+}
+
+// The tab sleeps while another gets this far in the trial of 9.
+pub fn sleep_through(tab: BrowserTab, keys: Str) {
+  awake = open_trial(9, browser: "awake")
+  type_keys(awake, keys)
+  miss_moves(tab, awake)
+}
+
 pub fn called(tab: BrowserTab) -> List<Text> { tab.texts(css(".member[aria-pressed=true] .name")) }
 
 pub fn propose(tab: BrowserTab, name: Str) {

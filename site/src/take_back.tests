@@ -1,29 +1,15 @@
 // Taking back the latest hearing, by the button or by U.
 import test_tabs { BrowserTab, css, open_tab, wait }
 import ./playing {
-  called, hear, instruction, marked, open_riddle, open_trial, propose, record, report, sticks,
-  type_keys, ways,
+  called, expect_score, hear, instruction, marked, open_riddle, open_trial, play_out, propose,
+  record, report, say, sleep_through, sticks, type_keys, ways,
 }
 
 with test_tabs
 
-fn expect_score(tab: BrowserTab, ways_left: Str, sticks_left: Str) {
-  expect ways(tab) == ways_left and sticks(tab) == "{sticks_left} incense sticks left"
-}
-
 fn shows_price(tab: BrowserTab) -> Bool { tab.has_text(css(".take-back"), "costs a peach") }
 
 fn peaches_won(tab: BrowserTab) -> Int { tab.count(css(".outcome .won")) }
-
-fn play_out(tab: BrowserTab, keys: Str) {
-  type_keys(tab, keys)
-  wait(3s)
-}
-
-fn say(tab: BrowserTab, reply: Str) {
-  tab.click(reply)
-  wait(2s)
-}
 
 test "each press takes back one hearing, and the peach stays lost after a reload" {
   tab = open_trial(9)
@@ -194,15 +180,6 @@ test "it still costs the peach when nothing can be saved" {
   tab.set_storage_full(true)
   play_out(tab, "uabcdefghewabcdghi")
   expect tab.is_visible("Sorted in 11 hearings") and peaches_won(tab) == 2
-}
-
-// Plays in another browser, and slips what that saves past this tab, as if it had been asleep.
-fn sleep_through(tab: BrowserTab, keys: Str) {
-  awake = open_trial(9, browser: "awake")
-  type_keys(awake, keys)
-  tab.hide()
-  tab.store(:local, "trials", awake.stored(:local, "trials"), is_heard: false)
-  tab.show()
 }
 
 test "a tab that slept through some hearings takes back only the latest of them" {
