@@ -29,6 +29,10 @@ claim before play.discard_game() {
   Court.has_much_to_lose returned false or dialog.confirm returned true
 }
 
+// No game is saved until the tab has caught up during that very press.
+claim before play.save_game() { play.catch_up called }
+claim never uses Paused.keep except [play.save_game]
+
 claim never uses Court.new except [play.discard_game, Paused.resume]
 
 // Finding the witness is the player's job. So apart from making moves, the page only asks who's

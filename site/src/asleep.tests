@@ -1,9 +1,12 @@
 // A tab that has missed another tab's moves.
-import test_tabs { BrowserTab, css }
+import json
+import test_tabs { BrowserTab, css, wait }
 import ./playing {
   expect_score, instruction, miss_moves, open_trial, play_out, record, report, say, sleep_through,
   type_keys,
 }
+import ./rules/paused { Paused }
+import ./rules/puzzle { Puzzle }
 
 with test_tabs
 
@@ -55,4 +58,64 @@ test "nor does a yes" {
     expect tab.is_visible("Elm is your witness") and not tab.is_visible("Keep playing")
     tab.reload()
   }
+}
+
+// What the sleeping tab shows, and what it has missed.
+type Nap = early | on_stage | short_game | since_solved | last_hearing | on_card | asking | as_king
+
+fn wake_from(nap: Nap, browser: Str) -> BrowserTab {
+  if nap == :as_king {
+    tab = king_after(["Both accuse"], browser)
+    miss_moves(tab, king_after(["Both accuse", "Both vouch", "Both accuse"], "{browser}, awake"))
+    return tab
+  }
+
+  whole = "abcdefghewabcdghi"
+  (shown, newer): (Str, Str) = match nap {
+    :early | :on_stage | :as_king => ("ab", "abcdefgh")
+    :short_game => ("ab", "abcd")
+    :since_solved => ("ab", whole)
+    :last_hearing | :on_card => (whole, "acbd")
+    :asking => ("abcdef", "abcdefghewab")
+  }
+
+  (tab, awake) = (open_trial(9, browser: browser), open_trial(9, browser: "{browser}, awake"))
+  type_keys(tab, shown)
+  if nap != :on_stage and nap != :last_hearing { wait(5s) }
+  if nap == :asking { tab.click("Start over") }
+  type_keys(awake, newer)
+  miss_moves(tab, awake)
+  awake.close()
+  tab
+}
+
+// The name of every control that can be pressed, which the screen writes as `[Name, on: words]`.
+fn controls(tab: BrowserTab) -> List<Text> {
+  if tab.count(css("dialog")) > 0 { return tab.texts(css("dialog button")) }
+  screen = tab.screen()
+  written = screen.split('[').list()[1..].map(rest => Text(rest.cut(']').0))
+  written.map(it => Text(it.cut(':').0.cut(',').0)).filter(name => tab.is_enabled(name))
+}
+
+fn saved_games(tab: BrowserTab) -> Paused {
+  json.decode<Paused>(tab.stored(:local, "trials") else "")
+}
+
+test "whatever is pressed in a tab that was asleep, only Take back removes a hearing, and just one" {
+  set_time_limit(120s)
+  nap = each(Nap.all)
+  puzzle = Puzzle.trial(if nap == :as_king { :king } else { :judge }, :palace)
+  var harmful = List<Text>()
+  for control in controls(wake_from(nap, "first")) {
+    tab = wake_from(nap, control)
+    newer = saved_games(tab).left_at(puzzle) else panic("the other tab saved this game")
+    tab.click(control)
+    wait(3s)
+    kept = newer.hearings[..newer.hearings.size - Int(control == "Take back")]
+    now = saved_games(tab).left_at(puzzle) else panic("a saved game is never removed")
+    if not now.hearings.starts_with(kept) { harmful.push(control) }
+    tab.close()
+  }
+
+  expect harmful == []
 }
