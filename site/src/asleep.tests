@@ -2,13 +2,14 @@
 import json
 import test_tabs { BrowserTab, css, wait }
 import ./playing {
-  expect_score, instruction, miss_moves, open_trial, play_out, record, report, say, sleep_through,
-  type_keys,
+  SilentSpeaker, expect_score, instruction, miss_moves, open_trial, play_out, record, report, say,
+  sleep_through, type_keys,
 }
 import ./rules/paused { Paused }
 import ./rules/puzzle { Puzzle }
+import ./sound { Speaker }
 
-with test_tabs
+with test_tabs, Speaker = SilentSpeaker {}
 
 test "advice is for the game as it stands, and loses none of it" {
   tab = open_trial(9)
@@ -63,29 +64,43 @@ test "nor does a yes" {
 // What the sleeping tab shows, and what it has missed.
 type Nap = early | on_stage | short_game | since_solved | last_hearing | on_card | asking | as_king
 
-fn wake_from(nap: Nap, browser: Str) -> BrowserTab {
+const whole_game = "abcdefghewabcdghi"
+
+table keys_before(nap: Nap) -> Str {
+  :last_hearing or :on_card => whole_game
+  :asking                   => "abcdef"
+  else                      => "ab"
+}
+
+table keys_missed(nap: Nap) -> Str {
+  :short_game               => "abcd"
+  :since_solved             => whole_game
+  :last_hearing or :on_card => "acbd"
+  :asking                   => "abcdefghewab"
+  else                      => "abcdefgh"
+}
+
+fn stay_awake(nap: Nap) -> BrowserTab {
   if nap == :as_king {
-    tab = king_after(["Both accuse"], browser)
-    miss_moves(tab, king_after(["Both accuse", "Both vouch", "Both accuse"], "{browser}, awake"))
-    return tab
+    return king_after(["Both accuse", "Both vouch", "Both accuse"], "awake")
   }
 
-  whole = "abcdefghewabcdghi"
-  (shown, newer): (Str, Str) = match nap {
-    :early | :on_stage | :as_king => ("ab", "abcdefgh")
-    :short_game => ("ab", "abcd")
-    :since_solved => ("ab", whole)
-    :last_hearing | :on_card => (whole, "acbd")
-    :asking => ("abcdef", "abcdefghewab")
+  tab = open_trial(9, browser: "awake")
+  type_keys(tab, keys_missed(nap))
+  tab
+}
+
+fn wake_from(nap: Nap, awake: BrowserTab, browser: Str) -> BrowserTab {
+  tab = if nap == :as_king {
+    king_after(["Both accuse"], browser)
+  } else {
+    open_trial(9, browser: browser)
   }
 
-  (tab, awake) = (open_trial(9, browser: browser), open_trial(9, browser: "{browser}, awake"))
-  type_keys(tab, shown)
-  if nap != :on_stage and nap != :last_hearing { wait(5s) }
+  if nap != :as_king { type_keys(tab, keys_before(nap)) }
+  if nap != :on_stage and nap != :last_hearing { wait(4s) }
   if nap == :asking { tab.click("Start over") }
-  type_keys(awake, newer)
   miss_moves(tab, awake)
-  awake.close()
   tab
 }
 
@@ -105,10 +120,11 @@ test "whatever is pressed in a tab that was asleep, only Take back removes a hea
   set_time_limit(120s)
   nap = each(Nap.all)
   puzzle = Puzzle.trial(if nap == :as_king { :king } else { :judge }, :palace)
+  awake = stay_awake(nap)
+  newer = saved_games(awake).left_at(puzzle) else panic("the other tab saved this game")
   var harmful = List<Text>()
-  for control in controls(wake_from(nap, "first")) {
-    tab = wake_from(nap, control)
-    newer = saved_games(tab).left_at(puzzle) else panic("the other tab saved this game")
+  for control in controls(wake_from(nap, awake, "first")) {
+    tab = wake_from(nap, awake, control)
     tab.click(control)
     wait(3s)
     kept = newer.hearings[..newer.hearings.size - Int(control == "Take back")]
@@ -118,4 +134,42 @@ test "whatever is pressed in a tab that was asleep, only Take back removes a hea
   }
 
   expect harmful == []
+}
+
+test "Start over and Play again only show a newer game that's short or solved, and then work" {
+  (nap, control, hearings) = each(
+    (Nap.short_game, "Start over", 2),
+    (:since_solved, "Start over", 11),
+    (:on_card, "Play again", 2),
+  )
+  tab = wake_from(nap, stay_awake(nap), "tab")
+  tab.click(control)
+  expect record(tab).size == hearings and not tab.is_visible("Keep playing")
+  wait(1s)
+  tab.click("Start over")
+  expect record(tab) == []
+}
+
+test "a reply or a yes still counts if the moves that were missed were in another game" {
+  is_reply = each(true, false)
+  (tab, awake) = (
+    king_after(["Both accuse", "Both accuse", "Both vouch"], "tab"),
+    open_trial(15, browser: "awake"),
+  )
+  if not is_reply { tab.click("Start over") }
+  awake.store(:local, "trials", tab.stored(:local, "trials"))
+  type_keys(awake, "ab")
+  miss_moves(tab, awake)
+  say(tab, if is_reply { "Both accuse" } else { "Discard the game" })
+  expect record(tab).size == (if is_reply { 4 } else { 0 })
+  for control in ["Be the judge", "15 monkeys"] { tab.click(control) }
+
+  expect record(tab).size == 1
+}
+
+test "a game that's opened after a sleep is shown as it stands" {
+  tab = open_trial(15)
+  sleep_through(tab, "abcd")
+  tab.click("9 monkeys")
+  expect record(tab).size == 2
 }

@@ -50,6 +50,7 @@ fn first_court() -> Court {
 task begin { take_up(@court) }
 
 pub fn open(next: Puzzle) {
+  catch_up()
   end_hearing()
   take_up(@paused.value.resume(next))
 }
@@ -63,14 +64,22 @@ pub fn open_riddles() {
 }
 
 pub fn start_over() {
+  was_behind = catch_up()
+
   // The hearing on stage may be the one that wins the peaches.
   end_hearing()
-  catch_up()
-  discard_if_sure()
+
+  // A game that the player hasn't seen is only discarded by a yes.
+  if not was_behind or @court.has_much_to_lose() { discard_if_sure() }
 }
 
 // A tab that was asleep may have missed another tab's hearings and blunders, and those count too.
-fn catch_up() { @paused.read_again() }
+// Returns whether that has changed the game on show.
+fn catch_up() -> ignorable Bool {
+  shown = @court.transcript()
+  @paused.read_again()
+  @court.transcript() != shown
+}
 
 action discard_if_sure() {
   skip if running
@@ -83,7 +92,7 @@ action discard_if_sure() {
       decline: "Keep playing",
       is_destructive: true,
     )
-    if not is_sure { return }
+    if catch_up() or not is_sure { return }
   }
 
   discard_game()
@@ -178,6 +187,7 @@ fn collect_peaches() {
 }
 
 pub fn ask_advice() {
+  catch_up()
   end_hearing()
   advice = @court.ask_advice() else return
   @news = :advised(advice)
@@ -206,6 +216,8 @@ fn begin_hearing(hearing: Hearing) {
 
 // The player, as the King, has chosen a reply.
 pub fn dictate(reply: Reply) {
+  // In a newer game, the reply would be put in the mouths of another pair.
+  if catch_up() { return }
   if @court.dictate(reply) is some(hearing) { begin_hearing(hearing) }
 }
 

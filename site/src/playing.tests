@@ -1,6 +1,13 @@
 // Steps that the page tests share.
 import test_tabs { BrowserTab, css, open_tab, wait }
 import ./rules/riddles { Riddle }
+import ./sound { Speaker, Tune }
+
+pub data SilentSpeaker {}
+
+pub SilentSpeaker is Speaker {
+  fn ring(self, _tune: Tune, _after_seconds: F64) {}
+}
 
 // The King is cunning with 9 or 15 monkeys, so there the tests can work out what he'll say.
 pub fn open_trial(size: Int, browser: Str = "tab") -> BrowserTab {

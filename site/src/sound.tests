@@ -1,13 +1,7 @@
 import test_tabs { BrowserTab, css, open_tab, wait }
-import ./playing { marked, pair_everyone, propose, report, type_keys }
+import ./playing { SilentSpeaker, marked, pair_everyone, propose, report, type_keys }
 
 with test_tabs, Speaker = SilentSpeaker {}
-
-type SilentSpeaker {}
-
-SilentSpeaker is Speaker {
-  fn ring(self, _tune: Tune, _after_seconds: F64) {}
-}
 
 fn open_aloud(size: Int) -> BrowserTab {
   tab = open_tab("/")
