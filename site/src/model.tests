@@ -159,6 +159,13 @@ fn Notes.take_back(edit self, answer: Str) {
   if @part == :riddles and @is_sure() { @lost_at = [] }
 }
 
+// An initial that's typed during a hearing calls its monkey, whoever was speaking. Once there's a
+// witness, that one has stepped forward first.
+fn Notes.expect_called(self, monkey: Text, now_called: [Text]) {
+  if @is_king() or @has_witness { return }
+  expect now_called == @monkeys().filter(it => it == monkey and not @always_double().has(it))
+}
+
 fn bubbles(tab: BrowserTab) -> List<Verdict> {
   marked(tab, "speaking").filter_map(speaker => {
     words = try tab.texts(css("[aria-label={speaker}] .speech")).first()
@@ -276,6 +283,7 @@ fn play_at_random(first: Part, seed: Int, parts_to_reach: List<Text>) {
     (here, size) = (notes.part, notes.size)
     opposite = if notes.is_king() { Part.judge } else { Part.king }
     match step {
+      :press(monkey) if not on_stage.is_empty() => notes.expect_called(monkey, called(tab))
       :name_witness => if candidate is some(monkey) { notes.name_witness(monkey, report(tab)) }
       :ask => if tab.count(css(".advised")) > 0 { notes.is_aided = true }
       :take_back => notes.take_back(report(tab))

@@ -1,6 +1,7 @@
 // Calling the next monkey without waiting for a hearing to end.
-import test_tabs { css }
-import ./playing { called, expect_score, open_trial, play_out, record, ways }
+import random
+import test_tabs { BrowserTab, css, wait }
+import ./playing { called, expect_score, open_riddle, open_trial, play_out, record, ways }
 
 with test_tabs
 
@@ -21,4 +22,38 @@ test "a click on a speaker only ends the hearing" {
   for name in ["Almond", "Bamboo", each("Almond", "Bamboo")] { tab.click(name) }
 
   expect ways(tab) == "157" and called(tab) == [] and tab.count(css(".speech")) == 0
+}
+
+// Mostly the first few initials, so that a speaker's is often typed next.
+const likely_keys = "aaabbbcccdddeeefghiwwu"
+
+// The King never varies in these games, so two browsers can be compared.
+test "the same keys do the same, however quickly they're typed" {
+  set_time_limit(120s)
+  var dice = random.new(each(0..3))
+  (opening, is_riddle) = each(("", false), ("abcdefghew", false), ("", true))
+  (patient, hasty) = (open_game(is_riddle, "patient"), open_game(is_riddle, "hasty"))
+  for tab in [patient, hasty] { play_out(tab, opening) }
+
+  for _ in 0..6 {
+    burst =
+      List.filled_by(1 + dice.below(8), _ => "{Char(likely_keys[dice.below(likely_keys.size)])}")
+    for key in burst { play_out(patient, key) }
+
+    for key in burst {
+      hasty.press(key)
+      wait(100ms * dice.below(4))
+    }
+
+    wait(4s)
+    expect hasty.screen() == patient.screen()
+  }
+}
+
+fn open_game(is_riddle: Bool, browser: Str) -> BrowserTab {
+  if is_riddle {
+    open_riddle(:two_bands_and_a_quarrel, browser: browser)
+  } else {
+    open_trial(9, browser: browser)
+  }
 }
