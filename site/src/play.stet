@@ -133,12 +133,16 @@ fn save_game() {
   @paused.change(it => it.keep(current))
 }
 
-// The player has pressed a monkey. That cuts a hearing short, so nobody has to wait for one.
+// The player has clicked or tapped a monkey. A speaker isn't called, in case it's a double click.
+pub fn click(monkey: Monkey) {
+  catch_up()
+  if @on_stage is some(hearing) and hearing.pair.has(monkey) { end_hearing() } else { call(monkey) }
+}
+
+// Calling a monkey cuts any hearing short, so nobody has to wait for one.
 pub fn call(monkey: Monkey) {
   catch_up()
-  was_on_stage = @on_stage is some(hearing) and hearing.pair.has(monkey)
   end_hearing()
-  if was_on_stage { return }
   outcome = @court.call(monkey, Random.below(1 << 30))
   if outcome != :ignored { sound.play(:call) }
   match outcome {
