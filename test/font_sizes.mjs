@@ -9,12 +9,24 @@ function findFaults() {
   const box = (element) => element.getBoundingClientRect();
   const overlap = (a, b) => a.left < b.right && b.left < a.right && a.top < b.bottom && b.top < a.bottom;
   const faults = [];
-  for (const monkey of document.querySelectorAll(".member")) {
-    for (const cover of document.querySelectorAll(".prompt, .outcome")) {
-      if ([monkey, monkey.querySelector(".name")].some((it) => overlap(box(it), box(cover)))) {
+  const all = (selector) => [...document.querySelectorAll(selector)];
+  for (const monkey of all(".member")) {
+    const name = monkey.querySelector(".name");
+    for (const cover of all(".prompt, .outcome")) {
+      if (overlap(box(cover), box(monkey)) || overlap(box(cover), box(name))) {
         faults.push(`the ${cover.classList[0]} covers ${monkey.ariaLabel}`);
       }
     }
+
+    const others = all(".member .skin, .member .name").filter((it) => !monkey.contains(it));
+    if (others.some((it) => overlap(box(it), box(name)))) {
+      faults.push(`${monkey.ariaLabel}'s name lies over another's face or name`);
+    }
+  }
+
+  // The page may scroll down, but what's beyond its sides is cut off.
+  for (const part of all("button, .name, .prompt, .outcome, .ledger")) {
+    if (box(part).left < 0 || box(part).right > innerWidth) faults.push(`"${part.textContent}" is cut off`);
   }
 
   return faults;
@@ -39,7 +51,7 @@ async function openGame(tab, part, number) {
   await tab.click(`[role=tab]:nth-child(${number})`);
 }
 
-await withTab(async (tab) => {
+async function checkLargeFontsInTwoRiddles(tab) {
   for (const setting of [[20, 901, 600], [24, 1024, 700], [24, 1280, 720]]) {
     await tab.setWindow(...setting);
     await tab.open();
@@ -52,4 +64,65 @@ await withTab(async (tab) => {
     assert.deepEqual(await tab.texts(".outcome h2"), ["Solved in 1 hearing"]);
     await check(tab, "riddle 5's card", setting);
   }
+}
+
+// These are on both sides of each width at which the layout changes, whether that's counted in
+// pixels or by the font.
+function settingsFor(fontSize) {
+  const widths = [360, 641, 901, 1280, ...[640, 900].map((it) => Math.floor((it * fontSize) / 16) + 1)];
+  return [...new Set(widths)].map((width) => [fontSize, width, width === 1280 ? 720 : 600]);
+}
+
+let scenesChecked = 0;
+
+// Each scene has the largest font, and takes its turn at one of the others.
+async function checkEverywhere(tab, scene) {
+  for (const setting of [24, 16 + (scenesChecked++ % 8)].flatMap(settingsFor)) await check(tab, scene, setting);
+}
+
+const isSolved = async (tab) => (await tab.texts(".outcome")).length > 0;
+
+async function followAdvice(tab) {
+  while (true) {
+    await tab.click("[aria-label='Ask the Old Gibbon']");
+    if (await isSolved(tab)) return;
+    const advised = await tab.texts(".advised .name");
+    const isWitness = (await tab.texts(".advised[aria-pressed=true]")).length > 0;
+    await tab.type(isWitness ? "w" : advised.map((name) => name[0].toLowerCase()).join(""));
+    if (await isSolved(tab)) return;
+  }
+}
+
+async function checkEveryGame(tab) {
+  await tab.open();
+  for (let trial = 1; trial <= 7; trial++) {
+    await openGame(tab, judge, trial);
+    await tab.click("[aria-label='Ask the Old Gibbon']");
+    await checkEverywhere(tab, `trial ${trial}'s advice`);
+    await followAdvice(tab);
+    await checkEverywhere(tab, `trial ${trial}'s card`);
+
+    await openGame(tab, king, trial);
+    await checkEverywhere(tab, `the King's trial ${trial}`);
+    while (!(await isSolved(tab))) {
+      await tab.click(".replies [aria-disabled=false]");
+      await tab.type("a");
+    }
+
+    await checkEverywhere(tab, `the King's card for trial ${trial}`);
+  }
+
+  for (let riddle = 1; riddle <= 14; riddle++) {
+    await openGame(tab, riddles, riddle);
+
+    // These waste the incense, which gives the card its extra lines.
+    await tab.type("adbeacbd");
+    await followAdvice(tab);
+    await checkEverywhere(tab, `riddle ${riddle}'s card`);
+  }
+}
+
+await withTab(async (tab) => {
+  await checkLargeFontsInTwoRiddles(tab);
+  await checkEveryGame(tab);
 });
