@@ -18,6 +18,13 @@ function findFaults() {
       }
     }
 
+    // A band's badge touches the top of its name's border, above the letters.
+    const { left, right, top, bottom, height } = box(name);
+    const letters = { left, right, top: top + height / 4, bottom };
+    for (const label of all(".speech, .band, .inscription")) {
+      if (overlap(box(label), letters)) faults.push(`the ${label.classList[0]} covers ${monkey.ariaLabel}'s name`);
+    }
+
     const others = all(".member .skin, .member .name").filter((it) => !monkey.contains(it));
     if (others.some((it) => overlap(box(it), box(name)))) {
       faults.push(`${monkey.ariaLabel}'s name lies over another's face or name`);
@@ -66,10 +73,9 @@ async function checkLargeFontsInTwoRiddles(tab) {
   }
 }
 
-// These are on both sides of each width at which the layout changes, whether that's counted in
-// pixels or by the font.
+// A layout has the least room just above a breakpoint, and those move with the font.
 function settingsFor(fontSize) {
-  const widths = [360, 641, 901, 1280, ...[640, 900].map((it) => Math.floor((it * fontSize) / 16) + 1)];
+  const widths = [360, 901, 1280, ...[640, 900].map((it) => Math.floor((it * fontSize) / 16) + 1)];
   return [...new Set(widths)].map((width) => [fontSize, width, width === 1280 ? 720 : 600]);
 }
 
@@ -99,6 +105,11 @@ async function checkEveryGame(tab) {
     await openGame(tab, judge, trial);
     await tab.click("[aria-label='Ask the Old Gibbon']");
     await checkEverywhere(tab, `trial ${trial}'s advice`);
+    if (trial === 7) {
+      await tab.type("abcdefghijklmnko");
+      await checkEverywhere(tab, "a hearing among the bands of trial 7");
+    }
+
     await followAdvice(tab);
     await checkEverywhere(tab, `trial ${trial}'s card`);
 

@@ -56,14 +56,14 @@ header {
   font-variant-numeric: lining-nums;
 }
 
-.peaches { --peach-width: 0.8rem; display: flex }
+.peaches { --peach-width: min(0.8rem, 3.6vw); display: flex }
 
 /* The riddles' tabs are shorter, and take two rows where the trials' take one. */
 .riddles { --extra-row: 1.75rem }
 .riddles .trials { display: grid; grid-template-columns: repeat(7, 1fr); row-gap: 0.25rem }
 .riddles .trials :global([role=tab]) { height: 2.05rem; min-height: 0 }
 .riddles .size { font-size: 0.95rem }
-.riddles .peaches { --peach-width: 0.7rem }
+.riddles .peaches { --peach-width: min(0.7rem, 3.6vw) }
 
 .trial {
   display: grid;
@@ -97,12 +97,14 @@ aside {
 .page :global(dialog.confirm) { border: 2px solid var(--gold); background: var(--paper); color: var(--ink) }
 .page :global(dialog.confirm h2) { font: 700 1.3rem var(--font-heading) }
 
-@media (max-width: 1340px) {
+/* All the style sheets' breakpoints are in em, which is usually 16px. A larger font then gets the
+   layout of a smaller window, which has room for it. */
+@media (max-width: 83.75em) {
   header { column-gap: 0.75rem }
   h1 { font-size: 1.35rem }
 }
 
-@media (max-width: 1260px) {
+@media (max-width: 78.75em) {
   .label { display: none }
   .trial { grid-template-columns: minmax(0, 1fr) 17rem }
 
@@ -110,12 +112,12 @@ aside {
   .court { grid-template-rows: auto minmax(6.25rem, auto); align-content: start; min-height: calc(100dvh - 7.5rem - var(--extra-row)) }
 }
 
-@media (max-width: 1100px) {
+@media (max-width: 68.75em) {
   .trials :global([role=tab]) { width: 2.6rem }
   .roles button { padding-inline: 0.5rem; font-size: 0.8rem }
 }
 
-@media (max-width: 900px) {
+@media (max-width: 56.25em) {
   .page { padding-inline: 0.6rem }
   .trial { grid-template-columns: minmax(0, 1fr); gap: 0.75rem }
   .court { grid-template-rows: none; min-height: 0 }
@@ -123,7 +125,7 @@ aside {
   .sticks { display: block }
 }
 
-@media (max-width: 640px) {
+@media (max-width: 40em) {
   .page { padding-top: 0.25rem }
   header { gap: 0.15rem 0; margin-bottom: 0.25rem }
   h1 { font-size: 1.15rem }
@@ -131,13 +133,13 @@ aside {
   .tools button { padding-inline: 0.55rem }
   .trials { order: 1; width: 100% }
   .roles, .sticks { order: 2 }
-  .roles button { padding-inline: 0.35rem }
+  .roles button { padding-inline: 0.35rem; font-size: min(0.8rem, 4.6vw) }
   .sticks { flex: 1 1 5.5rem; font-size: 0.75rem; line-height: 1.15; text-align: right }
   .trials :global([role=tab]) { flex: 1; width: auto; min-width: 0; height: 2.3rem }
 }
 
 /* The look makes these taller on a touch screen, and a short phone can't spare that. */
-@media (max-width: 640px) and (max-height: 740px) {
+@media (max-width: 40em) and (max-height: 46.25em) {
   .tools button { height: 2.1rem; min-height: 0 }
   .roles { height: 2.1rem; min-height: 0 }
   .roles button { height: 100%; min-height: 0 }

@@ -35,5 +35,5 @@ svg {
   translate: -50% -50%;
 }
 
-.square .inscription { top: 49%; width: 50% }
+.square .inscription { top: 49%; width: 50%; font-size: min(0.85rem, 4cqw) }
 .inscription strong { display: block; margin-bottom: 0.3em; font-size: 1.4em; font-style: normal; line-height: 1.1 }

@@ -1,4 +1,5 @@
 // The clearing, with the troop around it.
+import browser
 import ./art/scenery { Crag }
 import ./member { Member }
 import ./outcome { Outcome }
@@ -6,15 +7,19 @@ import ./play
 import ./seating { Shape }
 import ./threads { Thread }
 
+// It's in em, as in the style sheets, so it depends on the browser's font as well as the window.
+const phone = "(max-width: 40em)"
+
 var shape = shape_for_window()
 
 fn shape_for_window() -> Shape {
-  if Window.matches_media("(max-width: 640px)") { :square } else { :wide }
+  if Window.matches_media(phone) { :square } else { :wide }
 }
 
 task follow_window {
+  query = window.match_media(phone)
   loop {
-    await Window.wait_for(["resize"])
+    _ = await query.next_change()
     @shape = shape_for_window()
   }
 }

@@ -61,11 +61,6 @@ svg {
 .suspect { --fur: #7950b8; --skin: #e6d8fa; --hand: #c9b2ee }
 .member[aria-disabled=true] { opacity: 1; cursor: default }
 
-/* In the narrowest windows a name shrinks with the clearing, so that it stays inside it. */
-@media (max-width: 640px) {
-  .name { padding-inline: 0.4em; font-size: min(0.7rem, 3.4cqw) }
-}
-
 @media (hover: hover) {
   .member:hover .body { translate: 0 -4px }
 }
@@ -118,6 +113,13 @@ svg {
 .second .speech { animation-delay: 0.8s }
 .says-real { --tone: var(--jade) }
 .says-double { --tone: var(--vermilion) }
+
+/* Where the clearing is small for the font, these shrink with it, so that they cover no name. */
+@media (max-width: 40em) {
+  .name { padding-inline: 0.4em; font-size: min(0.7rem, 3.4cqw) }
+  .band { font-size: min(0.6rem, 2.83cqw) }
+  .speech { font-size: min(max(0.85rem, 2.3cqw), 4cqw) }
+}
 
 @keyframes bounce {
   to { transform: translateY(-9px) }

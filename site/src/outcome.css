@@ -33,7 +33,7 @@ li {
 button[aria-disabled=true] { pointer-events: none }
 
 /* Every troop leaves a space of 40 by 18cqw inside its ring, and the card scales to stay in that. */
-@media (width > 640px) {
+@media (width > 40em) {
   .outcome {
     --peach-width: 1.4em;
     top: 49.8%;
@@ -59,7 +59,7 @@ button[aria-disabled=true] { pointer-events: none }
 }
 
 /* On a phone all of it scales with the clearing, so that it always fits inside the ring. */
-@media (max-width: 640px) {
+@media (max-width: 40em) {
   .outcome { --peach-width: 6cqw; top: 51%; gap: 1.8cqw; width: 56cqw; padding: 2.4cqw }
   h2 { font-size: 4.8cqw }
   ul { gap: 0.8cqw }

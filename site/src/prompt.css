@@ -14,7 +14,7 @@
 }
 
 /* A long prompt grows upward into the gap below the lowest names, and after that downward. */
-@media (min-width: 901px) {
+@media (width > 56.25em) {
   .prompt { margin-top: -1rem }
 }
 
@@ -47,13 +47,13 @@ p { max-width: none; margin: 0 }
 
 small { display: block; color: var(--faded-ink); font-size: 0.72rem; font-weight: 400 }
 
-@media (min-width: 1101px) {
+@media (width > 68.75em) {
   .words { display: flex; flex-direction: row-reverse; align-items: center }
   .words > div { flex: 1 }
 }
 
 /* On a phone it's under the clearing, and a long report makes the page scroll. */
-@media (max-width: 640px) {
+@media (max-width: 40em) {
   .prompt { flex-wrap: wrap; gap: 0.35rem 0.5rem; padding: 0.4rem 0.6rem }
   .report { font-size: 0.85rem; line-height: 1.3 }
   .instruction { font-size: 1rem }
