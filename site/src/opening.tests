@@ -1,6 +1,7 @@
 // Which game the page opens at.
-import test_tabs { BrowserTab, css, open_tab, wait }
-import ./playing { expect_score, open_trial, type_keys }
+import random
+import test_tabs { BrowserTab, css, open_blank_tab, open_tab, wait }
+import ./playing { called, expect_score, marked, open_trial, type_keys }
 
 with test_tabs
 
@@ -28,4 +29,82 @@ test "a game that ends in one tab doesn't make the page forget a later move in a
   other.reload()
   expect title(other) == "Havoc in Heaven"
   expect_score(other, "10,572", "19 of 20")
+}
+
+// A game that can be solved by following the Old Gibbon, or by always vouching as the King.
+data Played { part: Text, tab_name: Text, title: Text }
+
+const games: List<Played> = [
+  Played { part: "Be the judge", tab_name: "3 monkeys", title: "Three at the Waterfall" },
+  Played { part: "Be the judge", tab_name: "5 monkeys", title: "Mischief in the Orchard" },
+  Played { part: "Be the King", tab_name: "5 monkeys", title: "Mischief in the Orchard" },
+  Played { part: "Riddles", tab_name: "5 Let Them Quarrel", title: "Let Them Quarrel" },
+]
+
+fn go_to(tab: BrowserTab, game: Played) {
+  tab.click(game.part)
+  tab.click(game.tab_name)
+}
+
+fn has_card(tab: BrowserTab) -> Bool { tab.count(css(".outcome")) == 1 }
+
+// Makes one move, and leaves any hearing on stage.
+fn make_move(tab: BrowserTab) {
+  if has_card(tab) {
+    tab.click("Start over")
+  } else if tab.is_visible("Both vouch") {
+    tab.click(if tab.is_disabled("Both vouch") { "Both accuse" } else { "Both vouch" })
+  } else {
+    tab.click("Ask the Old Gibbon")
+    advised = marked(tab, "advised")
+    if advised == called(tab) {
+      tab.press("w")
+    } else {
+      for name in advised { tab.click(name) }
+    }
+  }
+}
+
+// A copy of the browser can look at any game without disturbing the tabs.
+fn copy_of(tab: BrowserTab) -> BrowserTab {
+  twin = open_blank_tab(browser: "copy")
+  for key in ["trials", "peaches", "muted"] { twin.store(:local, key, tab.stored(:local, key)) }
+
+  twin.visit("/")
+  twin
+}
+
+test "whichever tabs move, wait or are left, the page opens at the latest move or an unsolved trial" {
+  set_time_limit(120s)
+  var dice = random.new(each(0..4))
+  tabs = [open_trial(3), open_trial(3)]
+  var ever_solved = Set<Int>()
+  for _ in 0..30 {
+    (tab, latest) = (tabs[dice.below(2)], dice.below(games.size))
+    go_to(tab, games[latest])
+    make_move(tab)
+    match dice.below(3) {
+      0 => tab.reload()
+      1 => wait(3s)
+      else => {}
+    }
+
+    // The first visit may show a card.
+    twin = copy_of(tab)
+    twin.reload()
+    opened = (twin.texts(css(".roles [aria-pressed=true]")).join(""), title(twin))
+    go_to(twin, games[latest])
+    if has_card(twin) {
+      ever_solved.add(latest)
+      unsolved = [0, 1].first_where(game => not ever_solved.has(game))
+      expect opened
+        == ("Be the judge", unsolved.map(game => copy games[game].title) else "The Iron Bridge")
+    } else {
+      expect opened == (games[latest].part, games[latest].title)
+    }
+
+    twin.close()
+  }
+
+  expect ever_solved.size >= 2
 }

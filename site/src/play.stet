@@ -23,7 +23,7 @@ pub live basket = @saved.value
 
 live paused = storage.slot("trials", Paused {}, on.outside_change: follow_other_tab())
 
-var court = first_court()
+var court = @paused.value.first_court(@basket)
 pub var news = News.opening
 
 // Going between the trials and the riddles comes back to the one that was last on show.
@@ -41,10 +41,6 @@ pub live on_stage = @court.on_stage
 pub live summoned = @court.summoned()
 pub live may_take_back = @court.may_take_back()
 pub live turning_point = @court.turning_point()
-
-fn first_court() -> Court {
-  @paused.value.resume(@paused.value.under_way() else :trial(:judge, @basket.first_unsolved()))
-}
 
 // The first court needs its witness called and its peaches collected, like any other.
 task begin { take_up(@court) }

@@ -1,6 +1,7 @@
 // Each game as the player left it, so that it can be taken up there, even after a reload.
 import json { Json }
 import ./court { Court, could_give }
+import ./peaches { Basket }
 import ./puzzle { Puzzle }
 import ./riddles { Riddle }
 import ./transcript { Transcript }
@@ -72,6 +73,29 @@ pub fn Paused.resume(self, puzzle: Puzzle) -> Court {
 
   left = @left_at(puzzle) else return Court(puzzle)
   Court.resume(puzzle, left) else Court(puzzle)
+}
+
+// The game that the page opens at.
+pub fn Paused.first_court(self, basket: Basket) -> Court {
+  spec are_all_solved = every trial: Trial { @has_solved(trial, basket) }
+  claim never panics
+  claim if @under_way() is some(latest) and not @resume(latest).is_solved() {
+    result.puzzle == latest
+  } else {
+    result.puzzle is :trial(:judge, opened)
+      and (are_all_solved or not @has_solved(opened, basket))
+      and every trial: Trial { Int(trial) >= Int(opened) or @has_solved(trial, basket) }
+  }
+
+  // Nobody is met by an old card while there's a trial left to solve.
+  claim if result.is_solved() { are_all_solved }
+
+  @resume(@under_way() else :trial(:judge, basket.first_unsolved()))
+}
+
+// A trial that was left during its last hearing is solved, though it has no score yet.
+spec fn Paused.has_solved(self, trial: Trial, basket: Basket) -> Bool {
+  basket.best(:trial(:judge, trial)) is not none or @resume(:trial(:judge, trial)).is_solved()
 }
 
 // However far a game has got, no hearing of it is lost, and no blunder or advice is forgotten.
