@@ -31,6 +31,15 @@ test "a game that ends in one tab doesn't make the page forget a later move in a
   expect_score(other, "10,572", "19 of 20")
 }
 
+test "a trial that was left during its last hearing has its peaches, wherever the page opens" {
+  (one, other) = (open_trial(9), open_trial(15))
+  type_keys(one, "abcdefghewabcdghi")
+  one.close()
+  type_keys(other, "ab")
+  other.reload()
+  expect title(other) == "Havoc in Heaven" and other.count(css("[role=tab] .won")) == 3
+}
+
 // A game that can be solved by following the Old Gibbon, or by always vouching as the King.
 data Played { part: Text, tab_name: Text, title: Text }
 

@@ -42,8 +42,16 @@ pub live summoned = @court.summoned()
 pub live may_take_back = @court.may_take_back()
 pub live turning_point = @court.turning_point()
 
-// The first court needs its witness called and its peaches collected, like any other.
-task begin { take_up(@court) }
+task begin {
+  // The page may have been closed during any trial's last hearing.
+  for trial in Trial.all {
+    left = Puzzle.trial(:judge, trial)
+    if @paused.value.left_at(left) is not none { collect_peaches(@paused.value.resume(left)) }
+  }
+
+  // The first court needs its witness called, like any other.
+  take_up(@court)
+}
 
 pub fn open(next: Puzzle) {
   catch_up()
@@ -118,8 +126,8 @@ fn take_up(next: Court) {
     :riddle(riddle) => @latest_riddle = riddle
   }
 
-  // The page may have been closed during the last hearing.
-  collect_peaches()
+  // Another tab may have been closed during the last hearing.
+  collect_peaches(@court)
 }
 
 // This follows every press that changes the transcript. A hearing is saved as it begins, so a timer
@@ -166,8 +174,7 @@ pub fn name_witness() {
 fn announce(latest: News) {
   @news = latest
   if tune_for(latest) is some(tune) { sound.play(tune) }
-  if @is_solved { @paused.change(it => it.finish()) }
-  collect_peaches()
+  collect_peaches(@court)
 }
 
 fn tune_for(latest: News) -> sound.Tune? {
@@ -180,9 +187,9 @@ fn tune_for(latest: News) -> sound.Tune? {
   }
 }
 
-fn collect_peaches() {
-  score = peaches.score(@court) else return
-  solved = @puzzle
+fn collect_peaches(played: Court) {
+  score = peaches.score(played) else return
+  solved = played.puzzle
   @saved.change(it => it.add(solved, score))
 }
 

@@ -10,7 +10,7 @@ import ./trials { Role, Trial }
 pub data Paused {
   games: Map<(Role, Trial), Transcript> = Map(),
   riddles: Map<Riddle, Transcript> = Map(),
-  // One of these is the game of the latest move, unless that has been seen to its end.
+  // One of these is the game of the latest move, which may have solved it.
   unfinished: (Role, Trial)? = none,
   unfinished_riddle: Riddle? = none,
 }
@@ -24,16 +24,9 @@ pub fn Paused.left_at(self, puzzle: Puzzle) -> Transcript? {
   }
 }
 
-pub fn Paused.under_way(self) -> Puzzle? {
+fn Paused.latest(self) -> Puzzle? {
   if @unfinished is some((role, trial)) { return :trial(role, trial) }
   :riddle(try @unfinished_riddle)
-}
-
-pub fn Paused.finish(edit self) {
-  claim @under_way() is none and @games == old @games and @riddles == old @riddles
-
-  @unfinished = none
-  @unfinished_riddle = none
 }
 
 pub fn Paused.keep(edit self, court: Court) {
@@ -43,9 +36,10 @@ pub fn Paused.keep(edit self, court: Court) {
     other == court.puzzle or @left_at(other) == old @left_at(other)
   }
 
-  claim @under_way() == court.puzzle
+  claim @latest() == court.puzzle
 
-  @finish()
+  @unfinished = none
+  @unfinished_riddle = none
   match court.puzzle {
     :trial(role, trial) => {
       @games[(role, trial)] = court.transcript()
@@ -79,7 +73,7 @@ pub fn Paused.resume(self, puzzle: Puzzle) -> Court {
 pub fn Paused.first_court(self, basket: Basket) -> Court {
   spec are_all_solved = every trial: Trial { @has_solved(trial, basket) }
   claim never panics
-  claim if @under_way() is some(latest) and not @resume(latest).is_solved() {
+  claim if @latest() is some(latest) and not @resume(latest).is_solved() {
     result.puzzle == latest
   } else {
     result.puzzle is :trial(:judge, opened)
@@ -90,11 +84,16 @@ pub fn Paused.first_court(self, basket: Basket) -> Court {
   // Nobody is met by an old card while there's a trial left to solve.
   claim if result.is_solved() { are_all_solved }
 
-  @resume(@under_way() else :trial(:judge, basket.first_unsolved()))
+  if @latest() is some(latest) {
+    court = @resume(latest)
+    if not court.is_solved() { return court }
+  }
+
+  @resume(:trial(:judge, Trial.all.first_where(it => not @has_solved(it, basket)) else :waterfall))
 }
 
 // A trial that was left during its last hearing is solved, though it has no score yet.
-spec fn Paused.has_solved(self, trial: Trial, basket: Basket) -> Bool {
+fn Paused.has_solved(self, trial: Trial, basket: Basket) -> Bool {
   basket.best(:trial(:judge, trial)) is not none or @resume(:trial(:judge, trial)).is_solved()
 }
 
