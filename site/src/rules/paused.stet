@@ -89,11 +89,16 @@ pub fn Paused.first_court(self, basket: Basket) -> Court {
     if not court.is_solved() { return court }
   }
 
-  @resume(:trial(:judge, Trial.all.first_where(it => not @has_solved(it, basket)) else :waterfall))
+  unsolved = Trial.all.first_where(trial => {
+    puzzle = Puzzle.trial(:judge, trial)
+    basket.best(puzzle) is none and not @resume(puzzle).is_solved()
+  })
+
+  @resume(:trial(:judge, unsolved else :waterfall))
 }
 
 // A trial that was left during its last hearing is solved, though it has no score yet.
-fn Paused.has_solved(self, trial: Trial, basket: Basket) -> Bool {
+spec fn Paused.has_solved(self, trial: Trial, basket: Basket) -> Bool {
   basket.best(:trial(:judge, trial)) is not none or @resume(:trial(:judge, trial)).is_solved()
 }
 
