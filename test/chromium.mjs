@@ -102,7 +102,9 @@ export async function withTab(steps) {
     const address = `http://127.0.0.1:${server.address().port}`;
     await steps(tabOf((method, params) => send(method, params, sessionId), address));
   } finally {
-    await Promise.all([once(browser, "exit"), send("Browser.close")]);
+    // It may exit before it answers.
+    send("Browser.close");
+    await once(browser, "exit");
     server.close();
     rmSync(profile, { recursive: true, force: true, maxRetries: 5 });
   }
