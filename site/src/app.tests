@@ -1,5 +1,5 @@
 import test_tabs { BrowserTab, css, open_tab }
-import ./playing { called, hear, marked, open_trial }
+import ./playing { called, hear, marked, open_trial, type_keys }
 
 with test_tabs
 
@@ -19,8 +19,7 @@ test "a monkey's initial calls it, and W names it" {
   expect called(tab) == ["Iris"]
   tab.press("i")
 
-  for key in ["a", "b", "c", "d", "e", "f", "g", "h", "e", "w"] { tab.press(key) }
-
+  type_keys(tab, "abcdefghew")
   expect marked(tab, "witness") == ["Elm"]
 }
 

@@ -1,6 +1,6 @@
 // What a press does as the card arrives.
 import test_tabs { BoundingBox, BrowserTab, becomes_true, css, open_blank_tab, wait }
-import ./playing { open_trial, record, type_keys }
+import ./playing { flawless_game, has_card, open_trial, peaches_on_card, record, type_keys }
 
 with test_tabs
 
@@ -9,7 +9,7 @@ const judge_hearing_time = 2600ms
 fn on_last_hearing(width: Int, height: Int) -> BrowserTab {
   tab = open_trial(9)
   tab.resize(width, height)
-  type_keys(tab, "abcdefghewabcdghi")
+  type_keys(tab, flawless_game)
   tab
 }
 
@@ -29,7 +29,7 @@ fn middle(box: BoundingBox) -> (F64, F64) { (box.x + box.width / 2.0, box.y + bo
 
 fn expect_flawless_card(tab: BrowserTab) {
   wait(2s)
-  expect tab.is_visible("Sorted in 11 hearings") and tab.count(css(".outcome .won")) == 3
+  expect tab.is_visible("Sorted in 11 hearings") and peaches_on_card(tab) == 3
   expect record(tab).size == 11
 }
 
@@ -82,10 +82,10 @@ fn arrive(arrival: Arrival, is_motion_reduced: Bool, browser: Str) -> BrowserTab
   tab.set_frame_rate(10)
   match arrival {
     :waited => {
-      type_keys(tab, "abcdefghewabcdghi")
+      type_keys(tab, flawless_game)
       wait(judge_hearing_time)
     }
-    :cut_short => type_keys(tab, "abcdefghewabcdghia")
+    :cut_short => type_keys(tab, "{flawless_game}a")
     :as_king => {
       for control in ["Be the King", "3 monkeys", "Both vouch"] { tab.click(control) }
     }
@@ -93,9 +93,9 @@ fn arrive(arrival: Arrival, is_motion_reduced: Bool, browser: Str) -> BrowserTab
       tab.click("Riddles")
       type_keys(tab, "cw")
     }
-    :other_tab => type_keys(open_trial(9, browser: browser), "abcdefghewabcdghi")
+    :other_tab => type_keys(open_trial(9, browser: browser), flawless_game)
     :revisited => {
-      type_keys(tab, "abcdefghewabcdghi")
+      type_keys(tab, flawless_game)
       for control in ["3 monkeys", "9 monkeys"] { tab.click(control) }
     }
   }
@@ -103,8 +103,6 @@ fn arrive(arrival: Arrival, is_motion_reduced: Bool, browser: Str) -> BrowserTab
   expect becomes_true(2s, () => has_card(tab))
   tab
 }
-
-fn has_card(tab: BrowserTab) -> Bool { tab.count(css(".outcome")) == 1 }
 
 type Press = click(button: Int) | tap(button: Int) | key(Text)
 

@@ -2,8 +2,8 @@
 import json
 import test_tabs { BrowserTab, css, wait }
 import ./playing {
-  SilentSpeaker, expect_score, instruction, miss_moves, open_trial, play_out, record, report, say,
-  sleep_through, type_keys,
+  SilentSpeaker, expect_score, flawless_game, instruction, miss_moves, open_as_king, open_trial,
+  peaches_on_card, play_out, record, report, say, sleep_through, type_keys,
 }
 import ./rules/paused { Paused }
 import ./rules/puzzle { Puzzle }
@@ -23,21 +23,13 @@ test "advice is for the game as it stands, and loses none of it" {
   }
 
   play_out(tab, "ewabcdghi")
-  expect tab.is_visible("Sorted in 11 hearings") and tab.count(css(".outcome .won")) == 2
-}
-
-fn king_after(replies: [Str], browser: Str) -> BrowserTab {
-  tab = open_trial(9, browser: browser)
-  tab.click("Be the King")
-  for reply in replies { say(tab, reply) }
-
-  tab
+  expect tab.is_visible("Sorted in 11 hearings") and peaches_on_card(tab) == 2
 }
 
 test "a King's reply that was meant for the older game does nothing" {
   replies = ["Both accuse", "Both accuse", "Both vouch", "Both accuse", "Both accuse"]
-  tab = king_after(replies[..1], "tab")
-  miss_moves(tab, king_after(replies, "awake"))
+  tab = open_as_king(9, replies: replies[..1])
+  miss_moves(tab, open_as_king(9, replies: replies, browser: "awake"))
   expect instruction(tab) == "What do Cassia and Date say?"
   tab.click("Both accuse")
   for _ in 0..2 {
@@ -64,17 +56,15 @@ test "nor does a yes" {
 // What the sleeping tab shows, and what it has missed.
 type Nap = early | on_stage | short_game | since_solved | last_hearing | on_card | asking | as_king
 
-const whole_game = "abcdefghewabcdghi"
-
 table keys_before(nap: Nap) -> Str {
-  :last_hearing or :on_card => whole_game
+  :last_hearing or :on_card => flawless_game
   :asking                   => "abcdef"
   else                      => "ab"
 }
 
 table keys_missed(nap: Nap) -> Str {
   :short_game               => "abcd"
-  :since_solved             => whole_game
+  :since_solved             => flawless_game
   :last_hearing or :on_card => "acbd"
   :asking                   => "abcdefghewab"
   else                      => "abcdefgh"
@@ -82,7 +72,7 @@ table keys_missed(nap: Nap) -> Str {
 
 fn stay_awake(nap: Nap) -> BrowserTab {
   if nap == :as_king {
-    return king_after(["Both accuse", "Both vouch", "Both accuse"], "awake")
+    return open_as_king(9, replies: ["Both accuse", "Both vouch", "Both accuse"], browser: "awake")
   }
 
   tab = open_trial(9, browser: "awake")
@@ -92,7 +82,7 @@ fn stay_awake(nap: Nap) -> BrowserTab {
 
 fn wake_from(nap: Nap, awake: BrowserTab, browser: Str) -> BrowserTab {
   tab = if nap == :as_king {
-    king_after(["Both accuse"], browser)
+    open_as_king(9, replies: ["Both accuse"], browser: browser)
   } else {
     open_trial(9, browser: browser)
   }
@@ -153,7 +143,7 @@ test "Start over and Play again only show a newer game that's short or solved, a
 test "a reply or a yes still counts if the moves that were missed were in another game" {
   is_reply = each(true, false)
   (tab, awake) = (
-    king_after(["Both accuse", "Both accuse", "Both vouch"], "tab"),
+    open_as_king(9, replies: ["Both accuse", "Both accuse", "Both vouch"]),
     open_trial(15, browser: "awake"),
   )
   if not is_reply { tab.click("Start over") }

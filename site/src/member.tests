@@ -1,5 +1,5 @@
 import test_tabs { BrowserTab, css, wait }
-import ./playing { ask_witness, marked, open_trial, pair_everyone, propose }
+import ./playing { ask_witness, marked, open_as_king, open_trial, pair_everyone, play_out, propose }
 import ./rules/helpers { vouch }
 
 with test_tabs
@@ -14,8 +14,7 @@ fn described(tab: BrowserTab, monkey: Str) -> Text? {
 }
 
 test "a monkey in doubt gets no halo by vouching, or by being vouched for" {
-  tab = open_trial(5)
-  tab.click("Be the King")
+  tab = open_as_king(5)
   tab.click(each("Both vouch", "Both accuse", "Only Almond accuses", "Only Bamboo accuses"))
   expect tab.count(css(".speech")) == 2
   expect drawn_with(tab, "halo") == [] and drawn_with(tab, "hair") == []
@@ -36,8 +35,7 @@ test "the trustworthy have halos, the witness has rays, and a double is only a h
 }
 
 test "a speaker's face and the color of its bubble go with its verdict" {
-  tab = open_trial(5)
-  tab.click("Be the King")
+  tab = open_as_king(5)
   tab.click("Only Bamboo accuses")
   expect drawn_with(tab, "says-real") == ["Almond"] and drawn_with(tab, "says-double") == ["Bamboo"]
 
@@ -53,13 +51,7 @@ fn scarf_hue(tab: BrowserTab, monkey: Str) -> Text {
 }
 
 test "a band shares a scarf, which another band of its size doesn't" {
-  tab = open_trial(9)
-  tab.click("Be the King")
-  for _ in 0..2 {
-    tab.click("Both vouch")
-    wait(2s)
-  }
-
+  tab = open_as_king(9, replies: ["Both vouch", "Both vouch"])
   expect scarf_hue(tab, "Almond") == scarf_hue(tab, "Bamboo")
   expect scarf_hue(tab, "Cassia") == scarf_hue(tab, "Date")
   expect scarf_hue(tab, "Almond") != scarf_hue(tab, "Cassia")
@@ -71,9 +63,7 @@ fn are_told_apart(one_hue: Int, other_hue: Int) -> Bool {
 
 test "Bamboo's band and Iris's don't wear the same blue" {
   tab = open_trial(15)
-  for initial in "adefghklbcmnij".chars { tab.press("{initial}") }
-
-  wait(3s)
+  play_out(tab, "adefghklbcmnij")
   expect marked(tab, "banded") == ["Bamboo", "Cassia", "Iris", "Jujube"]
   hues = ["Bamboo", "Iris"].map(it => scarf_hue(tab, it).trim().to_int() else panic("no hue"))
   expect are_told_apart(hues[0], hues[1])

@@ -2,7 +2,7 @@
 // knows only what the speech bubbles have said, and shares no code with the rules.
 import random { Rng }
 import test_tabs { BrowserTab, css, wait }
-import ./playing { called, marked, open_trial, report }
+import ./playing { called, marked, open_trial, peaches_on_card, report, ways }
 
 with test_tabs
 
@@ -194,7 +194,7 @@ fn compare(tab: BrowserTab, notes: Notes) {
   expect tab.is_enabled("Take back") == (has_own_hearing and not is_solved)
   is_in_time = notes.own_hearings() <= notes.sticks
   if is_solved and not notes.is_king() {
-    expect tab.count(css(".outcome .won")) == 1 + Int(is_in_time) + Int(not notes.is_aided)
+    expect peaches_on_card(tab) == 1 + Int(is_in_time) + Int(not notes.is_aided)
   }
 
   named = tab.texts(css(".turning-point"))

@@ -1,15 +1,16 @@
 // Which game the page opens at.
 import random
 import test_tabs { BrowserTab, css, open_blank_tab, open_tab, wait }
-import ./playing { called, expect_score, marked, open_trial, type_keys }
+import ./playing {
+  begin_any_reply, chosen_part, expect_score, flawless_game, has_card, open_trial, take_advice,
+  title, type_keys,
+}
 
 with test_tabs
 
-fn title(tab: BrowserTab) -> Text { tab.texts(css(".ledger h2")).join("") }
-
 test "after leaving during a last hearing, the page opens at the first trial that's unsolved" {
   left = open_trial(9)
-  type_keys(left, "abcdefghewabcdghi")
+  type_keys(left, flawless_game)
   expect left.count(css(".speech")) == 2
   left.close()
   open_tab("/").close()
@@ -23,7 +24,7 @@ test "after leaving during a last hearing, the page opens at the first trial tha
 
 test "a game that ends in one tab doesn't make the page forget a later move in another" {
   (one, other) = (open_trial(9), open_trial(15))
-  type_keys(one, "abcdefghewabcdghi")
+  type_keys(one, flawless_game)
   type_keys(other, "ab")
   wait(3s)
   other.reload()
@@ -33,7 +34,7 @@ test "a game that ends in one tab doesn't make the page forget a later move in a
 
 test "a trial that was left during its last hearing has its peaches, wherever the page opens" {
   (one, other) = (open_trial(9), open_trial(15))
-  type_keys(one, "abcdefghewabcdghi")
+  type_keys(one, flawless_game)
   one.close()
   type_keys(other, "ab")
   other.reload()
@@ -55,22 +56,14 @@ fn go_to(tab: BrowserTab, game: Played) {
   tab.click(game.tab_name)
 }
 
-fn has_card(tab: BrowserTab) -> Bool { tab.count(css(".outcome")) == 1 }
-
 // Makes one move, and leaves any hearing on stage.
 fn make_move(tab: BrowserTab) {
   if has_card(tab) {
     tab.click("Start over")
   } else if tab.is_visible("Both vouch") {
-    tab.click(if tab.is_disabled("Both vouch") { "Both accuse" } else { "Both vouch" })
+    begin_any_reply(tab)
   } else {
-    tab.click("Ask the Old Gibbon")
-    advised = marked(tab, "advised")
-    if advised == called(tab) {
-      tab.press("w")
-    } else {
-      for name in advised { tab.click(name) }
-    }
+    take_advice(tab)
   }
 }
 
@@ -101,7 +94,7 @@ test "whichever tabs move, wait or are left, the page opens at the latest move o
     // The first visit may show a card.
     twin = copy_of(tab)
     twin.reload()
-    opened = (twin.texts(css(".roles [aria-pressed=true]")).join(""), title(twin))
+    opened = (chosen_part(twin), title(twin))
     go_to(twin, games[latest])
     if has_card(twin) {
       ever_solved.add(latest)

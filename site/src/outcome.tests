@@ -1,16 +1,13 @@
 import test_tabs { BrowserTab, css, open_tab, wait }
 import ./playing {
-  begin_last_hearing, choose_on_card, follow_advice, hear, marked, open_riddle, open_trial,
-  pair_everyone, propose, sort_the_rest, sticks, type_keys, ways,
+  begin_last_hearing, best, card, choose_on_card, follow_advice, hear, marked, open_riddle,
+  open_trial, pair_everyone, peaches_on_card, peaches_on_tabs, play_out, propose, sort_the_rest,
+  sticks, ways,
 }
 
 with test_tabs
 
 fn missed(tab: BrowserTab) -> List<Text> { tab.texts(css(".outcome .missed")) }
-
-fn peaches_on_tabs(tab: BrowserTab) -> List<Int> {
-  List.filled_by(7, i => tab.count(css("[role=tab]:nth-child({i + 1}) .won")))
-}
 
 test "a flawless trial wins three peaches, which outlast a reload" {
   tab = open_trial(9)
@@ -21,14 +18,14 @@ test "a flawless trial wins three peaches, which outlast a reload" {
   // Either verdict on Iris leaves one assignment, and in a tie the King has the pair vouch.
   expect marked(tab, "exposed") == ["Almond", "Cassia", "Ginger"]
   expect marked(tab, "trustworthy") == ["Bamboo", "Date", "Elm", "Fig", "Hazel", "Iris"]
-  expect tab.count(css(".outcome .won")) == 3 and missed(tab) == []
+  expect peaches_on_card(tab) == 3 and missed(tab) == []
 
   tab.reload()
   expect peaches_on_tabs(tab) == [0, 0, 0, 3, 0, 0, 0]
   tab.click("9 monkeys")
-  expect tab.texts(css(".best")) == ["Your best: 3 peaches, 11 hearings"]
+  expect best(tab) == ["Your best: 3 peaches, 11 hearings"]
   tab.click("Be the King")
-  expect tab.texts(css(".best")) == []
+  expect best(tab) == []
 }
 
 test "a wasted hearing and a blunder each cost a peach, until the trial is played again" {
@@ -122,10 +119,6 @@ test "the arrow keys pass a solved trial without losing their place" {
   expect tab.is_visible("Next trial") and tab.is_focused("3 monkeys")
 }
 
-fn card(tab: BrowserTab) -> List<Text> { tab.texts(css(".outcome h2, .outcome p")) }
-
-fn best(tab: BrowserTab) -> List<Text> { tab.texts(css(".best")) }
-
 test "a riddle that's solved from the record wins three peaches, and a blunder later takes none" {
   tab = open_riddle(:nothing_left_to_ask)
   propose(tab, "Iris")
@@ -147,7 +140,7 @@ test "a riddle's card counts only the judge's own hearings" {
   tab = open_riddle(:two_tangles)
   hear(tab, "Cassia", "Iris")
   propose(tab, "Date")
-  expect card(tab) == ["Solved in 1 hearing"] and tab.count(css(".outcome .won")) == 3
+  expect card(tab) == ["Solved in 1 hearing"] and peaches_on_card(tab) == 3
 }
 
 test "the King punishes a wrong first pair, and the card names it" {
@@ -165,8 +158,7 @@ test "the King punishes a wrong first pair, and the card names it" {
 // Hears each pair of initials, and returns how many ways it left.
 fn ways_after(tab: BrowserTab, pairs: [Str]) -> List<Text> {
   pairs.map(initials => {
-    type_keys(tab, initials)
-    wait(3s)
+    play_out(tab, initials)
     ways(tab)
   })
 }

@@ -1,7 +1,9 @@
 // The page's layout on a phone, and where the card lies in any window.
 import test_tabs { BoundingBox, BrowserTab, css, open_blank_tab, wait }
 import ./names { initial }
-import ./playing { follow_advice, open_trial, tab_of, type_keys }
+import ./playing {
+  begin_any_reply, covered_by, flawless_game, follow_advice, open_trial, tab_of, type_keys,
+}
 import ./rules/helpers { played }
 import ./rules/plain { callable_pairs, keeps_the_win }
 import ./rules/riddles { Riddle }
@@ -17,20 +19,6 @@ fn open_on_touch_screen(size: Int) -> BrowserTab {
 
 fn is_inside(box: BoundingBox, width: Int, height: Int) -> Bool {
   0.0 <= box.x <= F64(width) - box.width and 0.0 <= box.y <= F64(height) - box.height
-}
-
-// The monkeys whose face or name is under any match for the selector.
-fn covered_by(tab: BrowserTab, selector: Str) -> List<Text> {
-  covers = tab.bounding_boxes(css(selector))
-  (monkeys, names) = (tab.bounding_boxes(css(".member")), tab.bounding_boxes(css(".member .name")))
-  var covered = List<Text>()
-  for place, name in tab.texts(css(".member .name")) {
-    if covers.any(it => it.overlaps(monkeys[place]) or it.overlaps(names[place])) {
-      covered.push(name)
-    }
-  }
-
-  covered
 }
 
 fn expect_all_in_view(tab: BrowserTab, width: Int, height: Int) {
@@ -74,7 +62,7 @@ test "Take back stays where it is on a small phone, whatever the report" {
 test "the outcome card covers none of nine monkeys on a small phone" {
   tab = open_trial(9)
   tab.resize(360, 640)
-  type_keys(tab, "abcdefghewabcdghi")
+  type_keys(tab, flawless_game)
   wait(5s)
   expect tab.is_visible("Sorted in 11 hearings")
   expect covered_by(tab, ".outcome") == []
@@ -162,7 +150,7 @@ test "nor do they after any of the King's replies, and no speaker covers a name"
   tab.click("Be the King")
   tab.resize(360, 640)
   while not tab.is_visible("Play again") {
-    tab.click(if tab.is_disabled("Both vouch") { "Both accuse" } else { "Both vouch" })
+    begin_any_reply(tab)
     wait(1s)
     expect covered_by(tab, ".speech") == []
     wait(1s)

@@ -1,7 +1,7 @@
 import test_tabs { BrowserTab, css, open_tab, wait }
 import ./playing {
-  ask_witness, called, hear, instruction, marked, propose, open_trial, pair_everyone, record,
-  report, type_keys,
+  ask_witness, called, hear, instruction, marked, open_as_king, open_trial, pair_everyone, propose,
+  record, report, type_keys,
 }
 
 with test_tabs
@@ -142,13 +142,13 @@ test "a trial is taken up with its witness and its lost peach, but not after sta
 
   tab.click("9 monkeys")
   expect marked(tab, "trustworthy") == ["Elm", "Fig"] and called(tab) == ["Fig"]
-  expect tab.count(css(".record li")) == 4 and not tab.is_visible("costs a peach")
+  expect record(tab).size == 4 and not tab.is_visible("costs a peach")
 
   tab.click("Start over")
   tab.click("Discard the game")
   tab.click("5 monkeys")
   tab.click("9 monkeys")
-  expect marked(tab, "unknown").size == 9 and tab.count(css(".record li")) == 0
+  expect marked(tab, "unknown").size == 9 and record(tab) == []
 }
 
 // Everything that Almond and Bamboo say about each other, over many fresh starts.
@@ -188,7 +188,7 @@ test "a trial outlasts a reload, with its witness and its lost peach" {
   propose(tab, "Iris")
   propose(tab, "Fig")
   tab.reload()
-  expect tab.count(css(".record li")) == 4 and not tab.is_visible("costs a peach")
+  expect record(tab).size == 4 and not tab.is_visible("costs a peach")
   expect marked(tab, "trustworthy") == ["Elm", "Fig"] and called(tab) == ["Fig"]
 }
 
@@ -203,8 +203,7 @@ test "a reload forgets neither advice nor a fresh start" {
 }
 
 test "the page reopens at the game that was under way, with the hearing on stage written down" {
-  tab = open_trial(3)
-  tab.click("Be the King")
+  tab = open_as_king(3)
   tab.click("9 monkeys")
   tab.click("Only Almond accuses")
   tab.close()

@@ -1,6 +1,7 @@
-import test_tabs { BrowserTab, css, wait }
+import test_tabs { BrowserTab, css }
 import ./playing {
-  called, follow_advice, hear, instruction, marked, open_riddle, open_trial, pair_everyone, report,
+  called, covered_by, follow_advice, hear, instruction, marked, open_riddle, open_trial,
+  pair_everyone, report, say, type_keys, ways,
 }
 
 with test_tabs
@@ -40,7 +41,7 @@ test "his advice sorts every troop before the incense is gone" {
   (real, doubles) = (marked(tab, "trustworthy").size, marked(tab, "exposed").size)
   expect real + doubles == size and real > doubles and doubles > 0
   expect instruction(tab) == "The whole troop is sorted."
-  expect tab.texts(css(".ways strong")) == ["1"] and tab.count(css(".late")) == 0
+  expect ways(tab) == "1" and tab.count(css(".late")) == 0
 }
 
 test "advice shows its price until that peach is gone" {
@@ -65,32 +66,23 @@ test "a witness can be named only after a hearing, and only once for a double cl
 
 test "he matches two bands, and says how large they are" {
   tab = open_trial(15)
-  for initial in "abcdefghijklmn".chars { tab.press("{initial}") }
-
+  type_keys(tab, "abcdefghijklmn")
   tab.click("Ask the Old Gibbon")
   expect tab.texts(css(".band")) == ["2", "2", "2", "2"]
   expect report(tab).starts_with("“Call Iris and Mango. Each speaks for a band of 2.")
 }
 
-fn covers_a_monkey(tab: BrowserTab) -> Bool {
-  prompt = tab.bounding_box(css(".prompt"))
-  tab.bounding_boxes(css(".member, .member .name")).any(box => box.overlaps(prompt))
-}
-
 // The last of these hearings gives the Old Gibbon a witness, and so a long report.
 fn lie_at_length(tab: BrowserTab) {
   tab.click("Be the King")
-  for _ in 0..11 {
-    tab.click("Both vouch")
-    wait(2s)
-  }
+  for _ in 0..11 { say(tab, "Both vouch") }
 }
 
 test "a long report doesn't cover the monkeys in half of a wide screen" {
   tab = open_trial(15)
   tab.resize(960, 700)
   lie_at_length(tab)
-  expect not covers_a_monkey(tab)
+  expect covered_by(tab, ".prompt") == []
 }
 
 // On a phone the prompt floats, and the clearing scrolls out from behind it.
@@ -101,7 +93,7 @@ test "the prompt covers no monkey in any window that's wider than a phone" {
   for width in [641, 900, 901, 1024, 1261, 1920] {
     for height in [500, 600, 768] {
       tab.resize(width, height)
-      expect not covers_a_monkey(tab)
+      expect covered_by(tab, ".prompt") == []
     }
   }
 }
@@ -114,6 +106,6 @@ test "nor does it in a riddle, where the tabs take two rows" {
   expect report(tab).starts_with("“It’s too late")
   for (width, height) in [(641, 500), (901, 600), (1024, 768), (1261, 600), (1920, 768)] {
     tab.resize(width, height)
-    expect not covers_a_monkey(tab)
+    expect covered_by(tab, ".prompt") == []
   }
 }

@@ -1,18 +1,9 @@
-import test_tabs { BrowserTab, css, wait }
-import ./playing { called, choose_on_card, hear, instruction, marked, open_trial, report }
+import test_tabs { css, wait }
+import ./playing {
+  called, choose_on_card, hear, instruction, marked, open_as_king, open_trial, record, report, say,
+}
 
 with test_tabs
-
-fn open_as_king(size: Int) -> BrowserTab {
-  tab = open_trial(size)
-  tab.click("Be the King")
-  tab
-}
-
-fn say(tab: BrowserTab, reply: Str) {
-  tab.click(reply)
-  wait(2s)
-}
 
 test "each reply says how many ways it leaves, and one that leaves none is refused" {
   tab = open_as_king(5)
@@ -73,31 +64,30 @@ test "the King can't call a monkey, or answer twice at once" {
   expect tab.is_disabled("Both accuse")
   tab.press_in("Both accuse", "enter")
   wait(2s)
-  expect tab.texts(css(".record li")) == ["Almond and Bamboo vouch for each other"]
+  expect record(tab) == ["Almond and Bamboo vouch for each other"]
 }
 
 test "each part has its own game" {
   tab = open_trial(9)
   hear(tab, "Hazel", "Iris")
   tab.click("Be the King")
-  expect tab.count(css(".record li")) == 0
+  expect record(tab) == []
   tab.click("Both vouch")
   tab.click("Be the judge")
-  expect tab.texts(css(".record li")) == ["Hazel and Iris accuse each other"]
+  expect record(tab) == ["Hazel and Iris accuse each other"]
   tab.click("Be the King")
-  expect tab.texts(css(".record li")) == ["Almond and Bamboo vouch for each other"]
+  expect record(tab) == ["Almond and Bamboo vouch for each other"]
 }
 
 test "the judge never takes over a trial that only the King has begun" {
-  tab = open_trial(3)
-  tab.click("Be the King")
+  tab = open_as_king(3)
   tab.click("9 monkeys")
   say(tab, "Only Almond accuses")
   expect marked(tab, "exposed") == ["Bamboo"]
 
   tab.click("Be the judge")
   expect tab.is_visible("Trial 4 · The King is cunning")
-  expect tab.count(css(".record li")) == 0 and marked(tab, "unknown").size == 9
+  expect record(tab) == [] and marked(tab, "unknown").size == 9
 
   tab.click("Be the King")
   expect marked(tab, "exposed") == ["Bamboo"]
@@ -113,9 +103,7 @@ test "a double who has just told the truth isn't called a liar" {
 }
 
 test "the King is never told that the witness is his own" {
-  tab = open_as_king(5)
-  for _ in 0..2 { say(tab, "Both accuse") }
-
+  tab = open_as_king(5, replies: ["Both accuse", "Both accuse"])
   expect tab.attribute(css(".witness"), "aria-description") == "the Old Gibbon’s witness"
   expect tab.count(css("[aria-description*=your]")) == 0
   expect not tab.screen().contains("your witness")

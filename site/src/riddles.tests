@@ -1,8 +1,8 @@
 // Opening a riddle, playing it up to its card, and coming back to it.
 import test_tabs { BrowserTab, css, open_tab, wait }
 import ./playing {
-  called, follow_advice, hear, instruction, marked, open_riddle, open_trial, propose, record,
-  report, sticks, tab_of, type_keys, ways,
+  called, chosen_part, follow_advice, hear, instruction, marked, open_as_king, open_riddle,
+  open_trial, play_out, propose, record, report, sticks, tab_of, title, type_keys, ways,
 }
 import ./rules/riddles { Riddle }
 
@@ -10,20 +10,15 @@ with test_tabs
 
 fn given(tab: BrowserTab) -> List<Text> { tab.texts(css(".record .given li")) }
 
-fn title(tab: BrowserTab) -> Text { tab.texts(css(".ledger h2")).join("") }
-
-fn part(tab: BrowserTab) -> List<Text> { tab.texts(css(".roles [aria-pressed=true]")) }
-
 test "the riddles are a third choice, and each choice comes back to where it was left" {
-  tab = open_trial(9)
-  tab.click("Be the King")
+  tab = open_as_king(9)
   tab.click("Riddles")
-  expect part(tab) == ["Riddles"] and title(tab) == "The Odd One Out"
+  expect chosen_part(tab) == "Riddles" and title(tab) == "The Odd One Out"
   expect tab.count(css("[role=tab]")) == 14 and tab.is_visible("Ask the Old Gibbon")
   tab.click("8 Two Tangles")
   expect tab.is_visible("Riddle 8 · The King punishes mistakes")
   tab.click("Be the judge")
-  expect part(tab) == ["Be the judge"] and title(tab) == "The Dragon’s Palace"
+  expect chosen_part(tab) == "Be the judge" and title(tab) == "The Dragon’s Palace"
   tab.click("Riddles")
   expect title(tab) == "Two Tangles"
 }
@@ -209,10 +204,8 @@ test "peaches and games from before the riddles are kept, and a riddle alters ne
   tab.click("Start over")
   type_keys(tab, "abcdefghew")
   expect report(tab).starts_with("If Elm were a double, the verdicts would need at least 5 doubles")
-  type_keys(tab, "a")
-  wait(3s)
+  play_out(tab, "a")
   expect report(tab).starts_with("Elm and Almond accuse each other, so Almond is a double.")
-  type_keys(tab, "b")
-  wait(3s)
+  play_out(tab, "b")
   expect report(tab).starts_with("Elm and Bamboo vouch for each other, so Bamboo is real.")
 }

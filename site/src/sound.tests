@@ -1,5 +1,7 @@
 import test_tabs { BrowserTab, css, open_tab, wait }
-import ./playing { SilentSpeaker, marked, pair_everyone, propose, report, type_keys }
+import ./playing {
+  SilentSpeaker, has_card, marked, pair_everyone, play_out, propose, report, type_keys,
+}
 
 with test_tabs, Speaker = SilentSpeaker {}
 
@@ -43,14 +45,12 @@ fn verdict_tunes(tab: BrowserTab) -> List<Tune> {
   })
 }
 
-fn is_sorted(tab: BrowserTab) -> Bool { tab.is_visible("Play again") }
-
 // Takes a step that begins a hearing, and expects the tunes to say just what the page shows.
 fn listen_to_hearing(tab: BrowserTab, begin: fn()) {
   exposed = marked(tab, "exposed")
   expect tunes_of(begin).filter(tune => tune != :call) == verdict_tunes(tab)
   ending = tunes_of(() => wait(3s))
-  if is_sorted(tab) {
+  if has_card(tab) {
     expect ending == [:victory]
   } else if marked(tab, "exposed") != exposed {
     expect ending == [:smoke]
@@ -64,14 +64,14 @@ fn listen_to_naming(tab: BrowserTab) {
   if report(tab).starts_with("You can’t trust") {
     expect tunes == [:blunder]
   } else {
-    expect tunes == [if is_sorted(tab) { Tune.victory } else { Tune.witness }]
+    expect tunes == [if has_card(tab) { Tune.victory } else { Tune.witness }]
   }
 }
 
 test "each tune matches what the judge sees, through a whole trial with blunders" {
   set_time_limit(120s)
   tab = open_aloud(each(3, 5, 7, 9, 11))
-  while not is_sorted(tab) {
+  while not has_card(tab) {
     expect tunes_of(() => tab.click("Ask the Old Gibbon")) == []
     match marked(tab, "advised") {
       [_] if marked(tab, "witness") == [] => listen_to_naming(tab)
@@ -95,7 +95,7 @@ test "each tune matches what the King sees, through a whole trial" {
   favorite = each("Both vouch", "Both accuse")
   tab = open_aloud(7)
   tab.click("Be the King")
-  while not is_sorted(tab) {
+  while not has_card(tab) {
     reply = if tab.is_disabled(favorite) { "Both vouch" } else { favorite }
     listen_to_hearing(tab, () => tab.click(reply))
   }
@@ -106,8 +106,7 @@ test "a press that changes nothing, or only changes the game on show, has no tun
   pair_everyone(tab)
   expect tunes_of(() => type_keys(tab, "w")) == []
   expect tunes_of(() => type_keys(tab, "ab")) == [:call, :call]
-  type_keys(tab, "ewab")
-  wait(3s)
+  play_out(tab, "ewab")
   expect tab.is_disabled("Almond") and tunes_of(() => type_keys(tab, "aw")) == []
   for control in ["Be the King", "Be the judge", "Start over", "Discard the game", "3 monkeys"] {
     expect tunes_of(() => tab.click(control)) == []

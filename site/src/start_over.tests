@@ -1,6 +1,9 @@
 // When Start over asks first, and what comes of each answer.
 import test_tabs { BrowserTab, css, wait }
-import ./playing { ask_witness, called, hear, open_trial, record, sticks, type_keys }
+import ./playing {
+  ask_witness, called, flawless_game, hear, open_as_king, open_trial, play_out, record, sticks,
+  type_keys, ways,
+}
 
 with test_tabs
 
@@ -32,15 +35,14 @@ test "a game of three hearings outlasts keys, Escape and a reload, until it's di
   tab.click("Discard the game")
   for _ in 0..2 {
     expect record(tab) == [] and sticks(tab) == "20 of 20 incense sticks left"
-    expect not is_asking(tab) and tab.texts(css(".ways strong")) == ["16,383"]
+    expect not is_asking(tab) and ways(tab) == "16,383"
     tab.reload()
   }
 }
 
 test "two hearings go at once, but a third counts while it's still on stage" {
   tab = open_trial(15)
-  type_keys(tab, "abcd")
-  wait(3s)
+  play_out(tab, "abcd")
   tab.click("Start over")
   expect not is_asking(tab) and record(tab) == []
 
@@ -53,13 +55,7 @@ test "two hearings go at once, but a third counts while it's still on stage" {
 }
 
 test "the King is asked too" {
-  tab = open_trial(15)
-  tab.click("Be the King")
-  for _ in 0..3 {
-    tab.click("Both vouch")
-    wait(2s)
-  }
-
+  tab = open_as_king(15, replies: ["Both vouch", "Both vouch", "Both vouch"])
   tab.click("Start over")
   expect is_asking(tab) and tab.is_visible("3 hearings would be lost.")
   tab.click("Discard the game")
@@ -68,7 +64,7 @@ test "the King is asked too" {
 
 test "there's no question if the hearing on stage sorts the troop" {
   tab = open_trial(9)
-  type_keys(tab, "abcdefghewabcdghi")
+  type_keys(tab, flawless_game)
   expect tab.count(css(".speech")) == 2
   tab.click("Start over")
   expect not is_asking(tab) and record(tab) == []

@@ -1,15 +1,14 @@
 // Taking back the latest hearing, by the button or by U.
 import test_tabs { BrowserTab, css, open_tab, wait }
 import ./playing {
-  called, expect_score, hear, instruction, marked, open_riddle, open_trial, play_out, propose,
-  record, report, say, sleep_through, sticks, type_keys, ways,
+  called, expect_score, flawless_game, hear, instruction, marked, open_as_king, open_riddle,
+  open_trial, peaches_on_card, play_out, propose, record, report, say, sleep_through, type_keys,
+  ways,
 }
 
 with test_tabs
 
 fn shows_price(tab: BrowserTab) -> Bool { tab.has_text(css(".take-back"), "costs a peach") }
-
-fn peaches_won(tab: BrowserTab) -> Int { tab.count(css(".outcome .won")) }
 
 test "each press takes back one hearing, and the peach stays lost after a reload" {
   tab = open_trial(9)
@@ -26,8 +25,8 @@ test "each press takes back one hearing, and the peach stays lost after a reload
   expect tab.is_disabled("Take back")
 
   tab.reload()
-  play_out(tab, "abcdefghewabcdghi")
-  expect tab.is_visible("Sorted in 11 hearings") and peaches_won(tab) == 2
+  play_out(tab, flawless_game)
+  expect tab.is_visible("Sorted in 11 hearings") and peaches_on_card(tab) == 2
   (screen, saved) = (tab.screen(), tab.stored(:local, "trials"))
   type_keys(tab, "u")
   expect tab.screen() == screen and tab.stored(:local, "trials") == saved
@@ -37,10 +36,10 @@ test "each press takes back one hearing, and the peach stays lost after a reload
 test "it costs nothing before the first hearing, or during the one that sorts the troop" {
   tab = open_trial(9)
   expect tab.is_disabled("Take back") and not shows_price(tab)
-  type_keys(tab, "uabcdefghewabcdghi")
+  type_keys(tab, "u{flawless_game}")
   expect tab.count(css(".speech")) == 2
   type_keys(tab, "u")
-  expect tab.is_visible("Sorted in 11 hearings") and peaches_won(tab) == 3
+  expect tab.is_visible("Sorted in 11 hearings") and peaches_on_card(tab) == 3
   expect tab.count(css("[role=tab] .won")) == 3
 }
 
@@ -115,15 +114,12 @@ test "a riddle keeps its given hearings, and its card forgets the one that was t
   expect record(tab)[0] == "Cassia and Iris vouch for each other"
   propose(tab, "Date")
   type_keys(tab, "u")
-  expect tab.is_visible("Solved in 1 hearing") and peaches_won(tab) == 2
+  expect tab.is_visible("Solved in 1 hearing") and peaches_on_card(tab) == 2
   expect not tab.has_text(css("body"), "slipped")
 }
 
 test "it's free for the King, and the Old Gibbon calls that pair again" {
-  tab = open_trial(9)
-  tab.click("Be the King")
-  for _ in 0..2 { say(tab, "Both accuse") }
-
+  tab = open_as_king(9, replies: ["Both accuse", "Both accuse"])
   expect ways(tab) == "89" and not shows_price(tab)
   tab.click("Take back")
   for _ in 0..2 {
@@ -136,10 +132,7 @@ test "it's free for the King, and the Old Gibbon calls that pair again" {
 }
 
 test "the Old Gibbon loses the witness whom that hearing gave him" {
-  tab = open_trial(5)
-  tab.click("Be the King")
-  for _ in 0..2 { say(tab, "Both accuse") }
-
+  tab = open_as_king(5, replies: ["Both accuse", "Both accuse"])
   expect marked(tab, "witness") == ["Elm"]
   type_keys(tab, "u")
   expect marked(tab, "trustworthy") == [] and instruction(tab) == "What do Cassia and Date say?"
@@ -178,8 +171,8 @@ test "it still costs the peach when nothing can be saved" {
   tab = open_trial(9)
   play_out(tab, "ac")
   tab.set_storage_full(true)
-  play_out(tab, "uabcdefghewabcdghi")
-  expect tab.is_visible("Sorted in 11 hearings") and peaches_won(tab) == 2
+  play_out(tab, "u{flawless_game}")
+  expect tab.is_visible("Sorted in 11 hearings") and peaches_on_card(tab) == 2
 }
 
 test "a tab that slept through some hearings takes back only the latest of them" {
@@ -194,9 +187,9 @@ test "a tab that slept through some hearings takes back only the latest of them"
 test "nor does it take anything from a game that was solved meanwhile" {
   tab = open_trial(9)
   play_out(tab, "ab")
-  sleep_through(tab, "abcdefghewabcdghi")
+  sleep_through(tab, flawless_game)
   type_keys(tab, "u")
-  expect tab.is_visible("Sorted in 11 hearings") and peaches_won(tab) == 3
+  expect tab.is_visible("Sorted in 11 hearings") and peaches_on_card(tab) == 3
   expect record(open_trial(9)).size == 11
 }
 
@@ -208,5 +201,5 @@ test "a tab that slept through a taking back doesn't win the peach that it cost"
   play_out(tab, before)
   sleep_through(tab, missed)
   play_out(tab, after)
-  expect tab.is_visible("Sorted in 11 hearings") and peaches_won(tab) == 2
+  expect tab.is_visible("Sorted in 11 hearings") and peaches_on_card(tab) == 2
 }
