@@ -53,43 +53,41 @@ test "nor does a yes" {
   }
 }
 
-// What the sleeping tab shows, and what it has missed.
-type Nap = early | on_stage | short_game | since_solved | last_hearing | on_card | asking | as_king
+// A game of the trial of 9: the keys that the judge types, or the King's replies.
+type Moves = keys(Text) | replies(List<Text>)
 
-table keys_before(nap: Nap) -> Str {
-  :last_hearing or :on_card => flawless_game
-  :asking                   => "abcdef"
-  else                      => "ab"
+// What a tab is doing as it falls asleep. It may be in a hearing, or in Start over's question.
+type Doing = nothing | hearing | asking
+
+const kings_game: List<Text> = ["Both accuse", "Both vouch", "Both accuse"]
+
+// Each row is a tab's own game, what it's doing, and the game that's saved while it sleeps.
+table Nap      | own: Moves                | doing: Doing | missed: Moves {
+  early        | :keys("ab")               | :nothing     | :keys("abcdefgh")
+  on_stage     | :keys("ab")               | :hearing     | :keys("abcdefgh")
+  short_game   | :keys("ab")               | :nothing     | :keys("abcd")
+  since_solved | :keys("ab")               | :nothing     | :keys(flawless_game)
+  last_hearing | :keys(flawless_game)      | :hearing     | :keys("acbd")
+  on_card      | :keys(flawless_game)      | :nothing     | :keys("acbd")
+  asking       | :keys("abcdef")           | :asking      | :keys("abcdefghewab")
+  as_king      | :replies(["Both accuse"]) | :nothing     | :replies(kings_game)
 }
 
-table keys_missed(nap: Nap) -> Str {
-  :short_game               => "abcd"
-  :since_solved             => flawless_game
-  :last_hearing or :on_card => "acbd"
-  :asking                   => "abcdefghewab"
-  else                      => "abcdefgh"
-}
-
-fn stay_awake(nap: Nap) -> BrowserTab {
-  if nap == :as_king {
-    return open_as_king(9, replies: ["Both accuse", "Both vouch", "Both accuse"], browser: "awake")
+fn open_after(moves: Moves, browser: Str) -> BrowserTab {
+  match moves {
+    :keys(keys) => {
+      tab = open_trial(9, browser: browser)
+      type_keys(tab, keys)
+      tab
+    }
+    :replies(replies) => open_as_king(9, replies: replies, browser: browser)
   }
-
-  tab = open_trial(9, browser: "awake")
-  type_keys(tab, keys_missed(nap))
-  tab
 }
 
 fn wake_from(nap: Nap, awake: BrowserTab, browser: Str) -> BrowserTab {
-  tab = if nap == :as_king {
-    open_as_king(9, replies: ["Both accuse"], browser: browser)
-  } else {
-    open_trial(9, browser: browser)
-  }
-
-  if nap != :as_king { type_keys(tab, keys_before(nap)) }
-  if nap != :on_stage and nap != :last_hearing { wait(4s) }
-  if nap == :asking { tab.click("Start over") }
+  tab = open_after(nap.own, browser)
+  if nap.doing != :hearing { wait(4s) }
+  if nap.doing == :asking { tab.click("Start over") }
   miss_moves(tab, awake)
   tab
 }
@@ -109,8 +107,8 @@ fn saved_games(tab: BrowserTab) -> Paused {
 test "whatever is pressed in a tab that was asleep, only Take back removes a hearing, and just one" {
   set_time_limit(120s)
   nap = each(Nap.all)
-  puzzle = Puzzle.trial(if nap == :as_king { :king } else { :judge }, :palace)
-  awake = stay_awake(nap)
+  puzzle = Puzzle.trial(if nap.own is :replies(_) { :king } else { :judge }, :palace)
+  awake = open_after(nap.missed, "awake")
   newer = saved_games(awake).left_at(puzzle) else panic("the other tab saved this game")
   var harmful = List<Text>()
   for control in controls(wake_from(nap, awake, "first")) {
@@ -132,7 +130,7 @@ test "Start over and Play again only show a newer game that's short or solved, a
     (:since_solved, "Start over", 11),
     (:on_card, "Play again", 2),
   )
-  tab = wake_from(nap, stay_awake(nap), "tab")
+  tab = wake_from(nap, open_after(nap.missed, "awake"), "tab")
   tab.click(control)
   expect record(tab).size == hearings and not tab.is_visible("Keep playing")
   wait(1s)
