@@ -2,14 +2,28 @@
 import json
 import test_tabs { BrowserTab, css, wait }
 import ./playing {
-  SilentSpeaker, expect_score, flawless_game, instruction, miss_moves, open_as_king, open_trial,
-  peaches_on_card, play_out, record, report, say, sleep_through, type_keys,
+  SilentSpeaker, expect_score, flawless_game, instruction, open_as_king, open_trial,
+  peaches_on_card, play_out, record, report, say, type_keys,
 }
 import ./rules/paused { Paused }
 import ./rules/puzzle { Puzzle }
 import ./sound { Speaker }
 
 with test_tabs, Speaker = SilentSpeaker {}
+
+// Slips the games that another browser has saved past this tab, as if it had been asleep.
+fn miss_moves(tab: BrowserTab, awake: BrowserTab) {
+  tab.hide()
+  tab.store(:local, "trials", awake.stored(:local, "trials"), is_heard: false)
+  tab.show()
+}
+
+// The tab sleeps while another gets this far in the trial of 9.
+fn sleep_through(tab: BrowserTab, keys: Str) {
+  awake = open_trial(9, browser: "awake")
+  type_keys(awake, keys)
+  miss_moves(tab, awake)
+}
 
 test "advice is for the game as it stands, and loses none of it" {
   tab = open_trial(9)
@@ -51,6 +65,43 @@ test "nor does a yes" {
     expect tab.is_visible("Elm is your witness") and not tab.is_visible("Keep playing")
     tab.reload()
   }
+}
+
+test "a tab that slept through the latest hearings still asks before it discards them" {
+  (tab, awake) = (open_trial(15), open_trial(15, browser: "awake"))
+  play_out(awake, "abcdef")
+  miss_moves(tab, awake)
+  tab.click("Start over")
+  expect tab.is_visible("3 hearings would be lost.")
+}
+
+test "a tab that slept through some hearings takes back only the latest of them" {
+  tab = open_trial(9)
+  type_keys(tab, "ab")
+  wait(each(0s, 3s))
+  sleep_through(tab, "abcdefgh")
+  type_keys(tab, "u")
+  expect report(tab) == "The hearing of Ginger and Hazel is taken back." and record(tab).size == 3
+}
+
+test "nor does it take anything from a game that was solved meanwhile" {
+  tab = open_trial(9)
+  play_out(tab, "ab")
+  sleep_through(tab, flawless_game)
+  type_keys(tab, "u")
+  expect tab.is_visible("Sorted in 11 hearings") and peaches_on_card(tab) == 3
+  expect record(open_trial(9)).size == 11
+}
+
+test "a tab that slept through a taking back doesn't win the peach that it cost" {
+  (before, missed, after) =
+    each(("abcd", "abcdegu", "efghewabcdghi"), ("abcdefghe", "abcdefghacu", "wewabcdghi"))
+
+  tab = open_trial(9)
+  play_out(tab, before)
+  sleep_through(tab, missed)
+  play_out(tab, after)
+  expect tab.is_visible("Sorted in 11 hearings") and peaches_on_card(tab) == 2
 }
 
 // A game of the trial of 9: the keys that the judge types, or the King's replies.

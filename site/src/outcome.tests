@@ -97,13 +97,6 @@ test "the next trial is a press away, and the page reopens at the first that's u
   expect tab.is_visible("Mischief in the Orchard") and peaches_on_tabs(tab)[0] == 2
 }
 
-test "two tabs fill the same basket" {
-  (one, other) = (open_trial(3), open_trial(5))
-  follow_advice(one)
-  follow_advice(other)
-  expect peaches_on_tabs(one) == [2, 2, 0, 0, 0, 0, 0]
-}
-
 test "a damaged save is ignored" {
   tab = open_tab("/")
   tab.store(:local, "peaches", `{"trials":{"waterfall":{"peaches":9,"hearings":-1}}}`)

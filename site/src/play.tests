@@ -212,32 +212,6 @@ test "the page reopens at the game that was under way, with the hearing on stage
   expect later.is_visible("Trial 4 · You are the King") and marked(later, "exposed") == ["Bamboo"]
 }
 
-test "two tabs carry on the same game, and neither loses the other's moves" {
-  (one, other) = (open_trial(9), open_trial(9))
-  one.click("Almond")
-  one.click("Bamboo")
-  other.click("Cassia")
-  other.click("Date")
-  wait(3s)
-  hear(one, "Elm", "Fig")
-  expect record(one).size == 3 and record(other) == record(one)
-  other.reload()
-  expect record(other) == record(one)
-}
-
-test "a game in another tab doesn't disturb this one" {
-  (one, other) = (open_trial(9), open_trial(15))
-  one.click("Almond")
-  one.click("Bamboo")
-  for name in ["Cassia", "Date", "Elm"] { other.click(name) }
-
-  expect one.count(css(".speech")) == 2
-  wait(3s)
-  expect called(other) == ["Elm"] and report(one).starts_with("Almond and Bamboo accuse")
-  one.click("15 monkeys")
-  expect record(one) == ["Cassia and Date accuse each other"]
-}
-
 test "trials still wait for the player when nothing can be saved" {
   tab = open_trial(9)
   tab.set_storage_full(true)

@@ -192,17 +192,3 @@ pub fn sort_the_rest(tab: BrowserTab) {
   begin_last_hearing(tab)
   wait(3s)
 }
-
-// Slips the games that another browser has saved past this tab, as if it had been asleep.
-pub fn miss_moves(tab: BrowserTab, awake: BrowserTab) {
-  tab.hide()
-  tab.store(:local, "trials", awake.stored(:local, "trials"), is_heard: false)
-  tab.show()
-}
-
-// The tab sleeps while another gets this far in the trial of 9.
-pub fn sleep_through(tab: BrowserTab, keys: Str) {
-  awake = open_trial(9, browser: "awake")
-  type_keys(awake, keys)
-  miss_moves(tab, awake)
-}

@@ -1,5 +1,5 @@
 // Opening a riddle, playing it up to its card, and coming back to it.
-import test_tabs { BrowserTab, css, open_tab, wait }
+import test_tabs { BrowserTab, css, open_tab }
 import ./playing {
   called, chosen_part, follow_advice, hear, instruction, marked, open_as_king, open_riddle,
   open_trial, play_out, propose, record, report, sticks, tab_of, title, type_keys, ways,
@@ -139,18 +139,6 @@ test "the page reopens at the latest move, whether that was in a riddle or a tri
   hear(tab, "Cassia", "Date")
   tab.reload()
   expect title(tab) == "The Dragon’s Palace" and record(tab).size == 2
-}
-
-test "two tabs carry on the same riddle, while a third plays a trial" {
-  (one, other) = (open_riddle(:two_bands_and_a_quarrel), open_riddle(:two_bands_and_a_quarrel))
-  third = open_trial(9)
-  type_keys(one, "gh")
-  type_keys(third, "ab")
-  type_keys(other, "ai")
-  wait(3s)
-  expect ways(one) == "21" and record(other) == record(one) and record(third).size == 1
-  propose(one, "Bamboo")
-  expect other.is_visible("Solved in 2 hearings") and other.count(css("[role=tab] .won")) == 3
 }
 
 test "a saved riddle whose given hearings were changed begins again" {

@@ -110,16 +110,6 @@ test "the question is withdrawn when another tab carries the game on" {
   expect one.is_visible("4 hearings would be lost.")
 }
 
-test "a tab that slept through the latest hearings still asks before it discards them" {
-  long_game = after_three_hearings().stored(:local, "trials")
-  tab = open_trial(15, browser: "other")
-  tab.hide()
-  tab.store(:local, "trials", long_game, is_heard: false)
-  tab.show()
-  tab.click("Start over")
-  expect tab.is_visible("3 hearings would be lost.")
-}
-
 test "it asks about a game that couldn't be saved" {
   tab = open_trial(15)
   hear(tab, "Almond", "Bamboo")

@@ -2,8 +2,7 @@
 import test_tabs { BrowserTab, css, open_tab, wait }
 import ./playing {
   called, expect_score, flawless_game, hear, instruction, marked, open_as_king, open_riddle,
-  open_trial, peaches_on_card, play_out, propose, record, report, say, sleep_through, type_keys,
-  ways,
+  open_trial, peaches_on_card, play_out, propose, record, report, say, type_keys, ways,
 }
 
 with test_tabs
@@ -172,34 +171,5 @@ test "it still costs the peach when nothing can be saved" {
   play_out(tab, "ac")
   tab.set_storage_full(true)
   play_out(tab, "u{flawless_game}")
-  expect tab.is_visible("Sorted in 11 hearings") and peaches_on_card(tab) == 2
-}
-
-test "a tab that slept through some hearings takes back only the latest of them" {
-  tab = open_trial(9)
-  type_keys(tab, "ab")
-  wait(each(0s, 3s))
-  sleep_through(tab, "abcdefgh")
-  type_keys(tab, "u")
-  expect report(tab) == "The hearing of Ginger and Hazel is taken back." and record(tab).size == 3
-}
-
-test "nor does it take anything from a game that was solved meanwhile" {
-  tab = open_trial(9)
-  play_out(tab, "ab")
-  sleep_through(tab, flawless_game)
-  type_keys(tab, "u")
-  expect tab.is_visible("Sorted in 11 hearings") and peaches_on_card(tab) == 3
-  expect record(open_trial(9)).size == 11
-}
-
-test "a tab that slept through a taking back doesn't win the peach that it cost" {
-  (before, missed, after) =
-    each(("abcd", "abcdegu", "efghewabcdghi"), ("abcdefghe", "abcdefghacu", "wewabcdghi"))
-
-  tab = open_trial(9)
-  play_out(tab, before)
-  sleep_through(tab, missed)
-  play_out(tab, after)
   expect tab.is_visible("Sorted in 11 hearings") and peaches_on_card(tab) == 2
 }
