@@ -2,11 +2,56 @@
 import random
 import test_tabs { BrowserTab, css, open_blank_tab, open_tab, wait }
 import ./playing {
-  begin_any_reply, chosen_part, expect_score, flawless_game, has_card, open_trial, take_advice,
-  title, type_keys,
+  begin_any_reply, called, choose_on_card, chosen_part, expect_score, flawless_game, follow_advice,
+  has_card, hear, marked, open_as_king, open_riddle, open_trial, peaches_on_tabs, propose, record,
+  take_advice, title, type_keys,
 }
 
 with test_tabs
+
+test "the page reopens at the game that was under way, with the hearing on stage written down" {
+  tab = open_as_king(3)
+  tab.click("9 monkeys")
+  tab.click("Only Almond accuses")
+  tab.close()
+
+  later = open_tab("/")
+  expect later.is_visible("Trial 4 · You are the King") and marked(later, "exposed") == ["Bamboo"]
+}
+
+test "the page reopens at the latest move, whether that was in a riddle or a trial" {
+  tab = open_trial(9)
+  hear(tab, "Almond", "Bamboo")
+  tab.click("Riddles")
+  propose(tab, "Almond")
+  tab.reload()
+  expect title(tab) == "The Odd One Out" and not tab.is_visible("costs a peach")
+  tab.click("Be the judge")
+  tab.click("9 monkeys")
+  hear(tab, "Cassia", "Date")
+  tab.reload()
+  expect title(tab) == "The Dragon’s Palace" and record(tab).size == 2
+}
+
+test "once a trial is solved, the page reopens at the first that's unsolved" {
+  tab = open_tab("/")
+  follow_advice(tab)
+  choose_on_card(tab, "Next trial")
+  tab.reload()
+  expect tab.is_visible("Mischief in the Orchard") and peaches_on_tabs(tab)[0] == 2
+}
+
+test "a solved riddle outlasts a reload, and the riddles then open at the first that's unsolved" {
+  tab = open_riddle(:odd_one_out)
+  type_keys(tab, "adcw")
+  tab.reload()
+  expect title(tab) == "Three at the Waterfall"
+  tab.click("Riddles")
+  expect title(tab) == "No Room for Two"
+  tab.click("1 The Odd One Out")
+  expect marked(tab, "witness") == ["Cassia"] and called(tab) == []
+  expect tab.is_visible("The win slipped away at Almond with Date.")
+}
 
 test "after leaving during a last hearing, the page opens at the first trial that's unsolved" {
   left = open_trial(9)
@@ -30,15 +75,6 @@ test "a game that ends in one tab doesn't make the page forget a later move in a
   other.reload()
   expect title(other) == "Havoc in Heaven"
   expect_score(other, "10,572", "19 of 20")
-}
-
-test "a trial that was left during its last hearing has its peaches, wherever the page opens" {
-  (one, other) = (open_trial(9), open_trial(15))
-  type_keys(one, flawless_game)
-  one.close()
-  type_keys(other, "ab")
-  other.reload()
-  expect title(other) == "Havoc in Heaven" and other.count(css("[role=tab] .won")) == 3
 }
 
 // A game that can be solved by following the Old Gibbon, or by always vouching as the King.

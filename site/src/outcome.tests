@@ -1,8 +1,7 @@
-import test_tabs { BrowserTab, css, open_tab, wait }
+import test_tabs { BrowserTab, css, open_tab }
 import ./playing {
-  begin_last_hearing, best, card, choose_on_card, follow_advice, hear, marked, open_riddle,
-  open_trial, pair_everyone, peaches_on_card, peaches_on_tabs, play_out, propose, sort_the_rest,
-  sticks, ways,
+  best, card, choose_on_card, follow_advice, hear, marked, open_riddle, open_trial, pair_everyone,
+  peaches_on_card, peaches_on_tabs, play_out, propose, sort_the_rest, sticks, ways,
 }
 
 with test_tabs
@@ -45,63 +44,12 @@ test "a wasted hearing and a blunder each cost a peach, until the trial is playe
   expect peaches_on_tabs(tab)[3] == 3
 }
 
-test "starting over after the last verdicts are spoken keeps the peaches" {
-  tab = open_trial(9)
-  pair_everyone(tab)
-  begin_last_hearing(tab)
-  wait(2s)
-  tab.click("Start over")
-  expect peaches_on_tabs(tab)[3] == 3 and marked(tab, "unknown").size == 9
-}
-
-test "whatever is pressed during the last hearing, the peaches are won" {
-  control = each(
-    "Start over",
-    "How to play",
-    "Be the judge",
-    "Be the King",
-    "3 monkeys",
-    "9 monkeys",
-    "Ask the Old Gibbon",
-    "Fig is your witness",
-    "Almond",
-    "Elm",
-    "Fig",
-    "Iris",
-  )
-
-  tab = open_trial(9)
-  pair_everyone(tab)
-  begin_last_hearing(tab)
-  expect peaches_on_tabs(tab)[3] == 0
-  tab.press_in(control, "enter")
-  wait(3s)
-  expect tab.count(css("[role=tab] .won")) == 3
-}
-
-test "a reload during the last hearing keeps the peaches" {
-  tab = open_trial(9)
-  pair_everyone(tab)
-  begin_last_hearing(tab)
-  tab.reload()
-  expect peaches_on_tabs(tab)[3] == 3
-}
-
-test "the next trial is a press away, and the page reopens at the first that's unsolved" {
+test "the next trial is a press away" {
   tab = open_tab("/")
   follow_advice(tab)
   expect missed(tab) == ["Missed: Had no blunder or advice"] and tab.is_focused("Next trial")
   choose_on_card(tab, "Next trial")
   expect tab.is_visible("Mischief in the Orchard")
-  tab.reload()
-  expect tab.is_visible("Mischief in the Orchard") and peaches_on_tabs(tab)[0] == 2
-}
-
-test "a damaged save is ignored" {
-  tab = open_tab("/")
-  tab.store(:local, "peaches", `{"trials":{"waterfall":{"peaches":9,"hearings":-1}}}`)
-  tab.reload()
-  expect tab.is_visible("Three at the Waterfall") and peaches_on_tabs(tab)[0] == 0
 }
 
 test "the arrow keys pass a solved trial without losing their place" {

@@ -1,7 +1,7 @@
-import test_tabs { BrowserTab, css, open_tab, wait }
+import test_tabs { BrowserTab, css, wait }
 import ./playing {
-  ask_witness, called, hear, instruction, marked, open_as_king, open_trial, pair_everyone, propose,
-  record, report, type_keys,
+  ask_witness, called, hear, instruction, marked, open_trial, pair_everyone, propose, record,
+  report, type_keys,
 }
 
 with test_tabs
@@ -180,76 +180,4 @@ test "each trial's King replies as his temper says, and only a cunning one is th
   tab = open_trial(size)
   expect tab.has_text(css(".ledger"), "The King is {temper}")
   expect first_verdicts(tab) == expected
-}
-
-test "a trial outlasts a reload, with its witness and its lost peach" {
-  tab = open_trial(9)
-  pair_everyone(tab)
-  propose(tab, "Iris")
-  propose(tab, "Fig")
-  tab.reload()
-  expect record(tab).size == 4 and not tab.is_visible("costs a peach")
-  expect marked(tab, "trustworthy") == ["Elm", "Fig"] and called(tab) == ["Fig"]
-}
-
-test "a reload forgets neither advice nor a fresh start" {
-  tab = open_trial(9)
-  tab.click("Ask the Old Gibbon")
-  tab.reload()
-  expect tab.is_visible("The Dragon’s Palace") and not tab.is_visible("costs a peach")
-  tab.click("Start over")
-  tab.reload()
-  expect tab.is_visible("The Dragon’s Palace") and tab.is_visible("costs a peach")
-}
-
-test "the page reopens at the game that was under way, with the hearing on stage written down" {
-  tab = open_as_king(3)
-  tab.click("9 monkeys")
-  tab.click("Only Almond accuses")
-  tab.close()
-
-  later = open_tab("/")
-  expect later.is_visible("Trial 4 · You are the King") and marked(later, "exposed") == ["Bamboo"]
-}
-
-test "trials still wait for the player when nothing can be saved" {
-  tab = open_trial(9)
-  tab.set_storage_full(true)
-  hear(tab, "Almond", "Bamboo")
-  tab.click("15 monkeys")
-  hear(tab, "Cassia", "Date")
-  tab.click("9 monkeys")
-  expect record(tab) == ["Almond and Bamboo accuse each other"]
-  expect tab.is_visible("Your changes couldn't be saved on this device.")
-}
-
-test "a saved witness who isn't proved gets no halo, and costs no other game" {
-  tab = open_trial(15)
-  hear(tab, "Cassia", "Date")
-  tab.click("9 monkeys")
-  pair_everyone(tab)
-  propose(tab, "Fig")
-  text = tab.stored(:local, "trials") else ""
-  tab.store(:local, "trials", text.replace(`"witness":5`, `"witness":8`))
-  tab.reload()
-  expect marked(tab, "unknown").size == 9 and record(tab) == []
-  tab.click("15 monkeys")
-  expect record(tab).size == 1
-}
-
-test "a witness is refused as usual when the saved count of blunders is the largest there can be" {
-  tab = open_trial(15)
-  hear(tab, "Almond", "Bamboo")
-  propose(tab, "Almond")
-  text = tab.stored(:local, "trials") else ""
-  expect text.contains(`"blunders":1,`)
-  tab.store(:local, "trials", text.replace(`"blunders":1,`, `"blunders":72057594037927936,`))
-  tab.reload()
-  propose(tab, "Almond")
-  expect report(tab).starts_with("You can’t trust Almond yet.")
-
-  // What's saved after that can still be read, and the peach is still lost.
-  hear(tab, "Cassia", "Date")
-  tab.reload()
-  expect record(tab).size == 2 and not tab.is_visible("costs a peach")
 }

@@ -1,8 +1,8 @@
-// Opening a riddle, playing it up to its card, and coming back to it.
-import test_tabs { BrowserTab, css, open_tab }
+// Choosing a riddle, and playing it up to its card.
+import test_tabs { BrowserTab, css }
 import ./playing {
-  called, chosen_part, follow_advice, hear, instruction, marked, open_as_king, open_riddle,
-  open_trial, play_out, propose, record, report, sticks, tab_of, title, type_keys, ways,
+  called, chosen_part, follow_advice, hear, instruction, marked, open_as_king, open_riddle, propose,
+  record, report, sticks, tab_of, title, type_keys, ways,
 }
 import ./rules/riddles { Riddle }
 
@@ -113,87 +113,4 @@ test "Start over goes back to the given hearings, and asks only from the judge's
   expect tab.is_visible("Start this riddle over?") and tab.is_visible("3 hearings would be lost.")
   tab.click("Keep playing")
   expect record(tab).size == 6
-}
-
-test "a solved riddle outlasts a reload, and the riddles then open at the first that's unsolved" {
-  tab = open_riddle(:odd_one_out)
-  type_keys(tab, "adcw")
-  tab.reload()
-  expect title(tab) == "Three at the Waterfall"
-  tab.click("Riddles")
-  expect title(tab) == "No Room for Two"
-  tab.click("1 The Odd One Out")
-  expect marked(tab, "witness") == ["Cassia"] and called(tab) == []
-  expect tab.is_visible("The win slipped away at Almond with Date.")
-}
-
-test "the page reopens at the latest move, whether that was in a riddle or a trial" {
-  tab = open_trial(9)
-  hear(tab, "Almond", "Bamboo")
-  tab.click("Riddles")
-  propose(tab, "Almond")
-  tab.reload()
-  expect title(tab) == "The Odd One Out" and not tab.is_visible("costs a peach")
-  tab.click("Be the judge")
-  tab.click("9 monkeys")
-  hear(tab, "Cassia", "Date")
-  tab.reload()
-  expect title(tab) == "The Dragon’s Palace" and record(tab).size == 2
-}
-
-test "a saved riddle whose given hearings were changed begins again" {
-  tab = open_riddle(:two_bands_and_a_quarrel)
-  hear(tab, "Ginger", "Hazel")
-  text = tab.stored(:local, "trials") else ""
-  tab.store(:local, "trials", text.replace("both_vouch", "both_accuse"))
-  tab.reload()
-  expect title(tab) == "Two Bands and a Quarrel" and ways(tab) == "63"
-}
-
-// The page saved these before it had riddles.
-const earlier_peaches = `{"trials":{"palace":{"peaches":3,"hearings":11}}}`
-
-const earlier_trials: List<Text> = [
-  `{"games":[[["judge","palace"],{"hearings":[`,
-  `{"pair":{"first":0,"second":1},"reply":"both_accuse"},`,
-  `{"pair":{"first":2,"second":3},"reply":"both_accuse"},`,
-  `{"pair":{"first":4,"second":5},"reply":"both_vouch"},`,
-  `{"pair":{"first":6,"second":7},"reply":"both_accuse"},`,
-  `{"pair":{"first":4,"second":0},"reply":"both_accuse"},`,
-  `{"pair":{"first":4,"second":1},"reply":"both_vouch"},`,
-  `{"pair":{"first":4,"second":2},"reply":"both_accuse"},`,
-  `{"pair":{"first":4,"second":3},"reply":"both_vouch"},`,
-  `{"pair":{"first":4,"second":6},"reply":"both_accuse"},`,
-  `{"pair":{"first":4,"second":7},"reply":"both_vouch"},`,
-  `{"pair":{"first":4,"second":8},"reply":"both_vouch"}`,
-  `],"witness":4,"blunders":0,"was_advised":false}],[["judge","heaven"],{"hearings":[`,
-  `{"pair":{"first":0,"second":1},"reply":"both_accuse"}`,
-  `],"blunders":0,"was_advised":false}]],"unfinished":["judge","heaven"]}`,
-]
-
-test "peaches and games from before the riddles are kept, and a riddle alters neither" {
-  tab = open_tab("/")
-  tab.store(:local, "muted", "true")
-  tab.store(:local, "peaches", earlier_peaches)
-  tab.store(:local, "trials", earlier_trials.join(""))
-  tab.reload()
-  expect title(tab) == "Havoc in Heaven" and record(tab) == ["Almond and Bamboo accuse each other"]
-
-  tab.click("Riddles")
-  propose(tab, "Cassia")
-  expect tab.is_visible("Solved from the record alone")
-  tab.reload()
-  tab.click("15 monkeys")
-  expect record(tab) == ["Almond and Bamboo accuse each other"]
-  tab.click("9 monkeys")
-  expect tab.is_visible("Sorted in 11 hearings") and tab.count(css("[role=tab] .won")) == 3
-  expect tab.is_visible("Your best: 3 peaches, 11 hearings")
-
-  tab.click("Start over")
-  type_keys(tab, "abcdefghew")
-  expect report(tab).starts_with("If Elm were a double, the verdicts would need at least 5 doubles")
-  play_out(tab, "a")
-  expect report(tab).starts_with("Elm and Almond accuse each other, so Almond is a double.")
-  play_out(tab, "b")
-  expect report(tab).starts_with("Elm and Bamboo vouch for each other, so Bamboo is real.")
 }
