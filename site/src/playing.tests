@@ -91,21 +91,6 @@ pub fn peaches_on_tabs(tab: BrowserTab) -> List<Int> {
 
 pub fn best(tab: BrowserTab) -> List<Text> { tab.texts(css(".best")) }
 
-// The monkeys whose face or name is under any match for the selector.
-pub fn covered_by(tab: BrowserTab, selector: Str) -> List<Text> {
-  covers = tab.bounding_boxes(css(selector))
-  expect not covers.is_empty()
-  (monkeys, names) = (tab.bounding_boxes(css(".member")), tab.bounding_boxes(css(".member .name")))
-  var covered = List<Text>()
-  for place, name in tab.texts(css(".member .name")) {
-    if covers.any(it => it.overlaps(monkeys[place]) or it.overlaps(names[place])) {
-      covered.push(name)
-    }
-  }
-
-  covered
-}
-
 // Playing
 
 pub fn type_keys(tab: BrowserTab, letters: Str) {

@@ -1,7 +1,7 @@
-import test_tabs { BrowserTab, css }
+import test_tabs { css }
 import ./playing {
-  called, covered_by, follow_advice, hear, instruction, marked, open_riddle, open_trial,
-  pair_everyone, report, say, type_keys, ways,
+  called, follow_advice, hear, instruction, marked, open_trial, pair_everyone, report, type_keys,
+  ways,
 }
 
 with test_tabs
@@ -70,42 +70,4 @@ test "he matches two bands, and says how large they are" {
   tab.click("Ask the Old Gibbon")
   expect tab.texts(css(".band")) == ["2", "2", "2", "2"]
   expect report(tab).starts_with("“Call Iris and Mango. Each speaks for a band of 2.")
-}
-
-// The last of these hearings gives the Old Gibbon a witness, and so a long report.
-fn lie_at_length(tab: BrowserTab) {
-  tab.click("Be the King")
-  for _ in 0..11 { say(tab, "Both vouch") }
-}
-
-test "a long report doesn't cover the monkeys in half of a wide screen" {
-  tab = open_trial(15)
-  tab.resize(960, 700)
-  lie_at_length(tab)
-  expect covered_by(tab, ".prompt") == []
-}
-
-// On a phone the prompt floats, and the clearing scrolls out from behind it.
-test "the prompt covers no monkey in any window that's wider than a phone" {
-  set_time_limit(120s)
-  tab = open_trial(15)
-  if each(true, false) { lie_at_length(tab) } else { tab.click("Ask the Old Gibbon") }
-  for width in [641, 900, 901, 1024, 1261, 1920] {
-    for height in [500, 600, 768] {
-      tab.resize(width, height)
-      expect covered_by(tab, ".prompt") == []
-    }
-  }
-}
-
-test "nor does it in a riddle, where the tabs take two rows" {
-  set_time_limit(120s)
-  tab = open_riddle(:kings_last_hair)
-  hear(tab, "Fig", "Mango")
-  tab.click("Ask the Old Gibbon")
-  expect report(tab).starts_with("“It’s too late")
-  for (width, height) in [(641, 500), (901, 600), (1024, 768), (1261, 600), (1920, 768)] {
-    tab.resize(width, height)
-    expect covered_by(tab, ".prompt") == []
-  }
 }

@@ -119,6 +119,13 @@ test "nothing is played while the sound is off" {
   expect tunes_of(() => pair_everyone(tab)) == []
 }
 
+test "the sound stays off after a reload" {
+  tab = open_tab("/")
+  tab.click("Turn sound off")
+  tab.reload()
+  expect tab.is_visible("Turn sound on")
+}
+
 fn rises(tune: Tune) -> Bool { tune.notes[0] < tune.notes[tune.notes.size - 1] }
 
 test "good news rises, and no two tunes are alike" {

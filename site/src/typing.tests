@@ -1,9 +1,59 @@
-// Calling the next monkey without waiting for a hearing to end.
+// Playing by the keyboard, and calling the next monkey without waiting for a hearing to end.
 import random
 import test_tabs { BrowserTab, css, wait }
-import ./playing { called, expect_score, open_riddle, open_trial, play_out, record, ways }
+import ./playing {
+  called, expect_score, marked, open_riddle, open_trial, play_out, record, type_keys, ways,
+}
 
 with test_tabs
+
+test "a monkey's initial calls it, and W names it" {
+  tab = open_trial(9)
+  tab.press("o")
+  expect called(tab) == []
+  tab.press("i")
+  tab.press("w")
+  expect called(tab) == ["Iris"]
+  tab.press("i")
+
+  type_keys(tab, "abcdefghew")
+  expect marked(tab, "witness") == ["Elm"]
+}
+
+test "a key that's held a little too long doesn't skip the verdicts, or call its monkey again" {
+  tab = open_trial(9)
+  tab.press("a")
+  tab.key_down("b")
+  for _ in 0..2 { tab.key_repeat("b") }
+
+  expect tab.count(css(".speech")) == 2 and called(tab) == []
+}
+
+// Types a whole trial in two browsers, plainly in one, and compares them after each key.
+fn expect_same_as_plain_keys(strike: fn(BrowserTab, Str)) {
+  (plain, other) = (open_trial(9), open_trial(9, browser: "other"))
+  for letter in "abcdefghiwfwabubcdghi".chars {
+    plain.press("{letter}")
+    strike(other, "{letter}")
+    expect other.screen() == plain.screen()
+  }
+
+  expect other.is_visible("Iris is real!")
+}
+
+test "every key does the same, however long it's held" {
+  repeats = each(1, 2)
+  expect_same_as_plain_keys((tab, key) => {
+    tab.key_down(key)
+    for _ in 0..repeats { tab.key_repeat(key) }
+
+    tab.key_up(key)
+  })
+}
+
+test "every key does the same as a capital" {
+  expect_same_as_plain_keys((tab, key) => tab.press("shift+{key}"))
+}
 
 test "a typed initial calls its monkey, even one who's still speaking" {
   tab = open_trial(9)

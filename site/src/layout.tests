@@ -1,8 +1,10 @@
-// The page's layout on a phone, and where the card lies in any window.
+// What fits on a phone, and that nothing covers a monkey in any window. These tests all have the
+// browser's usual font, and test/font_sizes.mjs tries larger ones.
 import test_tabs { BoundingBox, BrowserTab, css, open_blank_tab, wait }
 import ./names { initial }
 import ./playing {
-  begin_any_reply, covered_by, flawless_game, follow_advice, open_trial, tab_of, type_keys,
+  begin_any_reply, flawless_game, follow_advice, hear, open_riddle, open_trial, report, say, tab_of,
+  type_keys,
 }
 import ./rules/helpers { played }
 import ./rules/plain { callable_pairs, keeps_the_win }
@@ -19,6 +21,21 @@ fn open_on_touch_screen(size: Int) -> BrowserTab {
 
 fn is_inside(box: BoundingBox, width: Int, height: Int) -> Bool {
   0.0 <= box.x <= F64(width) - box.width and 0.0 <= box.y <= F64(height) - box.height
+}
+
+// The monkeys whose face or name is under any match for the selector.
+fn covered_by(tab: BrowserTab, selector: Str) -> List<Text> {
+  covers = tab.bounding_boxes(css(selector))
+  expect not covers.is_empty()
+  (monkeys, names) = (tab.bounding_boxes(css(".member")), tab.bounding_boxes(css(".member .name")))
+  var covered = List<Text>()
+  for place, name in tab.texts(css(".member .name")) {
+    if covers.any(it => it.overlaps(monkeys[place]) or it.overlaps(names[place])) {
+      covered.push(name)
+    }
+  }
+
+  covered
 }
 
 fn expect_all_in_view(tab: BrowserTab, width: Int, height: Int) {
@@ -42,6 +59,14 @@ test "a phone shows the whole of each fresh trial, in either role" {
       expect_all_in_view(tab, width, height)
     }
   }
+}
+
+test "the largest troop fits a phone, with the incense in view" {
+  tab = open_trial(15)
+  tab.resize(360, 740)
+  hear(tab, "Almond", "Olive")
+  expect tab.texts(css(".sticks")) == ["19 of 20 incense sticks left"]
+  expect tab.count(css(".clearing.square")) == 1 and not tab.overflows_horizontally(css("html"))
 }
 
 test "Take back stays where it is on a small phone, whatever the report" {
@@ -111,6 +136,43 @@ test "every fresh riddle fits a phone too" {
     expect_all_in_view(tab, width, height)
     expect_room_for_everyone(tab)
     expect not tab.overflows_horizontally(css("html"))
+  }
+}
+
+// The last of these hearings gives the Old Gibbon a witness, and so a long report.
+fn lie_at_length(tab: BrowserTab) {
+  tab.click("Be the King")
+  for _ in 0..11 { say(tab, "Both vouch") }
+}
+
+test "a long report doesn't cover the monkeys in half of a wide screen" {
+  tab = open_trial(15)
+  tab.resize(960, 700)
+  lie_at_length(tab)
+  expect covered_by(tab, ".prompt") == []
+}
+
+test "the prompt covers no monkey in any window that's wider than a phone" {
+  set_time_limit(120s)
+  tab = open_trial(15)
+  if each(true, false) { lie_at_length(tab) } else { tab.click("Ask the Old Gibbon") }
+  for width in [641, 900, 901, 1024, 1261, 1920] {
+    for height in [500, 600, 768] {
+      tab.resize(width, height)
+      expect covered_by(tab, ".prompt") == []
+    }
+  }
+}
+
+test "nor does it in a riddle, where the tabs take two rows" {
+  set_time_limit(120s)
+  tab = open_riddle(:kings_last_hair)
+  hear(tab, "Fig", "Mango")
+  tab.click("Ask the Old Gibbon")
+  expect report(tab).starts_with("“It’s too late")
+  for (width, height) in [(641, 500), (901, 600), (1024, 768), (1261, 600), (1920, 768)] {
+    tab.resize(width, height)
+    expect covered_by(tab, ".prompt") == []
   }
 }
 
