@@ -40,14 +40,14 @@ test "a click where Iris's face was, just after the last hearing, leaves the gam
   expect_flawless_card(tab)
 }
 
-test "so does Enter" {
+test "Enter, just after the last hearing, leaves the game alone" {
   tab = on_last_hearing(1280, 800)
   wait(judge_hearing_time + 200ms)
   tab.press("enter")
   expect_flawless_card(tab)
 }
 
-test "so does a tap where Elm's feet were, on a phone" {
+test "a tap where Elm's feet were, just after the last hearing, leaves the game alone" {
   open_blank_tab().add_touch_screen()
   tab = on_last_hearing(390, 664)
   wait(2s)
@@ -57,14 +57,14 @@ test "so does a tap where Elm's feet were, on a phone" {
   expect_flawless_card(tab)
 }
 
-test "two seconds after the end, Enter opens the next trial" {
+test "two seconds after the last hearing, Enter opens the next trial" {
   tab = on_last_hearing(1280, 800)
   wait(judge_hearing_time + 2s)
   tab.press("enter")
   expect tab.is_visible("The Peach Banquet")
 }
 
-test "and Play again works at the first click" {
+test "two seconds after the last hearing, Play again works at the first click" {
   tab = on_last_hearing(1280, 800)
   wait(judge_hearing_time + 2s)
   (x, y) = middle(tab.bounding_box("Play again"))
@@ -143,12 +143,12 @@ test "however the card arrives, a button works only in full view, and not for ha
   expect_to_work_only_in_view(each(Arrival.all), each(Press.click(0), :tap(1)))
 }
 
-test "so does a key, for the button that gets the focus" {
+test "a key works on the card's focused button only in full view, and not for half a second" {
   set_time_limit(120s)
   expect_to_work_only_in_view(each(Arrival.waited, :as_king, :riddle), :key(each("enter", "space")))
 }
 
-test "the half second holds with reduced motion too, when the card is in view at once" {
+test "with reduced motion the card is in view at once, but its buttons still wait half a second" {
   set_time_limit(120s)
   expect_to_work_only_in_view(:waited, each(Press.click(0), :key("enter")), is_motion_reduced: true)
 }

@@ -25,7 +25,7 @@ fn sleep_through(tab: BrowserTab, keys: Str) {
   miss_moves(tab, awake)
 }
 
-test "advice is for the game as it stands, and loses none of it" {
+test "after a sleep, advice is for the game as it stands, and loses none of it" {
   tab = open_trial(9)
   play_out(tab, "ab")
   sleep_through(tab, "abcdefgh")
@@ -53,7 +53,7 @@ test "a King's reply that was meant for the older game does nothing" {
   }
 }
 
-test "nor does a yes" {
+test "a yes to Start over that was meant for the older game does nothing" {
   tab = open_trial(9)
   play_out(tab, "abcdef")
   tab.click("Start over")
@@ -84,7 +84,7 @@ test "a tab that slept through some hearings takes back only the latest of them"
   expect report(tab) == "The hearing of Ginger and Hazel is taken back." and record(tab).size == 3
 }
 
-test "nor does it take anything from a game that was solved meanwhile" {
+test "a tab that was asleep takes nothing back from a game that was solved meanwhile" {
   tab = open_trial(9)
   play_out(tab, "ab")
   sleep_through(tab, flawless_game)

@@ -125,7 +125,7 @@ test "every fresh trial fits every phone, with room to tap each monkey and read 
   }
 }
 
-test "every fresh riddle fits a phone too" {
+test "every fresh riddle fits a phone" {
   set_time_limit(120s)
   riddle = each(Riddle.all)
   tab = open_on_touch_screen(3)
@@ -164,7 +164,7 @@ test "the prompt covers no monkey in any window that's wider than a phone" {
   }
 }
 
-test "nor does it in a riddle, where the tabs take two rows" {
+test "the prompt covers no monkey in a riddle, where the tabs take two rows" {
   set_time_limit(120s)
   tab = open_riddle(:kings_last_hair)
   hear(tab, "Fig", "Mango")
@@ -206,7 +206,7 @@ test "neither the prompt nor the card covers a monkey, as the judge sorts any tr
   expect_nobody_covered(tab)
 }
 
-test "nor do they after any of the King's replies, and no speaker covers a name" {
+test "no prompt, card or speech bubble covers a monkey, as the King plays any troop" {
   set_time_limit(120s)
   tab = open_on_touch_screen(each(3, 5, 7, 9, 11, 13, 15))
   tab.click("Be the King")
@@ -240,7 +240,7 @@ test "neither the card nor the prompt covers anyone as the win slips away in Two
   expect_nobody_covered(tab)
 }
 
-test "nor does the tallest card of any riddle" {
+test "neither the prompt nor the tallest card of any riddle covers a monkey" {
   set_time_limit(120s)
   riddle = each(Riddle.all)
   tab = open_on_touch_screen(3)

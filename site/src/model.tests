@@ -308,7 +308,7 @@ test "the page agrees with a plain model, whatever is pressed and whenever" {
   play_at_random(:judge, each(0..3), [".suspect", ".advised", ".outcome .won", ".outcome .havoc"])
 }
 
-test "it agrees in the riddles too" {
+test "the page agrees with the plain model in the riddles" {
   set_time_limit(120s)
   play_at_random(:riddles, each(0..3), [".suspect", ".advised", ".burned", ".turning-point"])
 }

@@ -15,7 +15,7 @@ test "the Old Gibbon points out a pair, and sends back a monkey who was waiting"
   expect marked(tab, "advised") == ["Cassia", "Date"] and called(tab) == []
 }
 
-test "his advice takes in the hearing that's on stage" {
+test "the Old Gibbon's advice takes in the hearing that's on stage" {
   tab = open_trial(9)
   tab.click("Almond")
   tab.click("Bamboo")
@@ -23,7 +23,7 @@ test "his advice takes in the hearing that's on stage" {
   expect marked(tab, "advised") == ["Cassia", "Date"]
 }
 
-test "he calls a witness forward, and then says whom to ask about" {
+test "the Old Gibbon calls a witness forward, and then says whom to ask about" {
   tab = open_trial(9)
   pair_everyone(tab)
   tab.click("Ask the Old Gibbon")
@@ -33,7 +33,7 @@ test "he calls a witness forward, and then says whom to ask about" {
   expect report(tab).starts_with("“Ask Elm about ") and marked(tab, "advised").size == 1
 }
 
-test "his advice sorts every troop before the incense is gone" {
+test "the Old Gibbon's advice sorts every troop before the incense is gone" {
   set_time_limit(120s)
   size = each(3, 5, 7, 9, 11, 13, 15)
   tab = open_trial(size)
@@ -64,7 +64,7 @@ test "a witness can be named only after a hearing, and only once for a double cl
   expect tab.bounding_box("Ask the Old Gibbon") == advice_button
 }
 
-test "he matches two bands, and says how large they are" {
+test "the Old Gibbon matches two bands, and says how large they are" {
   tab = open_trial(15)
   type_keys(tab, "abcdefghijklmn")
   tab.click("Ask the Old Gibbon")

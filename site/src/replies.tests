@@ -67,7 +67,7 @@ test "the King can't call a monkey, or answer twice at once" {
   expect record(tab) == ["Almond and Bamboo vouch for each other"]
 }
 
-test "each part has its own game" {
+test "the judge and the King each have their own game of a trial" {
   tab = open_trial(9)
   hear(tab, "Hazel", "Iris")
   tab.click("Be the King")

@@ -85,7 +85,7 @@ test "the Old Gibbon suggests a pair that keeps the win, until it's too late" {
   expect marked(tab, "advised") == ["Hazel", "Iris"]
 }
 
-test "following him from the start wins two peaches at every riddle" {
+test "following the Old Gibbon from the start wins two peaches at every riddle" {
   set_time_limit(120s)
   tab = open_riddle(:odd_one_out)
   for riddle in Riddle.all {

@@ -58,7 +58,7 @@ test "a trial that was left during its last hearing has its peaches, wherever th
   expect title(other) == "Havoc in Heaven" and other.count(css("[role=tab] .won")) == 3
 }
 
-test "a damaged save is ignored" {
+test "a damaged save of the scores is ignored" {
   tab = open_tab("/")
   tab.store(:local, "peaches", `{"trials":{"waterfall":{"peaches":9,"hearings":-1}}}`)
   tab.reload()

@@ -40,7 +40,7 @@ test "a game of three hearings outlasts keys, Escape and a reload, until it's di
   }
 }
 
-test "two hearings go at once, but a third counts while it's still on stage" {
+test "Start over discards two hearings at once, but a third counts while it's still on stage" {
   tab = open_trial(15)
   play_out(tab, "abcd")
   tab.click("Start over")
@@ -54,7 +54,7 @@ test "two hearings go at once, but a third counts while it's still on stage" {
   expect not is_asking(tab) and record(tab).size == 3
 }
 
-test "the King is asked too" {
+test "Start over asks the King before it discards three hearings" {
   tab = open_as_king(15, replies: ["Both vouch", "Both vouch", "Both vouch"])
   tab.click("Start over")
   expect is_asking(tab) and tab.is_visible("3 hearings would be lost.")
@@ -62,7 +62,7 @@ test "the King is asked too" {
   expect record(tab) == [] and tab.is_visible("Trial 7 · You are the King")
 }
 
-test "there's no question if the hearing on stage sorts the troop" {
+test "Start over doesn't ask if the hearing on stage sorts the troop" {
   tab = open_trial(9)
   type_keys(tab, flawless_game)
   expect tab.count(css(".speech")) == 2
@@ -110,7 +110,7 @@ test "the question is withdrawn when another tab carries the game on" {
   expect one.is_visible("4 hearings would be lost.")
 }
 
-test "it asks about a game that couldn't be saved" {
+test "Start over asks about a game that couldn't be saved" {
   tab = open_trial(15)
   hear(tab, "Almond", "Bamboo")
   tab.set_storage_full(true)
@@ -121,7 +121,7 @@ test "it asks about a game that couldn't be saved" {
   expect record(tab).size == 4
 }
 
-test "it asks from the third hearing until the troop is sorted, and Play again never does" {
+test "Start over asks from the third hearing until the troop is sorted, and Play again never does" {
   set_time_limit(120s)
   tab = open_trial(9)
   type_keys(tab, "abcd")

@@ -32,7 +32,7 @@ test "each press takes back one hearing, and the peach stays lost after a reload
   expect tab.is_disabled("Take back")
 }
 
-test "it costs nothing before the first hearing, or during the one that sorts the troop" {
+test "Take back costs nothing before the first hearing, or during the one that sorts the troop" {
   tab = open_trial(9)
   expect tab.is_disabled("Take back") and not shows_price(tab)
   type_keys(tab, "u{flawless_game}")
@@ -42,7 +42,7 @@ test "it costs nothing before the first hearing, or during the one that sorts th
   expect tab.count(css("[role=tab] .won")) == 3
 }
 
-test "the marks go back, and the witness steps forward to carry on" {
+test "taking back restores the marks, and the witness steps forward to carry on" {
   tab = open_trial(9)
   play_out(tab, "abcdefghewab")
   expect ways(tab) == "12" and marked(tab, "exposed") == ["Almond"]
@@ -75,7 +75,7 @@ test "a witness who's no longer proved has to be named again, and the game outla
   expect marked(tab, "witness") == ["Elm"]
 }
 
-test "a hearing on stage is the latest, and a monkey who was waiting steps back" {
+test "a hearing on stage is the one that's taken back, and a monkey who was waiting steps back" {
   tab = open_trial(9)
   type_keys(tab, "abcdef")
   expect tab.count(css(".speech")) == 2
@@ -91,7 +91,7 @@ test "a hearing on stage is the latest, and a monkey who was waiting steps back"
   expect_score(tab, "157", "10 of 11")
 }
 
-test "the button offers the first hearing, at its price, as soon as that's on stage" {
+test "Take back offers the first hearing, at its price, as soon as that's on stage" {
   tab = open_trial(9)
   type_keys(tab, "au")
   expect called(tab) == ["Almond"]
@@ -117,7 +117,7 @@ test "a riddle keeps its given hearings, and its card forgets the one that was t
   expect not tab.has_text(css("body"), "slipped")
 }
 
-test "it's free for the King, and the Old Gibbon calls that pair again" {
+test "taking back is free for the King, and the Old Gibbon calls that pair again" {
   tab = open_as_king(9, replies: ["Both accuse", "Both accuse"])
   expect ways(tab) == "89" and not shows_price(tab)
   tab.click("Take back")
@@ -130,14 +130,14 @@ test "it's free for the King, and the Old Gibbon calls that pair again" {
   expect_score(tab, "81", "9 of 11")
 }
 
-test "the Old Gibbon loses the witness whom that hearing gave him" {
+test "the Old Gibbon loses his witness when the hearing that proved it is taken back" {
   tab = open_as_king(5, replies: ["Both accuse", "Both accuse"])
   expect marked(tab, "witness") == ["Elm"]
   type_keys(tab, "u")
   expect marked(tab, "trustworthy") == [] and instruction(tab) == "What do Cassia and Date say?"
 }
 
-test "a King who varies chooses his reply anew" {
+test "a King who varies chooses his reply anew once a hearing is taken back" {
   tab = open_trial(7)
   var said = Set<Text>()
   for _ in 0..20 {
@@ -149,7 +149,7 @@ test "a King who varies chooses his reply anew" {
   expect said.size == 2
 }
 
-test "it waits for Start over's question, and reaches another tab" {
+test "taking back waits for Start over's question, and reaches another tab" {
   tab = open_trial(15)
   play_out(tab, "abcdef")
   other = open_tab("/")
@@ -166,7 +166,7 @@ test "it waits for Start over's question, and reaches another tab" {
   expect not tab.is_visible("Keep playing") and record(tab) == []
 }
 
-test "it still costs the peach when nothing can be saved" {
+test "taking back still costs the peach when nothing can be saved" {
   tab = open_trial(9)
   play_out(tab, "ac")
   tab.set_storage_full(true)

@@ -11,7 +11,7 @@ test "a band takes in nobody else, even a monkey who's proved to be of its kind"
   expect bands(evidence).map(band => band.members) == [[0, 1, 2], [3], [4]]
 }
 
-test "it takes both to vouch" {
+test "two monkeys form a band only if both of them vouch" {
   expect bands(after(5, [heard(0, 1, :first_accuses)])).size == 5
 }
 

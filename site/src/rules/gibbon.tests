@@ -4,16 +4,16 @@ import ./king
 import ./plain { callable_pairs, with_hearing }
 import ./riddles { Riddle }
 
-test "he pairs up single monkeys before he matches bands" {
+test "the Old Gibbon pairs up single monkeys before he matches bands" {
   expect advise(played(9, [vouch(0, 1), vouch(2, 3)])) == :match_bands(pair(4, 5))
 }
 
-test "he leaves a quarreling pair aside" {
+test "the Old Gibbon leaves a quarreling pair aside" {
   game = played(7, [vouch(0, 1), quarrel(2, 3), vouch(4, 5)])
   expect advise(game) == :match_bands(pair(0, 4))
 }
 
-test "he names a witness as soon as there is one, and then asks about the largest band" {
+test "the Old Gibbon names a witness as soon as there is one, and then asks about the largest band" {
   var game = played(7, [quarrel(0, 1), vouch(2, 3), vouch(4, 5), quarrel(2, 4)])
   expect advise(game) == :name(6)
   _ = game.name_witness(6)
@@ -65,7 +65,7 @@ fn worst_case(take start: Game, key: fn(Game) -> Text, edit known: Map<Text, Int
   worst
 }
 
-test "his worst case is just what he says, in every game of up to nine monkeys" {
+test "the Old Gibbon's worst case is just what he says, in every game of up to nine monkeys" {
   set_time_limit(120s)
   for size in 3..=9 {
     var known = Map<Text, Int>()
@@ -73,7 +73,7 @@ test "his worst case is just what he says, in every game of up to nine monkeys" 
   }
 }
 
-test "his worst case is just what he says, in every shape of game at every size" {
+test "the Old Gibbon's worst case is just what he says, in every shape of game at every size" {
   set_time_limit(120s)
   for size in 3..=15 {
     var known = Map<Text, Int>()
@@ -81,7 +81,7 @@ test "his worst case is just what he says, in every shape of game at every size"
   }
 }
 
-test "he can finish any trial that a player has begun" (
+test "the Old Gibbon can finish any trial that a player has begun" (
   size: TroopSize,
   calls: List<(Monkey, Monkey, Int)>,
   temper: king.Temper,
@@ -119,17 +119,17 @@ fn longest_riddle(game: Game, sticks: Int) -> Int {
   }
 }
 
-test "following him wins every riddle within its sticks, whatever is said" {
+test "following the Old Gibbon wins every riddle within its sticks, whatever is said" {
   riddle = each(Riddle.all)
   expect longest_riddle(played(riddle.size, riddle.given()), riddle.sticks) == riddle.sticks
 }
 
-test "once a riddle's win isn't sure, he says so and goes back to his method" {
+test "once a riddle's win isn't sure, the Old Gibbon says so and goes back to his method" {
   game = played(10, Riddle.two_bands_and_a_quarrel.given() + [vouch(0, 6)])
   expect advise(game) == :match_bands(pair(7, 8))
   expect advise_in_riddle(game, each(1, 0, -1)) == :too_late(pair(7, 8))
 }
 
-test "he names a monkey who's proved real, even past a riddle's last stick" {
+test "the Old Gibbon names a monkey who's proved real, even past a riddle's last stick" {
   expect advise_in_riddle(played(5, Riddle.odd_one_out.given() + [vouch(0, 2)]), -1) == :name(0)
 }

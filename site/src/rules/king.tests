@@ -43,11 +43,15 @@ test "a cunning King keeps the most assignments" {
   expect replies_given(after(5, [quarrel(0, 1)]), pair(2, 3), :cunning) == [:both_vouch]
 }
 
-test "two proved monkeys vouch for each other, whatever his temper" (temper: Temper) {
+test "two proved monkeys vouch for each other, whatever the King's temper" (temper: Temper) {
   expect replies_given(after(5, [vouch(0, 1), vouch(1, 2)]), pair(0, 2), temper) == [:both_vouch]
 }
 
-test "he always has a reply" (size: TroopSize, temper: Temper, calls: List<(Monkey, Monkey, Int)>) {
+test "the King always has a reply" (
+  size: TroopSize,
+  temper: Temper,
+  calls: List<(Monkey, Monkey, Int)>,
+) {
   var evidence = Evidence(size)
   for (first, second, seed) in calls {
     if first % size == second % size { continue }
@@ -58,14 +62,14 @@ test "he always has a reply" (size: TroopSize, temper: Temper, calls: List<(Monk
   }
 }
 
-test "in a riddle he gives up a way to keep the judge from winning, but not once it's too late" {
+test "in a riddle the King gives up a way to keep the judge from winning, unless it's too late" {
   evidence = after(11, Riddle.two_tangles.given())
   expect evidence.left_after(vouch(1, 8)) == 11 and evidence.left_after(quarrel(1, 8)) == 10
   expect riddle_reply(evidence, pair(1, 8), 1) == :both_accuse
   expect riddle_reply(evidence, pair(1, 8), 0) == :both_vouch
 }
 
-test "he answers every first pair of every riddle as the plain model does" {
+test "the King answers every first pair of every riddle as the plain model does" {
   set_time_limit(120s)
   riddle = each(Riddle.all)
   game = played(riddle.size, riddle.given())
