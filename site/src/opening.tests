@@ -2,9 +2,9 @@
 import random
 import test_tabs { BrowserTab, css, open_blank_tab, open_tab, wait }
 import ./playing {
-  begin_any_reply, called, choose_on_card, chosen_part, expect_score, flawless_game, follow_advice,
-  has_card, hear, marked, open_as_king, open_riddle, open_trial, peaches_on_tabs, propose, record,
-  take_advice, title, type_keys,
+  begin_any_reply, best, called, choose_on_card, chosen_part, expect_score, flawless_game,
+  follow_advice, has_card, hear, marked, open_as_king, open_riddle, open_trial, peaches_on_tabs,
+  play_out, propose, record, tab_of, take_advice, title, type_keys, ways,
 }
 
 with test_tabs
@@ -51,6 +51,36 @@ test "a solved riddle outlasts a reload, and the riddles then open at the first 
   tab.click("1 The Odd One Out")
   expect marked(tab, "witness") == ["Cassia"] and called(tab) == []
   expect tab.is_visible("The win slipped away at Almond with Date.")
+}
+
+test "once every trial is solved the page opens at the first, until one is started over" {
+  set_time_limit(120s)
+  tab = open_trial(3)
+  for size in [3, 5, 7, 9, 11, 13, 15] {
+    tab.click("{size} monkeys")
+    follow_advice(tab)
+  }
+
+  tab.reload()
+  expect title(tab) == "Three at the Waterfall" and has_card(tab)
+  expect peaches_on_tabs(tab) == [2, 2, 2, 2, 2, 2, 2]
+  for control in ["9 monkeys", "Start over"] { tab.click(control) }
+
+  tab.reload()
+  expect title(tab) == "The Dragon’s Palace" and ways(tab) == "255"
+  expect best(tab) == ["Your best: 2 peaches, 11 hearings"]
+}
+
+test "after a reload in a riddle, the King's part opens at the first trial that's unsolved" {
+  tab = open_trial(3)
+  follow_advice(tab)
+  for control in ["9 monkeys", "Riddles", tab_of(:let_them_quarrel)] { tab.click(control) }
+
+  play_out(tab, "ad")
+  tab.reload()
+  tab.click("Be the King")
+  expect tab.is_visible("Trial 2 · You are the King")
+  expect_score(tab, "15", "5 of 5")
 }
 
 test "after leaving during a last hearing, the page opens at the first trial that's unsolved" {

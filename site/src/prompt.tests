@@ -6,6 +6,13 @@ import ./playing {
 
 with test_tabs
 
+test "during a hearing, the prompt says who's speaking, and that the judge needn't wait" {
+  tab = open_trial(9)
+  type_keys(tab, "ab")
+  expect report(tab) == "Almond and Bamboo look each other over…"
+  expect instruction(tab) == "You needn’t wait to call the next monkey."
+}
+
 test "the Old Gibbon points out a pair, and sends back a monkey who was waiting" {
   tab = open_trial(9)
   hear(tab, "Almond", "Bamboo")

@@ -1,6 +1,7 @@
 import test_tabs { css, wait }
 import ./playing {
-  called, choose_on_card, hear, instruction, marked, open_as_king, open_trial, record, report, say,
+  called, card, choose_on_card, hear, instruction, king_says, marked, open_as_king, open_trial,
+  record, report, say, ways,
 }
 
 with test_tabs
@@ -107,4 +108,28 @@ test "the King is never told that the witness is his own" {
   expect tab.attribute(css(".witness"), "aria-description") == "the Old Gibbon’s witness"
   expect tab.count(css("[aria-description*=your]")) == 0
   expect not tab.screen().contains("your witness")
+}
+
+test "a King who only vouches in the last trial is coached, and leaves seven sticks unburned" {
+  set_time_limit(120s)
+  tab = open_as_king(15)
+  expect king_says(tab) == "You do the lying. Make him burn all 20 sticks!"
+  expect report(tab)
+    == "The Old Gibbon calls the pairs, and you choose any reply that could still be true."
+  tab.click("Both vouch")
+  expect instruction(tab) == "The Old Gibbon listens."
+  wait(2s)
+  for _ in 2..=11 { say(tab, "Both vouch") }
+
+  expect ways(tab) == "7" and marked(tab, "witness") == ["Almond"]
+  expect king_says(tab) == "He has a witness. Keep him guessing about the rest."
+  for _ in 12..=13 { say(tab, "Both vouch") }
+
+  expect marked(tab, "exposed") == ["Olive"]
+  expect card(tab) == [
+    "Sorted in 13 hearings",
+    "He had 7 sticks to spare. Other lies would have cost him them all.",
+  ]
+
+  expect tab.texts(css(".outcome button")) == ["Play again"]
 }

@@ -1,8 +1,8 @@
 // What comes back after a reload, and what happens when a save is old, damaged or can't be made.
-import test_tabs { css, open_tab }
+import test_tabs { css, open_blank_tab, open_tab }
 import ./playing {
-  called, hear, marked, open_riddle, open_trial, pair_everyone, play_out, propose, record, report,
-  title, type_keys, ways,
+  best, called, expect_score, flawless_game, hear, king_says, marked, open_as_king, open_riddle,
+  open_trial, pair_everyone, play_out, propose, record, report, title, type_keys, ways,
 }
 
 with test_tabs
@@ -76,6 +76,54 @@ test "a saved riddle whose given hearings were changed begins again" {
   tab.store(:local, "trials", text.replace("both_vouch", "both_accuse"))
   tab.reload()
   expect title(tab) == "Two Bands and a Quarrel" and ways(tab) == "63"
+}
+
+test "saved games that can't be read are all ignored, but the scores stay" {
+  tab = open_trial(9)
+  play_out(tab, flawless_game)
+  tab.click("15 monkeys")
+  play_out(tab, "ab")
+  tab.store(:local, "trials", "not a save")
+  tab.reload()
+  expect title(tab) == "Three at the Waterfall"
+  tab.click("9 monkeys")
+  expect ways(tab) == "255" and best(tab) == ["Your best: 3 peaches, 11 hearings"]
+  tab.click("15 monkeys")
+  expect ways(tab) == "16,383"
+}
+
+const saved_riddle: List<Text> = [
+  `{"games":[],"riddles":[["let_them_quarrel",{"hearings":[`,
+  `{"pair":{"first":1,"second":2},"reply":"both_accuse"},`,
+  `{"pair":{"first":4,"second":5},"reply":"both_accuse"},`,
+  `{"pair":{"first":0,"second":3},"reply":"both_vouch"}`,
+  `],"blunders":0,"was_advised":false}]],"unfinished_riddle":"let_them_quarrel"}`,
+]
+
+test "a riddle and its score are saved as just this text, which another browser can take up" {
+  first = open_riddle(:let_them_quarrel, browser: "first")
+  play_out(first, "ad")
+  expect first.stored(:local, "trials") == saved_riddle.join("")
+
+  tab = open_blank_tab()
+  tab.store(:local, "trials", saved_riddle.join(""))
+  tab.visit("/")
+  expect title(tab) == "Let Them Quarrel"
+  expect_score(tab, "12", "0 of 1")
+  type_keys(tab, "aw")
+  expect king_says(tab) == "Bah! I was sure that this one would stump you."
+  expect tab.stored(:local, "peaches")
+    == `{"trials":{"let_them_quarrel":{"peaches":3,"hearings":1}}}`
+}
+
+const saved_trial: List<Text> = [
+  `{"games":[[["king","palace"],{"hearings":[`,
+  `{"pair":{"first":0,"second":1},"reply":"both_vouch"}`,
+  `],"blunders":0,"was_advised":false}]],"riddles":[],"unfinished":["king","palace"]}`,
+]
+
+test "a trial is saved as just this text" {
+  expect open_as_king(9, replies: ["Both vouch"]).stored(:local, "trials") == saved_trial.join("")
 }
 
 // The page saved these before it had riddles.

@@ -32,6 +32,19 @@ test "each press takes back one hearing, and the peach stays lost after a reload
   expect tab.is_disabled("Take back")
 }
 
+test "a double click on Take back takes back two hearings, and a reload brings back neither" {
+  tab = open_trial(9)
+  play_out(tab, "abcdef")
+  tab.double_click("Take back")
+  expect report(tab) == "The hearing of Cassia and Date is taken back."
+  for _ in 0..2 {
+    expect_score(tab, "157", "10 of 11")
+    expect record(tab) == ["Almond and Bamboo accuse each other"]
+    expect not tab.is_visible("costs a peach")
+    tab.reload()
+  }
+}
+
 test "Take back costs nothing before the first hearing, or during the one that sorts the troop" {
   tab = open_trial(9)
   expect tab.is_disabled("Take back") and not shows_price(tab)
