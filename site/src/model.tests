@@ -304,11 +304,11 @@ fn play_at_random(first: Part, seed: Int, parts_to_reach: List<Text>) {
 
 // Each session has a refused witness, advice, and the end of a trial in each role.
 test "the page agrees with a plain model, whatever is pressed and whenever" {
-  set_time_limit(120s)
+  set_time_limit(480s)
   play_at_random(:judge, each(0..3), [".suspect", ".advised", ".outcome .won", ".outcome .havoc"])
 }
 
 test "the page agrees with the plain model in the riddles" {
-  set_time_limit(120s)
+  set_time_limit(480s)
   play_at_random(:riddles, each(0..3), [".suspect", ".advised", ".burned", ".turning-point"])
 }

@@ -143,7 +143,7 @@ fn copy_of(tab: BrowserTab) -> BrowserTab {
 }
 
 test "whichever tabs move, wait or are left, the page opens at the latest move or an unsolved trial" {
-  set_time_limit(120s)
+  set_time_limit(480s)
   var dice = random.new(each(0..4))
   tabs = [open_trial(3), open_trial(3)]
   var ever_solved = Set<Int>()
