@@ -60,11 +60,11 @@ pub fn open(next: Puzzle) {
 }
 
 pub fn open_trials(next_role: Role) {
-  open(:trial(next_role, @latest_trial else @basket.first_unsolved()))
+  open(:trial(next_role, @latest_trial else @basket.first_unscored_trial()))
 }
 
 pub fn open_riddles() {
-  open(:riddle(@latest_riddle else @basket.first_unsolved_riddle()))
+  open(:riddle(@latest_riddle else @basket.first_unscored_riddle()))
 }
 
 pub fn start_over() {

@@ -95,7 +95,7 @@ test "however a monkey was proved real, only being in a band changes how it's sh
     game = played(5, hearings)
     expect game.monkeys().filter(monkey => game.evidence.proves(monkey, :real)) == proved
     var paused = Paused {}
-    paused.games[(:judge, :orchard)] = game.transcript()
+    paused.trials[(:judge, :orchard)] = game.transcript()
     tab.store(:local, "trials", json.encode(paused))
     expect record(tab).size == hearings.size
 

@@ -8,25 +8,53 @@ import ./transcript { Transcript }
 import ./trials { Role, Trial }
 
 pub data Paused {
+  trials: Map<(Role, Trial), Transcript> = Map(),
+  riddles: Map<Riddle, Transcript> = Map(),
+  // The game of the latest move, which may have solved it.
+  latest: Puzzle? = none,
+}
+
+// What's written to the browser. Players already have saves with these names, so they stay, though
+// `games` has only the trials, and the last two hold the latest game even if it's finished.
+pub data Written {
   games: Map<(Role, Trial), Transcript> = Map(),
   riddles: Map<Riddle, Transcript> = Map(),
-  // One of these is the game of the latest move, which may have solved it.
   unfinished: (Role, Trial)? = none,
   unfinished_riddle: Riddle? = none,
 }
 
-Paused is Json
+Written is Json
 
-pub fn Paused.left_at(self, puzzle: Puzzle) -> Transcript? {
-  match puzzle {
-    :trial(role, trial) => @games.get((role, trial))
-    :riddle(riddle) => @riddles.get(riddle)
+pub Paused is StandIn {
+  fn stand_in(self) -> Written {
+    Written {
+      games: @trials,
+      riddles: @riddles,
+      unfinished: if @latest is some(:trial(role, trial)) { (role, trial) } else { none },
+      unfinished_riddle: if @latest is some(:riddle(riddle)) { riddle } else { none },
+    }
+  }
+
+  fn from_stand_in(take written: Written) -> Paused? {
+    latest: Puzzle? = match (written.unfinished, written.unfinished_riddle) {
+      (some((role, trial)), _) => :trial(role, trial)
+      (none, some(riddle)) => :riddle(riddle)
+      (none, none) => none
+    }
+
+    Paused { trials: written.games, riddles: written.riddles, latest }
   }
 }
 
-fn Paused.latest(self) -> Puzzle? {
-  if @unfinished is some((role, trial)) { return :trial(role, trial) }
-  :riddle(try @unfinished_riddle)
+pub proof fn the_written_form_loses_nothing(paused: Paused) {
+  claim Paused.from_stand_in(paused.stand_in()) is some(read) and identical(read, paused)
+}
+
+pub fn Paused.left_at(self, puzzle: Puzzle) -> Transcript? {
+  match puzzle {
+    :trial(role, trial) => @trials.get((role, trial))
+    :riddle(riddle) => @riddles.get(riddle)
+  }
 }
 
 pub fn Paused.keep(edit self, court: Court) {
@@ -36,19 +64,12 @@ pub fn Paused.keep(edit self, court: Court) {
     other == court.puzzle or @left_at(other) == old @left_at(other)
   }
 
-  claim @latest() == court.puzzle
+  claim @latest == court.puzzle
 
-  @unfinished = none
-  @unfinished_riddle = none
+  @latest = court.puzzle
   match court.puzzle {
-    :trial(role, trial) => {
-      @games[(role, trial)] = court.transcript()
-      @unfinished = (role, trial)
-    }
-    :riddle(riddle) => {
-      @riddles[riddle] = court.transcript()
-      @unfinished_riddle = riddle
-    }
+    :trial(role, trial) => @trials[(role, trial)] = court.transcript()
+    :riddle(riddle) => @riddles[riddle] = court.transcript()
   }
 }
 
@@ -69,11 +90,12 @@ pub fn Paused.resume(self, puzzle: Puzzle) -> Court {
   Court.resume(puzzle, left) else Court(puzzle)
 }
 
-// The game that the page opens at.
+// The game that the page opens at. Unlike `Basket.first_unscored_trial`, this also passes over a
+// trial whose saved game is solved, since its peaches may not have been collected yet.
 pub fn Paused.first_court(self, basket: Basket) -> Court {
   spec are_all_solved = every trial: Trial { @has_solved(trial, basket) }
   claim never panics
-  claim if @latest() is some(latest) and not @resume(latest).is_solved() {
+  claim if @latest is some(latest) and not @resume(latest).is_solved() {
     result.puzzle == latest
   } else {
     result.puzzle is :trial(:judge, opened)
@@ -84,7 +106,7 @@ pub fn Paused.first_court(self, basket: Basket) -> Court {
   // Nobody is met by an old card while there's a trial left to solve.
   claim if result.is_solved() { are_all_solved }
 
-  if @latest() is some(latest) {
+  if @latest is some(latest) {
     court = @resume(latest)
     if not court.is_solved() { return court }
   }

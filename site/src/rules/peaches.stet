@@ -59,8 +59,10 @@ pub fn score(court: Court) -> Best? {
 }
 
 // The keys are the names of the trials and the riddles.
-pub data Basket { trials: Map<Text, Best> = Map() }
-Basket is Json
+pub data Basket { scores: Map<Text, Best> = Map() }
+
+// Players already have saves with this name, from before there were riddles.
+Basket is Json { scores as "trials" }
 
 fn key(puzzle: Puzzle) -> Str {
   match puzzle {
@@ -74,7 +76,7 @@ spec fn share_a_score(one: Puzzle, other: Puzzle) -> Bool {
   one == other or (one is :trial(_, this) and other is :trial(_, that) and this == that)
 }
 
-pub fn Basket.best(self, puzzle: Puzzle) -> Best? { @trials.get(key(puzzle)) }
+pub fn Basket.best(self, puzzle: Puzzle) -> Best? { @scores.get(key(puzzle)) }
 
 pub fn Basket.peaches(self, puzzle: Puzzle) -> Peaches { @best(puzzle)?.peaches else 0 }
 
@@ -88,23 +90,27 @@ pub fn Basket.add(edit self, puzzle: Puzzle, score: Best) {
   }
 
   // Playing again never costs the player anything, here or elsewhere.
-  claim every name, before in old @trials {
-    @trials.get(name) is some(now)
+  claim every name, before in old @scores {
+    @scores.get(name) is some(now)
       and now.peaches >= before.peaches
       and now.hearings <= before.hearings
   }
 
   best = @best(puzzle) else score
-  @trials[key(puzzle)] = Best {
+  @scores[key(puzzle)] = Best {
     peaches: max(best.peaches, score.peaches),
     hearings: min(best.hearings, score.hearings),
   }
 }
 
-pub fn Basket.first_unsolved(self) -> Trial {
+// Where the trials open when the player comes from a riddle, if none has been on show since the
+// page was loaded. The page itself opens at `Paused.first_court`, which looks at the saved games
+// too.
+pub fn Basket.first_unscored_trial(self) -> Trial {
   Trial.all.first_where(trial => @best(:trial(:judge, trial)) is none) else :waterfall
 }
 
-pub fn Basket.first_unsolved_riddle(self) -> Riddle {
+// Where the riddles open, if none has been on show since the page was loaded.
+pub fn Basket.first_unscored_riddle(self) -> Riddle {
   Riddle.all.first_where(riddle => @best(:riddle(riddle)) is none) else :odd_one_out
 }

@@ -32,19 +32,19 @@ test "the basket keeps the best of each figure" {
   basket.add(judged(:bridge), Best { peaches: 2, hearings: 6 })
   basket.add(judged(:bridge), Best { peaches: 1, hearings: 9 })
   expect basket.best(judged(:bridge)) == Best { peaches: 3, hearings: 6 }
-  expect basket.peaches(judged(:orchard)) == 0 and basket.first_unsolved() == :waterfall
+  expect basket.peaches(judged(:orchard)) == 0 and basket.first_unscored_trial() == :waterfall
   basket.add(judged(:waterfall), Best { peaches: 1, hearings: 3 })
-  expect basket.first_unsolved() == :orchard
+  expect basket.first_unscored_trial() == :orchard
 }
 
-test "the page opens at the first trial again once they're all solved" {
+test "the first unscored trial is each in its turn, and the first again once all have scores" {
   var basket = Basket {}
   for trial in Trial.all {
-    expect basket.first_unsolved() == trial
+    expect basket.first_unscored_trial() == trial
     basket.add(judged(trial), Best { peaches: 1, hearings: 30 })
   }
 
-  expect basket.first_unsolved() == :waterfall
+  expect basket.first_unscored_trial() == :waterfall
 }
 
 test "a riddle's peaches need only a witness, and its given hearings burn no incense" {
