@@ -29,9 +29,9 @@ pub view Heckler() {
 
 // When the player takes his part, he's on their side.
 fn coaching(game: Game, sticks: Int) -> Remark {
-  if game.is_solved() and game.evidence.hearings.size == sticks {
+  if game.is_sorted() and game.evidence.hearings.size == sticks {
     Remark { mood: :friendly, words: "Magnificent! Are you sure that you aren’t one of my hairs?" }
-  } else if game.is_solved() {
+  } else if game.is_sorted() {
     Remark { mood: :angry, words: "Call that lying? He’s barely out of breath." }
   } else if game.witness is none {
     Remark { mood: :sly, words: "You do the lying. Make him burn all {sticks} sticks!" }
@@ -52,7 +52,7 @@ fn riddling(news: News, game: Game) -> Remark {
 }
 
 fn remark(news: News, game: Game, temper: Temper) -> Remark {
-  if game.is_solved() {
+  if game.is_sorted() {
     return Remark { mood: :angry, words: "Every last hair! You have sharp eyes." }
   }
 

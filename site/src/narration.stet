@@ -165,8 +165,10 @@ fn finding(about: Monkey, kind: Kind) -> Text {
 pub fn speech(about: Monkey, verdict: Kind) -> Text { "{finding(about, verdict)}!" }
 
 pub fn instruction(puzzle: Puzzle, game: Game, called: Monkey?) -> Text {
-  if puzzle is :riddle(_) and puzzle.is_solved(game) { return "The riddle is solved." }
-  if game.is_solved() { return "The whole troop is sorted." }
+  if puzzle.is_solved(game) {
+    return if puzzle is :riddle(_) { "The riddle is solved." } else { "The whole troop is sorted." }
+  }
+
   if called is some(monkey) {
     if game.mark(monkey) == :trustworthy { return "Call a monkey for {name(monkey)} to judge." }
     if game.seeks_witness() {

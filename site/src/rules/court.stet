@@ -248,7 +248,7 @@ fn Court.begin_hearing(edit self, pair: Pair, seed: Int) -> Call {
 // The pair whom the Old Gibbon has called, when the player is the King.
 pub fn Court.summoned(self) -> Pair? {
   claim never panics
-  claim (result is not none) == (@role() == :king and not @game.is_solved())
+  claim (result is not none) == (@role() == :king and not @game.is_sorted())
   claim if result is some(pair) { @game.may_call(pair) }
 
   if @role() == :king { gibbon.next_pair(@game) } else { none }

@@ -73,7 +73,7 @@ test "a riddle goes on after a refusal and past its sticks, and ends with a witn
   expect propose(edit court, 4) is some(:refused(_)) and not court.is_solved()
   hear(edit court, 0, 4)
   expect court.puzzle.sticks_left(court.game) == -1 and not court.is_solved()
-  expect propose(edit court, 8) == :accepted and court.is_solved() and not court.game.is_solved()
+  expect propose(edit court, 8) == :accepted and court.is_solved() and not court.game.is_sorted()
   expect court.called is none and court.call(8, 0) == :ignored and court.ask_advice() is none
 }
 

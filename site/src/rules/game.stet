@@ -92,7 +92,8 @@ pub fn Game.marked(self, mark: Mark) -> List<Monkey> {
   @monkeys().filter(monkey => @mark(monkey) == mark)
 }
 
-pub fn Game.is_solved(self) -> Bool {
+// Every monkey is marked. That solves a trial, but a riddle is solved sooner: see Puzzle.is_solved.
+pub fn Game.is_sorted(self) -> Bool {
   claim result == every monkey in 0..@evidence.size { @mark(monkey) != :unknown }
 
   @monkeys().all(monkey => @mark(monkey) != :unknown)
@@ -100,7 +101,7 @@ pub fn Game.is_solved(self) -> Bool {
 
 // Some monkey is real, and it stays in doubt until there's a witness.
 pub proof fn sorting_takes_a_witness(game: Game) {
-  claim if game.is_solved() { game.witness is not none }
+  claim if game.is_sorted() { game.witness is not none }
 
   spec way = game.evidence.remaining[0]
   prove any monkey in 0..game.evidence.size { way.kind_of(monkey) == :real }
@@ -110,18 +111,18 @@ pub proof fn sorting_takes_a_witness(game: Game) {
 pub proof fn less_evidence_sorts_no_more(fewer: Game, more: Game) {
   require fewer.evidence.size == more.evidence.size
   require more.evidence.hearings.starts_with(fewer.evidence.hearings)
-  claim if fewer.is_solved() { more.is_solved() or more.has_candidate() }
+  claim if fewer.is_sorted() { more.is_sorted() or more.has_candidate() }
 }
 
 // Two monkeys of the troop may be heard together once, while there's still something to learn.
 pub fn Game.may_call(self, pair: Pair) -> Bool {
   spec are_in_troop = max(pair.first, pair.second) < @evidence.size
-  claim result == (are_in_troop and not @evidence.has_heard(pair) and not @is_solved())
+  claim result == (are_in_troop and not @evidence.has_heard(pair) and not @is_sorted())
 
   pair.first < @evidence.size
     and pair.second < @evidence.size
     and @evidence.hearing_of(pair) is none
-    and not @is_solved()
+    and not @is_sorted()
 }
 
 // Returns false if the pair may not be called, or if no assignment would fit what they say.

@@ -17,17 +17,17 @@ test "a witness who might be a double is refused, and the King shows how" {
   expect game.witness is none and game.blunders == 1
 }
 
-test "the trial is solved once the last monkey is marked" {
+test "the troop is sorted once the last monkey is marked" {
   var game = played(3, [quarrel(0, 1)])
-  expect game.name_witness(2) == :accepted and not game.is_solved()
-  expect game.hear(vouch(2, 0)) and game.is_solved()
+  expect game.name_witness(2) == :accepted and not game.is_sorted()
+  expect game.hear(vouch(2, 0)) and game.is_sorted()
   expect game.marked(:trustworthy) == [0, 2] and game.marked(:exposed) == [1]
   expect not game.may_call(pair(2, 1))
 }
 
 test "a single assignment still needs a witness to be named" {
   game = played(3, [vouch(0, 1)])
-  expect game.evidence.remaining.size == 1 and not game.is_solved()
+  expect game.evidence.remaining.size == 1 and not game.is_sorted()
 }
 
 test "a repeat, a stranger and an impossible reply are all refused" {

@@ -39,10 +39,10 @@ pub spec fn is_worth_hearing(game: Game, pair: Pair) -> Bool {
   game.may_call(pair) and game.mark(pair.first) != :exposed and game.mark(pair.second) == :unknown
 }
 
-// He has nothing to say about a trial that's solved.
+// He has nothing to say about a troop that's sorted.
 pub fn advise(game: Game) -> Advice? {
   claim never panics
-  claim (result is none) == game.is_solved()
+  claim (result is none) == game.is_sorted()
   claim match result {
     some(:match_bands(pair)) =>
       game.witness is none and not game.has_candidate() and is_worth_hearing(game, pair)
@@ -118,7 +118,7 @@ pub fn name_any_witness(edit game: Game) {
 
 pub fn next_pair(game: Game) -> Pair? {
   claim if result is some(pair) { is_worth_hearing(game, pair) }
-  claim (result is none) == (game.is_solved() or game.has_candidate())
+  claim (result is none) == (game.is_sorted() or game.has_candidate())
 
   match try advise(game) {
     :match_bands(pair) | :ask_witness(pair) => pair

@@ -49,7 +49,7 @@ fn shape(game: Game) -> Text {
 fn worst_case(take start: Game, key: fn(Game) -> Text, edit known: Map<Text, Int>) -> Int {
   var game = start
   called = next_call(edit game) else {
-    expect game.is_solved()
+    expect game.is_sorted()
     return 0
   }
 
@@ -99,7 +99,7 @@ test "the Old Gibbon can finish any trial that a player has begun" (
     expect game.hear(Hearing { pair: called, reply })
   }
 
-  expect game.is_solved()
+  expect game.is_sorted()
 }
 
 // Follows him through every reply, and returns the most hearings that it takes.

@@ -68,10 +68,10 @@ pub fn Puzzle.sticks_left(self, game: Game) -> Int { @sticks() - @burned(game) }
 
 // A trial goes on until the troop is sorted, and a riddle only until there's a witness.
 pub fn Puzzle.is_solved(self, game: Game) -> Bool {
-  claim if game.is_solved() { result }
+  claim if game.is_sorted() { result }
 
   proof sorting_takes_a_witness(game)
-  if self is :riddle(_) { game.witness is not none } else { game.is_solved() }
+  if self is :riddle(_) { game.witness is not none } else { game.is_sorted() }
 }
 
 // All the trials in this one's role, or else all the riddles.
@@ -97,7 +97,7 @@ pub proof fn a_puzzle_keeps_its_own_rules(puzzle: Puzzle, game: Game) {
       and puzzle.temper() == trial.temper
       and puzzle.sticks_left(game) == trial.incense() - game.evidence.hearings.size
       and puzzle.given().is_empty()
-      and puzzle.is_solved(game) == game.is_solved()
+      and puzzle.is_solved(game) == game.is_sorted()
     :riddle(riddle) => puzzle.role() == :judge
       and puzzle.size() == riddle.size
       and puzzle.temper() == :cunning

@@ -97,7 +97,7 @@ proof fn real_bands_have_not_quarreled(
 // Two who have been heard could say the same again, and two with a double among them could quarrel.
 // Neither would rule anything out.
 proof fn a_telling_pair_is_worth_hearing(game: Game, pair: Pair) {
-  require game.witness is none and not game.is_solved()
+  require game.witness is none and not game.is_sorted()
   require max(pair.first, pair.second) < game.evidence.size
   require every reply: Reply {
     any way in game.evidence.remaining { not Hearing { pair, reply }.fits(way) }
