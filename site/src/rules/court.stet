@@ -81,7 +81,7 @@ pub fn Court.has_much_to_lose(self) -> Bool {
   not @is_solved() and @puzzle.burned(@game) >= 3
 }
 
-// Where the win slipped away, in a riddle whose incense didn't last. It's kept back until the end.
+// Where the win slipped away is kept back until the end.
 pub fn Court.turning_point(self) -> Hearing? {
   spec is_late = @game.evidence.hearings.size > @puzzle.given().size + @puzzle.sticks()
   claim never panics
@@ -95,12 +95,7 @@ pub fn Court.turning_point(self) -> Hearing? {
     )
   }
 
-  if @puzzle is not :riddle(_) or not @is_solved() or @puzzle.sticks_left(@game) >= 0 {
-    return none
-  }
-
-  own = @game.evidence.hearings[@puzzle.given().size..]
-  foresight.turning_point(@puzzle.start().evidence, own, @puzzle.sticks())
+  if @is_solved() { @puzzle.turning_point(@game) } else { none }
 }
 
 // The transcript is possible, and has no slip or blunder that this puzzle rules out.
@@ -234,12 +229,7 @@ fn Court.begin_hearing(edit self, pair: Pair, seed: Int) -> Call {
     return :repeated(earlier)
   }
 
-  reply = match @puzzle {
-    :trial(_, trial) => king.reply(@game.evidence, pair, trial.temper, seed)
-    :riddle(_) => king.riddle_reply(@game.evidence, pair, @puzzle.sticks_left(@game))
-  }
-
-  hearing = Hearing { pair, reply }
+  hearing = Hearing { pair, reply: @puzzle.reply(@game, pair, seed) }
   @called = none
   @on_stage = hearing
   :staged(hearing)
@@ -393,11 +383,7 @@ pub fn Court.ask_advice(edit self) -> Advice? {
   }
 
   if @role() == :king or @on_stage is not none or @is_solved() { return none }
-  advice = try match @puzzle {
-    :trial(_, _) => gibbon.advise(@game)
-    :riddle(_) => gibbon.advise_in_riddle(@game, @puzzle.sticks_left(@game))
-  }
-
+  advice = try @puzzle.advise(@game)
   @game.note_advice()
   @called = if advice is :name(monkey) { monkey } else { @game.witness }
   advice

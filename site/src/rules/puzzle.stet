@@ -1,6 +1,9 @@
-// What the player has chosen to play, and all that differs between a trial and a riddle.
+// What the player has chosen to play, and every rule of play that differs between a trial and a
+// riddle. A court asks its puzzle, and only its claims spell out the two cases.
+import ./foresight
 import ./game { Game, sorting_takes_a_witness }
-import ./hearing { Hearing }
+import ./gibbon { Advice }
+import ./hearing { Hearing, Pair, Reply }
 import ./king { Temper }
 import ./riddles { Riddle }
 import ./trials { Role, Trial }
@@ -72,6 +75,32 @@ pub fn Puzzle.is_solved(self, game: Game) -> Bool {
 
   proof sorting_takes_a_witness(game)
   if self is :riddle(_) { game.witness is not none } else { game.is_sorted() }
+}
+
+// What the King has this pair say. The seed decides his luck, which has no part in a riddle.
+pub fn Puzzle.reply(self, game: Game, pair: Pair, seed: Int) -> Reply {
+  proved require @burned(game) >= 0
+
+  match self {
+    :trial(_, trial) => king.reply(game.evidence, pair, trial.temper, seed)
+    :riddle(_) => king.riddle_reply(game.evidence, pair, @sticks_left(game))
+  }
+}
+
+pub fn Puzzle.advise(self, game: Game) -> Advice? {
+  proved require @burned(game) >= 0 and not @is_solved(game)
+
+  match self {
+    :trial(_, _) => gibbon.advise(game)
+    :riddle(_) => gibbon.advise_in_riddle(game, @sticks_left(game))
+  }
+}
+
+// Where the win slipped away, in a riddle whose incense didn't last. A trial has no such hearing.
+pub fn Puzzle.turning_point(self, game: Game) -> Hearing? {
+  if self is :trial(_, _) or @sticks_left(game) >= 0 { return none }
+  own = game.evidence.hearings[@given().size..]
+  foresight.turning_point(@start().evidence, own, @sticks())
 }
 
 // All the trials in this one's role, or else all the riddles.
