@@ -1,12 +1,13 @@
-// What the page says about the trial or the riddle.
+// What the page says about the trial or the riddle. The prompt's two lines are `report` and
+// `instruction`.
 import ./names { listed, name }
 import ./rules/bands
+import ./rules/court { Court }
 import ./rules/game { Game, Mark }
 import ./rules/gibbon { Advice }
 import ./rules/hearing { Hearing, Pair }
 import ./rules/puzzle { Puzzle }
-import ./rules/riddles { Riddle }
-import ./rules/troop { Assignment, Kind, Monkey }
+import ./rules/troop { Assignment, Kind, Monkey, TroopSize }
 
 // The latest thing that has happened.
 pub type News =
@@ -45,15 +46,14 @@ pub fn is_suspect(news: News, monkey: Monkey) -> Bool {
   news is :refused(_, assignment) and assignment.kind_of(monkey) == :double
 }
 
-// A phone shows the title nowhere else without scrolling.
-pub fn posing(riddle: Riddle, game: Game) -> Text {
-  "{riddle.title}: prove one monkey real. Among these {riddle.size}, {doubles_hidden(game)}."
-}
+// What's happening on stage, or else what has just happened.
+pub fn report(news: News, puzzle: Puzzle, game: Game, on_stage: Hearing? = none) -> Text {
+  if on_stage?.pair is some(pair) {
+    return "{name(pair.first)} and {name(pair.second)} look each other over…"
+  }
 
-pub fn report(news: News, game: Game) -> Text {
   match news {
-    :opening => "Real monkeys are the majority, and tell the truth. Doubles say what they like. "
-      + "Among these {game.evidence.size}, {doubles_hidden(game)}."
+    :opening => introduction(puzzle)
     :heard(hearing, found) => "{verdicts(hearing)}, so {lesson(hearing, found.trusted)}."
       + gibbon_naming(found)
       + conclusion(found)
@@ -70,6 +70,24 @@ pub fn report(news: News, game: Game) -> Text {
         + (if doubles.size == 1 { "as the double." } else { "as the doubles." })
     }
   }
+}
+
+fn introduction(puzzle: Puzzle) -> Text {
+  match puzzle {
+    :trial(:judge, trial) =>
+      "Real monkeys are the majority, and tell the truth. Doubles say what they like. "
+        + doubles_among(trial.size)
+    :trial(:king, _) =>
+      "The Old Gibbon calls the pairs, and you choose any reply that could still be true."
+    // A phone shows the title nowhere else without scrolling.
+    :riddle(riddle) => "{riddle.title}: prove one monkey real. {doubles_among(riddle.size)}"
+  }
+}
+
+fn doubles_among(size: TroopSize) -> Text {
+  most = troop.most_doubles(size)
+  hidden = if most == 1 { "there is one double" } else { "there are from 1 to {most} doubles" }
+  "Among these {size}, {hidden}."
 }
 
 fn witness_lost(witness: Monkey?) -> Text {
@@ -127,11 +145,6 @@ fn conclusion(found: Findings) -> Text {
   if clauses.is_empty() { "" } else { " That {clauses.join(", and ")}." }
 }
 
-fn doubles_hidden(game: Game) -> Text {
-  most = troop.most_doubles(game.evidence.size)
-  if most == 1 { "there is one double" } else { "there are from 1 to {most} doubles" }
-}
-
 pub fn verdicts(hearing: Hearing) -> Text {
   (first, second) = (name(hearing.pair.first), name(hearing.pair.second))
   match hearing.reply {
@@ -164,7 +177,17 @@ fn finding(about: Monkey, kind: Kind) -> Text {
 
 pub fn speech(about: Monkey, verdict: Kind) -> Text { "{finding(about, verdict)}!" }
 
-pub fn instruction(puzzle: Puzzle, game: Game, called: Monkey?) -> Text {
+// What to do next. The Old Gibbon has summoned a pair only when the player is the King.
+pub fn instruction(court: Court, summoned: Pair?) -> Text {
+  match (court.on_stage, summoned) {
+    (none, none) => next_step(court.puzzle, court.game, court.called)
+    (none, some(pair)) => "What do {name(pair.first)} and {name(pair.second)} say?"
+    (some(_), none) => "You needn’t wait to call the next monkey."
+    (some(_), some(_)) => "The Old Gibbon listens."
+  }
+}
+
+fn next_step(puzzle: Puzzle, game: Game, called: Monkey?) -> Text {
   if puzzle.is_solved(game) {
     return if puzzle is :riddle(_) { "The riddle is solved." } else { "The whole troop is sorted." }
   }
@@ -186,8 +209,6 @@ pub fn instruction(puzzle: Puzzle, game: Game, called: Monkey?) -> Text {
     "Call two monkeys forward to judge each other."
   }
 }
-
-pub fn summons(pair: Pair) -> Text { "What do {name(pair.first)} and {name(pair.second)} say?" }
 
 pub fn incense_left(sticks: Int, burned: Int) -> Text {
   if sticks == 0 and burned == 0 { return "The record is enough" }

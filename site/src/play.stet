@@ -23,7 +23,7 @@ pub live basket = @saved.value
 
 live paused = storage.slot("trials", Paused {}, on.outside_change: follow_other_tab())
 
-var court = @paused.value.first_court(@basket)
+pub var court = @paused.value.first_court(@basket)
 pub var news = News.opening
 
 // Going between the trials and the riddles comes back to the one that was last on show.

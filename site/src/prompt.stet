@@ -6,22 +6,8 @@ import ./play
 import ./replies { Replies }
 import ./rules/peaches
 
-live report = if play.on_stage is some(hearing) {
-  "{name(hearing.pair.first)} and {name(hearing.pair.second)} look each other over…"
-} else if play.role == :king and play.news == :opening {
-  "The Old Gibbon calls the pairs, and you choose any reply that could still be true."
-} else if play.puzzle is :riddle(riddle) and play.news == :opening {
-  narration.posing(riddle, play.game)
-} else {
-  narration.report(play.news, play.game)
-}
-
-live instruction = match (play.on_stage, play.summoned) {
-  (none, none) => narration.instruction(play.puzzle, play.game, play.called)
-  (none, some(pair)) => narration.summons(pair)
-  (some(_), none) => "You needn’t wait to call the next monkey."
-  (some(_), some(_)) => "The Old Gibbon listens."
-}
+live report = narration.report(play.news, play.puzzle, play.game, on_stage: play.on_stage)
+live instruction = narration.instruction(play.court, play.summoned)
 
 // Advice and taking back cost the judge the same peach, which can only be lost once.
 live price: Text? = if play.role == :judge and peaches.is_unaided(play.game) {
