@@ -6,17 +6,14 @@ import ./narration { News }
 import ./play
 import ./rules/game { Game }
 import ./rules/hearing { Reply }
-import ./rules/king { Temper }
+import ./rules/puzzle { Puzzle }
 
 data Remark { mood: Mood, words: Text }
 
 pub view Heckler() {
-  live said = if play.role == :king {
-    coaching(play.game, play.puzzle.sticks())
-  } else if play.is_riddle {
-    riddling(play.news, play.game)
-  } else {
-    remark(play.news, play.game, play.puzzle.temper())
+  live said = match play.role {
+    :judge => heckling(play.news, play.puzzle, play.game)
+    :king => coaching(play.game, play.puzzle.sticks())
   }
 
   <div class="heckler">
@@ -40,25 +37,13 @@ fn coaching(game: Game, sticks: Int) -> Remark {
   }
 }
 
-// He never lets on whether the win is still sure.
-fn riddling(news: News, game: Game) -> Remark {
-  if game.witness is not none {
-    Remark { mood: :angry, words: "Bah! I was sure that this one would stump you." }
-  } else if news == :opening {
-    Remark { mood: :sly, words: "Riddle me this, and choose with care!" }
-  } else {
-    remark(news, game, :cunning)
-  }
-}
-
-fn remark(news: News, game: Game, temper: Temper) -> Remark {
-  if game.is_sorted() {
-    return Remark { mood: :angry, words: "Every last hair! You have sharp eyes." }
-  }
+// He never lets on whether a riddle's win is still sure.
+fn heckling(news: News, puzzle: Puzzle, game: Game) -> Remark {
+  if puzzle.is_solved(game) { return Remark { mood: :angry, words: concession(puzzle) } }
 
   turn = game.evidence.hearings.size
   match news {
-    :opening => Remark { mood: :sly, words: greeting(temper) }
+    :opening => Remark { mood: :sly, words: greeting(puzzle) }
     :advised(_) => Remark { mood: :angry, words: "Who asked that old fossil?" }
     :repeated(_) => Remark { mood: :friendly, words: "Again? They’ll only say the same." }
     :taken_back(_, _) => Remark { mood: :sly, words: "Second thoughts? I have those too." }
@@ -82,10 +67,18 @@ fn remark(news: News, game: Game, temper: Temper) -> Remark {
   }
 }
 
-table greeting(temper: Temper) -> Str {
-  :careless => "I made these in a hurry. I do hope that none of them slips up."
-  :playful  => "I plucked a hair, blew on it, and… now which one was it?"
-  :cunning  => "No more games. You’ll hear whatever tells you least."
+fn greeting(puzzle: Puzzle) -> Str {
+  :trial(_, trial) = puzzle else return "Riddle me this, and choose with care!"
+  match trial.temper {
+    :careless => "I made these in a hurry. I do hope that none of them slips up."
+    :playful => "I plucked a hair, blew on it, and… now which one was it?"
+    :cunning => "No more games. You’ll hear whatever tells you least."
+  }
+}
+
+table concession(puzzle: Puzzle) -> Str {
+  :trial(_, _) => "Every last hair! You have sharp eyes."
+  :riddle(_)   => "Bah! I was sure that this one would stump you."
 }
 
 const laments: List<Text> = [
