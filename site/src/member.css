@@ -84,6 +84,7 @@ svg {
 .speaking .body { animation: hop 0.4s }
 .second svg { scale: -1 1 }
 
+/* The two bubbles' delays, 0.35s and 0.8s, are also those of their tunes in tunes.stet. */
 .speech {
   position: absolute;
   bottom: 106%;

@@ -10,7 +10,7 @@ import ./rules/puzzle { Puzzle }
 import ./rules/riddles { Riddle }
 import ./rules/trials { Role, Trial }
 import ./rules/troop { Monkey }
-import ./sound
+import ./tunes
 
 // The King already knows what will be said, so he needs less time to read it.
 table hearing_time(player: Role) -> Duration {
@@ -120,18 +120,22 @@ fn follow_other_tab() {
 fn take_up(next: Court) {
   @court = next
   @court.call_witness()
-  @news = :opening
   match @puzzle {
     :trial(_, trial) => @latest_trial = trial
     :riddle(riddle) => @latest_riddle = riddle
   }
 
-  // Another tab may have been closed during the last hearing.
+  announce(:opening)
+}
+
+// All news comes through here, so a solved game gets its peaches however it came to be on show.
+fn announce(latest: News) {
+  @news = latest
+  tunes.play_news(latest, @is_solved)
   collect_peaches(@court)
 }
 
-// This follows every press that changes the transcript. A hearing is saved as it begins, so a timer
-// that runs late, in a tab that was asleep, can't save over a newer game.
+// This follows every press that changes the transcript.
 fn save_game() {
   current = copy @court
   @paused.change(it => it.keep(current))
@@ -148,11 +152,11 @@ pub fn call(monkey: Monkey) {
   catch_up()
   end_hearing()
   outcome = @court.call(monkey, Random.below(1 << 30))
-  if outcome != :ignored { sound.play(:call) }
+  if outcome != :ignored { tunes.play_call() }
   match outcome {
     :ignored | :moved => {}
-    :repeated(earlier) => @news = :repeated(earlier)
-    :staged(hearing) => begin_hearing(hearing)
+    :repeated(earlier) => announce(:repeated(earlier))
+    :staged(hearing) => act_out(hearing)
   }
 }
 
@@ -170,23 +174,6 @@ pub fn name_witness() {
   }
 }
 
-// This follows every move that changes the game.
-fn announce(latest: News) {
-  @news = latest
-  if tune_for(latest) is some(tune) { sound.play(tune) }
-  collect_peaches(@court)
-}
-
-fn tune_for(latest: News) -> sound.Tune? {
-  if @is_solved { return :victory }
-  match latest {
-    :named(_, _) => :witness
-    :refused(_, _) => :blunder
-    :heard(_, found) if not found.exposed.is_empty() => :smoke
-    else => none
-  }
-}
-
 fn collect_peaches(played: Court) {
   score = peaches.score(played) else return
   solved = played.puzzle
@@ -197,8 +184,8 @@ pub fn ask_advice() {
   catch_up()
   end_hearing()
   advice = @court.ask_advice() else return
-  @news = :advised(advice)
   save_game()
+  announce(:advised(advice))
 }
 
 pub fn take_back() {
@@ -213,19 +200,18 @@ pub fn take_back() {
   }
 }
 
-fn begin_hearing(hearing: Hearing) {
-  save_game()
-
-  // Each verdict is sounded as its speech bubble appears.
-  sound.play(if hearing.reply.first_says == :real { :vouch } else { :accuse }, after_seconds: 0.35)
-  sound.play(if hearing.reply.second_says == :real { :vouch } else { :accuse }, after_seconds: 0.8)
-}
-
 // The player, as the King, has chosen a reply.
 pub fn dictate(reply: Reply) {
   // In a newer game, the reply would be put in the mouths of another pair.
   if catch_up() { return }
-  if @court.dictate(reply) is some(hearing) { begin_hearing(hearing) }
+  if @court.dictate(reply) is some(hearing) { act_out(hearing) }
+}
+
+// The court has just put this hearing on stage. It's saved now and not when it ends, so a timer
+// that runs late, in a tab that was asleep, can't save over a newer game.
+fn act_out(hearing: Hearing) {
+  save_game()
+  tunes.play_verdicts(hearing)
 }
 
 task time_hearing {

@@ -1,6 +1,7 @@
 import test_tabs { BrowserTab, css, open_tab, wait }
 import ./playing {
-  SilentSpeaker, has_card, marked, pair_everyone, play_out, propose, report, type_keys,
+  SilentSpeaker, flawless_game, has_card, marked, pair_everyone, play_out, propose, report,
+  type_keys,
 }
 
 with test_tabs, Speaker = SilentSpeaker {}
@@ -111,6 +112,13 @@ test "a press that changes nothing, or only changes the game on show, has no tun
   for control in ["Be the King", "Be the judge", "Start over", "Discard the game", "3 monkeys"] {
     expect tunes_of(() => tab.click(control)) == []
   }
+}
+
+test "opening a game that's already solved has no tune" {
+  tab = open_aloud(9)
+  play_out(tab, flawless_game)
+  tab.click("3 monkeys")
+  expect tunes_of(() => tab.click("9 monkeys")) == [] and has_card(tab)
 }
 
 test "nothing is played while the sound is off" {
