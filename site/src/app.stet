@@ -78,19 +78,19 @@ fn letter_commands(id: Key, label: Str, letter: Str) -> List<Command<Key>> {
   [Command { id, label, keys: letter }, Command { id, label, keys: "shift+{letter}" }]
 }
 
-fn press(event: KeyEvent) {
+fn press_key(event: KeyEvent) {
   key = @keyboard.press(event, @commands) else return
   if event.repeat { return }
   match key {
-    :call(monkey) => play.call(monkey)
-    :name_witness => play.name_witness()
-    :take_back => play.take_back()
+    :call(monkey) => play.press(:call(monkey))
+    :name_witness => play.press(:name_witness)
+    :take_back => play.press(:take_back)
     :show_help => @is_help_open = true
   }
 }
 
 view Page() {
-  <div class="page light" class.riddles={play.is_riddle} on.keydown={press(event)}>
+  <div class="page light" class.riddles={play.is_riddle} on.keydown={press_key(event)}>
     <Landscape/>
     <header>
       <h1>"Monkeys Judging Monkeys"</h1>
@@ -130,7 +130,7 @@ view Roles() {
 
 view Tools() {
   <div class="tools">
-    <Tool icon={icons.rotate_ccw} label="Start over" on.click={play.start_over()}/>
+    <Tool icon={icons.rotate_ccw} label="Start over" on.click={play.press(:start_over)}/>
     <button
       class="ghost icon"
       aria-label={if sound.is_muted { "Turn sound on" } else { "Turn sound off" }}
@@ -156,7 +156,7 @@ view PuzzleTabs() {
     aria-label={if play.is_riddle { "The riddles" } else { "Trials" }}
     items={play.puzzle.series()}
     selected={play.puzzle}
-    on.select={play.open(value)}
+    on.select={play.press(:open(value))}
   >
     view label(puzzle) {
       <span class="size">

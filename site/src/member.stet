@@ -84,7 +84,7 @@ pub view Member(monkey: Monkey, seat: Point, shape: Shape) {
     style.--beat="{-F64(monkey * 37 % 60) / 10.0}s"
     style.--hue={@scarf?.hue}
     style.--lightness={@scarf?.lightness}
-    on.click={play.click(monkey)}
+    on.click={play.press(:click(monkey))}
   >
     <Portrait monkey={monkey} mood={@mood}/>
     <span class="name">{name(monkey)}</span>

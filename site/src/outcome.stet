@@ -30,9 +30,9 @@ pub view Outcome() {
       </p>
     }
     <div class="buttons">
-      <Choice on.choose={play.start_over()}>"Play again"</Choice>
+      <Choice on.choose={play.press(:start_over)}>"Play again"</Choice>
       if play.puzzle.next() is some(next) {
-        <Choice class="primary" autofocus={@is_fresh} on.choose={play.open(next)}>
+        <Choice class="primary" autofocus={@is_fresh} on.choose={play.press(:open(next))}>
           if play.is_riddle { "Next riddle" } else { "Next trial" }
         </Choice>
       } else if play.puzzle is :trial(:judge, _) {

@@ -1,4 +1,4 @@
-// The page's state, and everything that the player can do to it.
+// The game on show, and everything that the player can do to it.
 import storage
 import widgets/dialog
 import ./narration { News }
@@ -53,23 +53,46 @@ task begin {
   take_up(@court)
 }
 
-pub fn open(next: Puzzle) {
-  catch_up()
+pub type Press =
+  | open(Puzzle)
+  | start_over
+  | click(Monkey)
+  | call(Monkey)
+  | name_witness
+  | ask_advice
+  | take_back
+  | dictate(Reply)
+
+// Every press comes through here, so that it acts on the game as it stands in any tab.
+pub fn press(pressed: Press) {
+  was_behind = catch_up()
+  match pressed {
+    :open(next) => open(next)
+    :start_over => start_over(was_behind)
+    :click(monkey) => click(monkey)
+    :call(monkey) => call(monkey)
+    :name_witness => name_witness()
+    :ask_advice => ask_advice()
+    :take_back => take_back()
+    // In a newer game, the reply would be put in the mouths of another pair.
+    :dictate(reply) => if not was_behind { dictate(reply) }
+  }
+}
+
+fn open(next: Puzzle) {
   end_hearing()
   take_up(@paused.value.resume(next))
 }
 
 pub fn open_trials(next_role: Role) {
-  open(:trial(next_role, @latest_trial else @basket.first_unscored_trial()))
+  press(:open(:trial(next_role, @latest_trial else @basket.first_unscored_trial())))
 }
 
 pub fn open_riddles() {
-  open(:riddle(@latest_riddle else @basket.first_unscored_riddle()))
+  press(:open(:riddle(@latest_riddle else @basket.first_unscored_riddle())))
 }
 
-pub fn start_over() {
-  was_behind = catch_up()
-
+fn start_over(was_behind: Bool) {
   // The hearing on stage may be the one that wins the peaches.
   end_hearing()
 
@@ -81,6 +104,8 @@ pub fn start_over() {
 // Returns whether that has changed the game on show.
 fn catch_up() -> ignorable Bool {
   shown = @court.transcript()
+
+  // If the save has changed, the slot runs `follow_other_tab` before this returns.
   @paused.read_again()
   @court.transcript() != shown
 }
@@ -142,14 +167,12 @@ fn save_game() {
 }
 
 // The player has clicked or tapped a monkey. A speaker isn't called, in case it's a double click.
-pub fn click(monkey: Monkey) {
-  catch_up()
+fn click(monkey: Monkey) {
   if @on_stage is some(hearing) and hearing.pair.has(monkey) { end_hearing() } else { call(monkey) }
 }
 
 // Calling a monkey cuts any hearing short, so nobody has to wait for one.
-pub fn call(monkey: Monkey) {
-  catch_up()
+fn call(monkey: Monkey) {
   end_hearing()
   outcome = @court.call(monkey, Random.below(1 << 30))
   if outcome != :ignored { tunes.play_call() }
@@ -162,8 +185,7 @@ pub fn call(monkey: Monkey) {
 
 pub fn is_callable(monkey: Monkey) -> Bool { @court.is_callable(monkey) }
 
-pub fn name_witness() {
-  catch_up()
+fn name_witness() {
   monkey = @called else return
   before = copy @game
   naming = @court.name_witness() else return
@@ -180,16 +202,14 @@ fn collect_peaches(played: Court) {
   @saved.change(it => it.add(solved, score))
 }
 
-pub fn ask_advice() {
-  catch_up()
+fn ask_advice() {
   end_hearing()
   advice = @court.ask_advice() else return
   save_game()
   announce(:advised(advice))
 }
 
-pub fn take_back() {
-  catch_up()
+fn take_back() {
   former = @game.witness
   if @court.take_back() is some(hearing) {
     save_game()
@@ -201,9 +221,7 @@ pub fn take_back() {
 }
 
 // The player, as the King, has chosen a reply.
-pub fn dictate(reply: Reply) {
-  // In a newer game, the reply would be put in the mouths of another pair.
-  if catch_up() { return }
+fn dictate(reply: Reply) {
   if @court.dictate(reply) is some(hearing) { act_out(hearing) }
 }
 

@@ -43,7 +43,7 @@ view TakeBack() {
     aria-label="Take back"
     aria-description={@shown_price}
     aria-disabled={not play.may_take_back}
-    on.click={play.take_back()}
+    on.click={play.press(:take_back)}
   >
     <span>
       "Take back" if @shown_price is some(price) { <small>{price}</small> }
@@ -56,7 +56,7 @@ view Actions() {
   live candidate = if play.game.seeks_witness() { play.called } else { none }
 
   <div class="actions">
-    <button class="primary" aria-disabled={@candidate is none} on.click={play.name_witness()}>
+    <button class="primary" aria-disabled={@candidate is none} on.click={play.press(:name_witness)}>
       if play.game.witness is some(witness) {
         "{name(witness)} is your witness"
       } else if @candidate is some(monkey) {
@@ -65,7 +65,11 @@ view Actions() {
         "Name a witness"
       }
     </button>
-    <button aria-label="Ask the Old Gibbon" aria-description={@price} on.click={play.ask_advice()}>
+    <button
+      aria-label="Ask the Old Gibbon"
+      aria-description={@price}
+      on.click={play.press(:ask_advice)}
+    >
       <span>
         "Ask the Old Gibbon" if @price is some(price) { <small>{price}</small> }
       </span>

@@ -12,7 +12,7 @@ pub view Replies(pair: Pair) {
         aria-label={label(pair, reply)}
         aria-description={consequence(ways)}
         aria-disabled={ways == 0 or play.on_stage is not none}
-        on.click={play.dictate(reply)}
+        on.click={play.press(:dictate(reply))}
       >
         <Sign reply={reply}/>
         <span>{label(pair, reply)}<small>{consequence(ways)}</small></span>
