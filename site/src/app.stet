@@ -17,7 +17,10 @@ import ./rules/evidence { Evidence }
 import ./rules/game { Game }
 import ./rules/paused { Paused }
 import ./rules/troop { Assignment, Monkey }
+import ./saved_games
+import ./scores
 import ./sound { BrowserSpeaker, Speaker }
+import ./start_over
 
 with Speaker = BrowserSpeaker {}
 
@@ -25,15 +28,15 @@ with Speaker = BrowserSpeaker {}
 claim before Court.call(seed: seed) { Random.below(_) returned seed }
 
 // A game with much to lose is only discarded once the player has said so, in that very press.
-claim before play.discard_game() {
+claim before start_over.discard_game() {
   Court.has_much_to_lose returned false or dialog.confirm returned true
 }
 
 // No game is saved until the tab has caught up during that very press.
-claim before play.save_game() { play.catch_up called }
-claim never uses Paused.keep except [play.save_game]
+claim before saved_games.save(_) { saved_games.catch_up called }
+claim never uses Paused.keep except [saved_games.save]
 
-claim never uses Court.new except [play.discard_game, Paused.resume]
+claim never uses Court.new except [start_over.discard_game, Paused.resume]
 
 // Finding the witness is the player's job. So apart from making moves, the page only asks who's
 // real for the marks, for the King's count of ways, to show why a witness was refused or accepted,
@@ -170,7 +173,7 @@ view PuzzleTabs() {
         }
       </span>
       <span class="peaches" aria-hidden="true">
-        for peach in 0..3 { <Peach is_won={peach < play.basket.peaches(puzzle)}/> }
+        for peach in 0..3 { <Peach is_won={peach < scores.basket.peaches(puzzle)}/> }
       </span>
     }
   </tabs.Tabs>

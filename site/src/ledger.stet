@@ -2,6 +2,7 @@
 import ./narration
 import ./play
 import ./rules/hearing { Hearing }
+import ./scores
 import ./threads { Sign }
 
 pub view Ledger() {
@@ -17,7 +18,7 @@ pub view Ledger() {
         }
       </p>
       <h2>{play.puzzle.title()}</h2>
-      if play.role == :judge and play.basket.best(play.puzzle) is some(best) {
+      if play.role == :judge and scores.basket.best(play.puzzle) is some(best) {
         <p class="best">
           "Your best: {best.peaches.with_noun("peach", "peaches")}, "
           {best.hearings.with_noun("hearing", "hearings")}

@@ -1,15 +1,14 @@
 // The game on show, and everything that the player can do to it.
-import storage
-import widgets/dialog
 import ./narration { News }
 import ./rules/court { Court }
 import ./rules/hearing { Hearing, Reply }
-import ./rules/paused { Paused }
-import ./rules/peaches { Basket }
 import ./rules/puzzle { Puzzle }
 import ./rules/riddles { Riddle }
 import ./rules/trials { Role, Trial }
 import ./rules/troop { Monkey }
+import ./saved_games
+import ./scores
+import ./start_over
 import ./tunes
 
 // The King already knows what will be said, so he needs less time to read it.
@@ -18,12 +17,7 @@ table hearing_time(player: Role) -> Duration {
   :king  => 1500ms
 }
 
-live saved = storage.slot("peaches", Basket {})
-pub live basket = @saved.value
-
-live paused = storage.slot("trials", Paused {}, on.outside_change: follow_other_tab())
-
-pub var court = @paused.value.first_court(@basket)
+pub var court = saved_games.paused.first_court(scores.basket)
 pub var news = News.opening
 
 // Going between the trials and the riddles comes back to the one that was last on show.
@@ -42,16 +36,10 @@ pub live summoned = @court.summoned()
 pub live may_take_back = @court.may_take_back()
 pub live turning_point = @court.turning_point()
 
-task begin {
-  // The page may have been closed during any trial's last hearing.
-  for trial in Trial.all {
-    left = Puzzle.trial(:judge, trial)
-    if @paused.value.left_at(left) is not none { collect_peaches(@paused.value.resume(left)) }
-  }
+pub fn is_callable(monkey: Monkey) -> Bool { @court.is_callable(monkey) }
 
-  // The first court needs its witness called, like any other.
-  take_up(@court)
-}
+// The first court needs its witness called, like any other.
+task begin { take_up(@court) }
 
 pub type Press =
   | open(Puzzle)
@@ -65,10 +53,14 @@ pub type Press =
 
 // Every press comes through here, so that it acts on the game as it stands in any tab.
 pub fn press(pressed: Press) {
-  was_behind = catch_up()
+  was_behind = saved_games.catch_up()
   match pressed {
     :open(next) => open(next)
-    :start_over => start_over(was_behind)
+    :start_over => {
+      // The hearing on stage may be the one that wins the peaches.
+      end_hearing()
+      start_over.request(was_behind)
+    }
     :click(monkey) => click(monkey)
     :call(monkey) => call(monkey)
     :name_witness => name_witness()
@@ -79,70 +71,21 @@ pub fn press(pressed: Press) {
   }
 }
 
-fn open(next: Puzzle) {
-  end_hearing()
-  take_up(@paused.value.resume(next))
-}
-
 pub fn open_trials(next_role: Role) {
-  press(:open(:trial(next_role, @latest_trial else @basket.first_unscored_trial())))
+  press(:open(:trial(next_role, @latest_trial else scores.basket.first_unscored_trial())))
 }
 
 pub fn open_riddles() {
-  press(:open(:riddle(@latest_riddle else @basket.first_unscored_riddle())))
+  press(:open(:riddle(@latest_riddle else scores.basket.first_unscored_riddle())))
 }
 
-fn start_over(was_behind: Bool) {
-  // The hearing on stage may be the one that wins the peaches.
+fn open(next: Puzzle) {
   end_hearing()
-
-  // A game that the player hasn't seen is only discarded by a yes.
-  if not was_behind or @court.has_much_to_lose() { discard_if_sure() }
+  take_up(saved_games.paused.resume(next))
 }
 
-// A tab that was asleep may have missed another tab's hearings and blunders, and those count too.
-// Returns whether that has changed the game on show.
-fn catch_up() -> ignorable Bool {
-  shown = @court.transcript()
-
-  // If the save has changed, the slot runs `follow_other_tab` before this returns.
-  @paused.read_again()
-  @court.transcript() != shown
-}
-
-action discard_if_sure() {
-  skip if running
-
-  if @court.has_much_to_lose() {
-    is_sure = await dialog.confirm(
-      if @is_riddle { "Start this riddle over?" } else { "Start this trial over?" },
-      detail: "{@burned} hearings would be lost.",
-      accept: "Discard the game",
-      decline: "Keep playing",
-      is_destructive: true,
-    )
-    if catch_up() or not is_sure { return }
-  }
-
-  discard_game()
-}
-
-fn discard_game() {
-  take_up(Court(@puzzle))
-  save_game()
-}
-
-// Without this, a move here would be saved over all that another tab has added to the same game.
-fn follow_other_tab() {
-  latest = @paused.value.resume(@puzzle)
-  if latest.transcript() == @court.transcript() { return }
-
-  // Any question was about the game as it stood, so a yes to it mustn't discard this one.
-  discard_if_sure.stop()
-  take_up(latest)
-}
-
-fn take_up(next: Court) {
+// Puts this court on show, in place of the one that's there.
+pub fn take_up(next: Court) {
   @court = next
   @court.call_witness()
   match @puzzle {
@@ -157,13 +100,7 @@ fn take_up(next: Court) {
 fn announce(latest: News) {
   @news = latest
   tunes.play_news(latest, @is_solved)
-  collect_peaches(@court)
-}
-
-// This follows every press that changes the transcript.
-fn save_game() {
-  current = copy @court
-  @paused.change(it => it.keep(current))
+  scores.collect_peaches(@court)
 }
 
 // The player has clicked or tapped a monkey. A speaker isn't called, in case it's a double click.
@@ -183,36 +120,28 @@ fn call(monkey: Monkey) {
   }
 }
 
-pub fn is_callable(monkey: Monkey) -> Bool { @court.is_callable(monkey) }
-
 fn name_witness() {
   monkey = @called else return
   before = copy @game
   naming = @court.name_witness() else return
-  save_game()
+  saved_games.save(@court)
   match naming {
     :accepted => announce(:named(monkey, narration.findings(before, @game)))
     :refused(assignment) => announce(:refused(monkey, assignment))
   }
 }
 
-fn collect_peaches(played: Court) {
-  score = peaches.score(played) else return
-  solved = played.puzzle
-  @saved.change(it => it.add(solved, score))
-}
-
 fn ask_advice() {
   end_hearing()
   advice = @court.ask_advice() else return
-  save_game()
+  saved_games.save(@court)
   announce(:advised(advice))
 }
 
 fn take_back() {
   former = @game.witness
   if @court.take_back() is some(hearing) {
-    save_game()
+    saved_games.save(@court)
     announce(:taken_back(hearing.pair, if @game.witness is none { former } else { none }))
   } else {
     // Any hearing that's still on stage is the one that sorts the troop.
@@ -225,10 +154,10 @@ fn dictate(reply: Reply) {
   if @court.dictate(reply) is some(hearing) { act_out(hearing) }
 }
 
-// The court has just put this hearing on stage. It's saved now and not when it ends, so a timer
-// that runs late, in a tab that was asleep, can't save over a newer game.
+// The court has just put this hearing on stage. It's saved now and not when it ends, so that a
+// timer that runs late, in a tab that was asleep, can't save over a newer game.
 fn act_out(hearing: Hearing) {
-  save_game()
+  saved_games.save(@court)
   tunes.play_verdicts(hearing)
 }
 
