@@ -1,5 +1,10 @@
 .page {
   --extra-row: 0rem;
+  --prompt-height: 6.25rem;
+
+  /* The 11rem is for the header, the prompt and the page's padding. */
+  --height-for-clearing: calc(100dvh - 11rem - var(--extra-row));
+
   max-width: 100rem;
   min-height: 100dvh;
   margin-inline: auto;
@@ -76,7 +81,7 @@ header {
 /* The first row ignores the prompt's height, so that the monkeys never move under the pointer. */
 .court {
   display: grid;
-  grid-template-rows: minmax(calc(100dvh - 11rem - var(--extra-row)), auto) minmax(6.25rem, auto);
+  grid-template-rows: minmax(var(--height-for-clearing), auto) minmax(var(--prompt-height), auto);
   align-items: center;
 }
 
@@ -109,7 +114,7 @@ aside {
   .trial { grid-template-columns: minmax(0, 1fr) 17rem }
 
   /* The words wrap more here, so any spare height goes below the prompt, for it to grow into. */
-  .court { grid-template-rows: auto minmax(6.25rem, auto); align-content: start; min-height: calc(100dvh - 7.5rem - var(--extra-row)) }
+  .court { grid-template-rows: auto minmax(var(--prompt-height), auto); align-content: start; min-height: calc(100dvh - 7.5rem - var(--extra-row)) }
 }
 
 @media (max-width: 68.75em) {

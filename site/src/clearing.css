@@ -5,8 +5,9 @@
   margin-inline: auto;
 }
 
-/* The clearing is as large as it can be with the header and the prompt still in view. */
-.clearing.wide { width: min(100%, max(36rem, (100dvh - 11rem - var(--extra-row)) * 1000 / 680)) }
+/* The clearing is as large as it can be with the header and the prompt still in view.
+   1000 by 680 is the size of the wide Shape in seating.stet. */
+.clearing.wide { width: min(100%, max(36rem, var(--height-for-clearing) * 1000 / 680)) }
 
 /* This leaves room for the header and the King's replies. It's in svh, so scrolling moves no monkey. */
 .clearing.square { width: min(100%, max(21.25rem, 100svh - 21rem)) }

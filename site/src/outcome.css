@@ -9,7 +9,10 @@
   box-shadow: var(--paper-shadow);
   text-align: center;
   translate: -50% -50%;
-  animation: arrive 0.4s 0.6s backwards;
+
+  /* The fade ends at the arrival time, which outcome.stet sets, and the buttons work from then on. */
+  --fade-time: 0.4s;
+  animation: arrive var(--fade-time) calc(var(--arrival-time) - var(--fade-time)) backwards;
 }
 
 h2 { margin: 0; font: 700 1.35em / 1.15 var(--font-heading) }

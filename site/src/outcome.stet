@@ -4,7 +4,7 @@ import ./names { name }
 import ./play
 import ./rules/peaches { Feat }
 
-// By this time the card has faded in, as outcome.css has it do.
+// By this time the card has faded in. outcome.css is given it, and times the fade to end then.
 const arrival_time = 1s
 
 live hearings = play.burned.with_noun("hearing", "hearings")
@@ -21,7 +21,12 @@ pub view Outcome() {
   // Someone who's only passing through the tabs keeps the focus there.
   live is_fresh = play.news != :opening
 
-  <section class="outcome" class.riddle={play.is_riddle} aria-label="The outcome">
+  <section
+    class="outcome"
+    class.riddle={play.is_riddle}
+    style.--arrival-time="{arrival_time.ms()}ms"
+    aria-label="The outcome"
+  >
     <h2>{@heading}</h2>
     if play.role == :judge { <Feats/> } else { <Havoc spare={play.puzzle.sticks_left(play.game)}/> }
     if play.turning_point?.pair is some(pair) {

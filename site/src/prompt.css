@@ -5,7 +5,7 @@
   display: flex;
   align-items: center;
   gap: 0.5rem 1.25rem;
-  min-height: 6.25rem;
+  min-height: var(--prompt-height);
   padding: 0.5rem 1.25rem;
   border: 1px solid var(--paper-edge);
   border-radius: 16px;
