@@ -73,7 +73,8 @@ async function checkLargeFontsInTwoRiddles(tab) {
   }
 }
 
-// A layout has the least room just above a breakpoint, and those move with the font.
+// A layout has the least room just above a breakpoint, and those move with the font. At the usual
+// font, 640 and 900 are the 40em and 56.25em that style.css lists.
 function settingsFor(fontSize) {
   const widths = [360, 901, 1280, ...[640, 900].map((it) => Math.floor((it * fontSize) / 16) + 1)];
   return [...new Set(widths)].map((width) => [fontSize, width, width === 1280 ? 720 : 600]);

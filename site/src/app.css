@@ -102,8 +102,7 @@ aside {
 .page :global(dialog.confirm) { border: 2px solid var(--gold); background: var(--paper); color: var(--ink) }
 .page :global(dialog.confirm h2) { font: 700 1.3rem var(--font-heading) }
 
-/* All the style sheets' breakpoints are in em, which is usually 16px. A larger font then gets the
-   layout of a smaller window, which has room for it. */
+/* style.css lists the widths that the sheets share. These three keep the header in one row. */
 @media (max-width: 83.75em) {
   header { column-gap: 0.75rem }
   h1 { font-size: 1.35rem }
@@ -122,6 +121,7 @@ aside {
   .roles button { padding-inline: 0.5rem; font-size: 0.8rem }
 }
 
+/* The ledger no longer fits beside the clearing. */
 @media (max-width: 56.25em) {
   .page { padding-inline: 0.6rem }
   .trial { grid-template-columns: minmax(0, 1fr); gap: 0.75rem }
@@ -130,6 +130,7 @@ aside {
   .sticks { display: block }
 }
 
+/* This is style.css's width for a phone. */
 @media (max-width: 40em) {
   .page { padding-top: 0.25rem }
   header { gap: 0.15rem 0; margin-bottom: 0.25rem }

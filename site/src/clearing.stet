@@ -7,7 +7,8 @@ import ./play
 import ./seating { Shape }
 import ./threads { Thread }
 
-// It's in em, as in the style sheets, so it depends on the browser's font as well as the window.
+// This has to be style.css's width for a phone. It's in em, so it depends on the browser's font
+// too.
 const phone = "(max-width: 40em)"
 
 var shape = shape_for_window()

@@ -115,7 +115,7 @@ svg {
 .says-real { --tone: var(--jade) }
 .says-double { --tone: var(--vermilion) }
 
-/* Where the clearing is small for the font, these shrink with it, so that they cover no name. */
+/* At style.css's width for a phone, these shrink with the clearing, so that they cover no name. */
 @media (max-width: 40em) {
   .name { padding-inline: 0.4em; font-size: min(0.7rem, 3.4cqw) }
   .band { font-size: min(0.6rem, 2.83cqw) }

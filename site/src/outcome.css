@@ -61,7 +61,7 @@ button[aria-disabled=true] { pointer-events: none }
   .turning-point + .buttons { grid-row: 2 / 4 }
 }
 
-/* On a phone all of it scales with the clearing, so that it always fits inside the ring. */
+/* At style.css's width for a phone, all of it scales with the clearing, to fit inside the ring. */
 @media (max-width: 40em) {
   .outcome { --peach-width: 6cqw; top: 51%; gap: 1.8cqw; width: 56cqw; padding: 2.4cqw }
   h2 { font-size: 4.8cqw }

@@ -13,7 +13,8 @@
   box-shadow: var(--paper-shadow);
 }
 
-/* A long prompt grows upward into the gap below the lowest names, and after that downward. */
+/* Where app.css has the ledger beside the clearing, a long prompt grows upward into the gap below
+   the lowest names, and after that downward. */
 @media (width > 56.25em) {
   .prompt { margin-top: -1rem }
 }
@@ -47,12 +48,13 @@ p { max-width: none; margin: 0 }
 
 small { display: block; color: var(--faded-ink); font-size: 0.72rem; font-weight: 400 }
 
+/* There's room to give Take back a column of its own. */
 @media (width > 68.75em) {
   .words { display: flex; flex-direction: row-reverse; align-items: center }
   .words > div { flex: 1 }
 }
 
-/* On a phone it's under the clearing, and a long report makes the page scroll. */
+/* At style.css's width for a phone it's under the clearing, and a long report scrolls the page. */
 @media (max-width: 40em) {
   .prompt { flex-wrap: wrap; gap: 0.35rem 0.5rem; padding: 0.4rem 0.6rem }
   .report { font-size: 0.85rem; line-height: 1.3 }

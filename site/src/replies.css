@@ -20,6 +20,7 @@ button {
 
 small { display: block; color: var(--faded-ink); font-size: 0.72rem; font-weight: 400 }
 
+/* This is style.css's width for a phone. */
 @media (max-width: 40em) {
   .replies { grid-template-columns: 1fr 1fr; width: 100%; margin-top: 0 }
   button { min-height: 2.75rem; gap: 0.3rem; padding-inline: 0.35rem; font-size: 0.76rem }
