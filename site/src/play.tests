@@ -1,10 +1,39 @@
 import test_tabs { BrowserTab, css, wait }
 import ./playing {
-  ask_witness, called, hear, instruction, marked, open_trial, pair_everyone, propose, record,
-  report, type_keys,
+  ask_witness, called, card, expect_score, hear, instruction, marked, open_trial, pair_everyone,
+  peaches_on_card, play_out, propose, record, report, type_keys, ways,
 }
 
 with test_tabs
+
+// Each step has the keys to type, what the page then says, and the ways that are left.
+const example_game: List<(Text, Text, Text)> = [
+  ("ab", "Almond and Bamboo accuse each other, so at least one of them is a double.", "157"),
+  ("cd", "Cassia and Date accuse each other, so at least one of them is a double.", "89"),
+  ("ef", "Elm and Fig vouch for each other, so they’re both real or both doubles.", "49"),
+  ("gh", "Ginger and Hazel accuse each other, so at least one of them is a double.", "28"),
+  (
+    "ew",
+    "If Elm were a double, the verdicts would need at least 5 doubles, and 9 monkeys can hide "
+      + "only 4. So Elm is real. You have a witness! That clears Fig.",
+    "28",
+  ),
+  ("a", "Elm and Almond accuse each other, so Almond is a double. That exposes Almond.", "16"),
+  ("b", "Elm and Bamboo vouch for each other, so Bamboo is real. That clears Bamboo.", "12"),
+  ("cdghi", "Elm and Iris vouch for each other, so Iris is real. That clears Iris.", "1"),
+]
+
+test "the example game in README.md goes as shown" {
+  tab = open_trial(9)
+  expect_score(tab, "255", "11 of 11")
+  for (keys, words, ways_left) in example_game {
+    play_out(tab, keys)
+    expect report(tab) == words and ways(tab) == ways_left
+  }
+
+  expect marked(tab, "exposed") == ["Almond", "Cassia", "Ginger"]
+  expect card(tab) == ["Sorted in 11 hearings"] and peaches_on_card(tab) == 3
+}
 
 test "two monkeys come forward, give their verdicts and go back" {
   tab = open_trial(9)
