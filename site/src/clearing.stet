@@ -7,8 +7,7 @@ import ./play
 import ./seating { Shape }
 import ./threads { Thread }
 
-// This has to be style.css's width for a phone. It's in em, so it depends on the browser's font
-// too.
+// This has to be style.css's width for a phone. It's in em, so it follows the browser's font.
 const phone = "(max-width: 40em)"
 
 var shape = shape_for_window()

@@ -103,14 +103,13 @@ pub fn Basket.add(edit self, puzzle: Puzzle, score: Best) {
   }
 }
 
-// Where the trials open when the player comes from a riddle, if none has been on show since the
-// page was loaded. The page itself opens at `Paused.first_court`, which looks at the saved games
-// too.
+// Where the trials open when the player comes from a riddle, and no trial has been on show yet. The
+// page itself opens at `Paused.first_court`, which looks at the saved games too.
 pub fn Basket.first_unscored_trial(self) -> Trial {
   Trial.all.first_where(trial => @best(:trial(:judge, trial)) is none) else :waterfall
 }
 
-// Where the riddles open, if none has been on show since the page was loaded.
+// Where the riddles open, if none has been on show yet.
 pub fn Basket.first_unscored_riddle(self) -> Riddle {
   Riddle.all.first_where(riddle => @best(:riddle(riddle)) is none) else :odd_one_out
 }
