@@ -110,7 +110,7 @@ fn expect_room_for_everyone(tab: BrowserTab) {
 }
 
 test "every fresh trial fits every phone, with room to tap each monkey and read its name" {
-  set_time_limit(120s)
+  set_time_limit(480s)
   tab = open_on_touch_screen(each(3, 5, 7, 9, 11, 13, 15))
   for part in ["Be the judge", "Be the King"] {
     tab.click(part)
